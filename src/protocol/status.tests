@@ -1,0 +1,51 @@
+fn firmware(version: u32) -> List<u8> { capsule.pack(version, "fw") else panic("it's small") }
+
+fn running(version: u32, allows_downgrade: Bool = false) -> Status {
+  Status.from_factory(capsule.parse(firmware(version)), allows_downgrade)
+}
+
+test "a commit switches banks, and a rollback doesn't" {
+  var status = running(1)
+  status.receive(1, firmware(2))
+  expect status.begin_apply().version == 2
+  status.commit()
+  expect status.active.version == 2 and status.active_bank == :b
+
+  status.receive(2, firmware(3))
+  _ = status.begin_apply()
+  status.roll_back()
+  expect status.active.version == 2 and status.active_bank == :b
+  expect status.phase == :finished(:rolled_back)
+}
+
+test "only a lower version needs leave" {
+  version: u32 = each(0, 4, 5, 6, 0xffff_ffff)
+  allows_downgrade = each(false, true)
+  var status = running(5, allows_downgrade)
+  status.receive(1, firmware(version))
+  if version < 5 and not allows_downgrade {
+    expect status.phase == :finished(:rejected(:downgrade))
+  } else {
+    expect status.phase is :staged(image) and image.version == version
+  }
+}
+
+test "a capsule can't be sent twice, early or over another" {
+  var status = running(1)
+  status.receive(1, "junk")
+  expect status.phase == :finished(:rejected(:malformed(:short_header)))
+  expect status.receive(each(0, 1, 3), firmware(2)) fails OutOfOrder {}
+
+  status.receive(2, firmware(2))
+  expect status.receive(3, firmware(3)) fails OutOfOrder {}
+  expect status.commit() fails OutOfOrder {}
+  expect status.roll_back() fails OutOfOrder {}
+}
+
+test "a record that was edited to stage a downgrade can't be read" {
+  var status = running(5, allows_downgrade: true)
+  status.receive(1, firmware(4))
+  saved = json.encode(status)
+  expect json.try_decode<Status>(saved) == status
+  expect json.try_decode<Status>(saved.replace("true", "false")) is none
+}
