@@ -8,3 +8,4 @@ limits src/main.stet
 // The layers. Each can import only std and the other folders listed here, and never in a cycle.
 folder src/capsule restricted
 folder src/protocol restricted
+folder src/device trusted
