@@ -3,17 +3,26 @@ import capsule
 import cli
 import error
 import io
+import device/simulator
+import protocol/messages { Factory }
 
 // Rehearses firmware updates, and power failures during them, on simulated devices.
 type Command =
   | pack(payload: cli.File, capsule: cli.File, PackOptions)  // wrap a payload in a capsule
+  | device(flash: cli.File, DeviceOptions)  // be one device's simulator, as `run` asks
 
 data PackOptions {
   version: u32,  // the firmware's version
 }
 
+data DeviceOptions {
+  version: u32 = 0,       // the version that a new device starts with
+  allow_downgrade: Bool,  // let a new device take lower versions
+}
+
 Command is cli.Cli
 PackOptions is cli.Cli { version as "--version N" }
+DeviceOptions is cli.Cli { version as "--version N" }
 
 fn pack(payload_path: Path, capsule_path: Path, version: u32) {
   payload = io.read(payload_path)
@@ -30,6 +39,10 @@ fn main() -> u8 {
   match command {
     :pack(payload, out, options) => pack(payload.path(), out.path(), options.version) catch e {
       return io.report(2, "capsim: {e}")
+    }
+    :device(flash, options) => {
+      factory = Factory { version: options.version, allows_downgrade: options.allow_downgrade }
+      simulator.run(flash.path(), factory) catch e { return io.report(1, "{e}") }
     }
   }
 

@@ -1,22 +1,21 @@
-import protocol/status { Phase }
-import ./fake_flash { FakeFlash }
+import io
+import system { FakeDisk }
 
-with Flash = FakeFlash {}
+with Fs, Disk, FileInfo, FileControl = FakeDisk.new()
 
 const factory = Factory { version: 1, allows_downgrade: false }
 
 // A capsule of 100 bytes.
 fn update() -> List<u8> { capsule.pack(2, "x".repeat(84)) else panic("it's small") }
 
-fn staged() -> Status { stage(boot(factory), 1, update(), none) }
-
-fn update_new_device() -> Status { apply(staged(), none) }
+fn staged(flash: Flash) -> Status { stage(flash, boot(flash, factory), 1, update(), none) }
 
 test "an apply leaves the capsule in the other bank, and boots from it" {
-  status = apply(staged(), none)
-  expect boot(factory) == status
+  flash = Flash.open("flash")
+  status = apply(flash, staged(flash), none)
+  expect boot(flash, factory) == status
   expect status.active.version == 2 and status.active_bank == :b
-  expect Flash.areas.get(:bank(:b)) == update()
+  expect flash.read(:bank(:b)) == update()
 }
 
 test "a cut in the middle of an apply leaves that much written, and the old image active" {
@@ -28,51 +27,80 @@ test "a cut in the middle of an apply leaves that much written, and the old imag
     (:before_commit, 100),
   )
 
-  expect apply(staged(), cut) fails Halted {}
-  expect Flash.areas.get(:bank(:b)) == update()[..written]
-  expect roll_back(boot(factory), :mid_rollback) fails Halted {}
-  expect boot(factory).phase is :applying(_)
+  flash = Flash.open("flash")
+  expect apply(flash, staged(flash), cut) fails Halted {}
+  expect flash.read(:bank(:b)) == update()[..written]
+  expect roll_back(flash, boot(flash, factory), :mid_rollback) fails Halted {}
+  expect boot(flash, factory).phase is :applying(_)
 
-  status = roll_back(boot(factory), none)
+  status = roll_back(flash, boot(flash, factory), none)
   expect status.phase == :finished(:rolled_back) and status.active.version == 1
-  expect boot(factory) == status and Flash.areas.get(:bank(:b)) is some([])
+  expect boot(flash, factory) == status and flash.read(:bank(:b)).is_empty()
 }
 
 test "a cut outside the apply leaves nothing to roll back" {
-  expect stage(boot(factory), 1, update(), :mid_stage) fails Halted {}
-  expect boot(factory).phase == :factory and Flash.areas.get(:staging) == update()[..50]
+  flash = Flash.open("flash")
+  expect stage(flash, boot(flash, factory), 1, update(), :mid_stage) fails Halted {}
+  expect boot(flash, factory).phase == :factory and flash.read(:staging) == update()[..50]
 
-  expect apply(staged(), :before_apply) fails Halted {}
-  expect boot(factory).phase is :staged(_)
+  expect apply(flash, staged(flash), :before_apply) fails Halted {}
+  expect boot(flash, factory).phase is :staged(_)
 
-  expect apply(boot(factory), :after_commit) fails Halted {}
-  expect boot(factory).phase == :finished(:applied) and boot(factory).active.version == 2
+  expect apply(flash, boot(flash, factory), :after_commit) fails Halted {}
+  status = boot(flash, factory)
+  expect status.phase == :finished(:applied) and status.active.version == 2
 }
 
-test "the old image boots after a power failure at any change" {
-  changes = each(0..10)  // An update makes ten, counting the factory's three.
-  Flash.changes_until_failure = changes
-  expect update_new_device() fails error.Error { .. }
-  expect boot(factory).active.version == 1
+fn update_new_device() -> Bool {
+  {
+    flash = Flash.open("flash")
+    _ = apply(flash, staged(flash), none)
+    true
+  } catch _ {
+    false
+  }
+}
+
+test "a device boots after a power failure at any change, on the image that its record calls for" {
+  changes = each(0..=60)
+  Disk.power_loss_after = changes
+  has_finished = update_new_device()
+  if changes == 60 { expect has_finished }  // So no change was left out.
+  Disk.restart(each(0..4))
+
+  status = boot(Flash.open("flash"), factory)
+  is_applied = status.phase == :finished(:applied)
+  expect status.active.version == if is_applied { 2 } else { 1 }
+  expect is_applied or not has_finished
 }
 
 test "a rejected capsule isn't stored" {
-  status = stage(boot(factory), 1, update()[..99], :mid_stage)
+  flash = Flash.open("flash")
+  status = stage(flash, boot(flash, factory), 1, update()[..99], :mid_stage)
   expect status.phase == :finished(:rejected(:malformed(:bad_length)))
-  expect boot(factory) == status and not Flash.areas.has(:staging)
+  expect boot(flash, factory) == status and not io.exists("flash/staging")
 }
 
 test "an image that doesn't read back is never made active" {
-  status = staged()
+  flash = Flash.open("flash")
+  status = staged(flash)
   other = capsule.pack(0, "older") else panic("it's small")
-  if each(true, false) { Flash.read.answer_next(update()) }  // So it's the bank that's wrong.
-  Flash.read.answer_next(each(other, copy update()[..99]))
-  expect apply(status, none) fails error.Error { .. }
-  expect boot(factory).active.version == 1
+  wrong = each(other, copy update()[..99])
+  if each(true, false) {
+    io.save("flash/staging", wrong)
+  } else {
+    // The staging area is right, and the bank isn't.
+    Fs.read.answer_next(:ok(update()))
+    Fs.read.answer_next(:ok(wrong))
+  }
+
+  expect apply(flash, status, none) fails error.Error { .. }
+  expect boot(flash, factory).active.version == 1
 }
 
 test "a device whose active bank is damaged doesn't boot" {
-  _ = boot(factory)
-  Flash.areas[:bank(:a)] = update()
-  expect boot(factory) fails e and "{e}" == `"bank-a" isn't the image that was recorded`
+  flash = Flash.open("flash")
+  _ = boot(flash, factory)
+  io.save("flash/bank-a", update())
+  expect boot(flash, factory) fails e and "{e}" == `"bank-a" isn't the image that was recorded`
 }

@@ -22,6 +22,10 @@ pub Outcome is Json
 // A step that the record's phase or capsule number doesn't allow.
 pub data OutOfOrder {}
 
+OutOfOrder is Shown {
+  fn text(self) -> LogLine { "the status record doesn't allow that step now" }
+}
+
 pub type Status {
   pub readonly allows_downgrade: Bool,
   pub readonly active: Header,

@@ -1,0 +1,58 @@
+// The flash image on disk: a folder with a file for each area, and one for the status record.
+// Each change is durable when it returns. Only `save_status` is all or nothing.
+import error
+import io
+import json
+import protocol/status { Bank, Status }
+
+const status_file = "status.json"
+
+// A simulator that was just killed may hold its lock for a moment longer.
+const lock_wait = 10s
+
+// A bank holds a whole capsule, header and all, so that it can be verified at any time.
+internal type Area = bank(Bank) | staging
+
+internal fn Area.file_name(self) -> Str {
+  match self {
+    :bank(:a) => "bank-a"
+    :bank(:b) => "bank-b"
+    :staging => "staging"
+  }
+}
+
+internal type Flash { folder: io.Folder, lock: io.Lock }
+
+internal fn Flash.open(path: Path) -> Flash {
+  folder = io.Folder.open_or_create(path)
+  lock = folder.lock(lock_wait)
+
+  // A simulator that was killed during a save may have left a record that isn't durable yet.
+  folder.sync()
+  Flash { folder, lock }
+}
+
+// Returns none if the flash is blank.
+internal fn Flash.load_status(self) -> Status? {
+  saved = @folder.read(status_file) catch io.Error { reason: :missing, .. } { return none }
+  json.decode<Status>(saved) catch e { fail error.other("the status record is damaged: {e}") }
+}
+
+internal fn Flash.save_status(self, status: Status) {
+  @folder.save(status_file, json.encode(status) + "\n")
+}
+
+internal fn Flash.read(self, area: Area) -> List<u8> { @folder.read(area.file_name()) }
+
+internal fn Flash.erase(self, area: Area) {
+  file = @folder.open_to_write(area.file_name())
+  file.resize(0)
+  file.sync()
+}
+
+// The area has to be erased first.
+internal fn Flash.write(self, area: Area, bytes: [u8]) {
+  file = @folder.open_to_write(area.file_name(), create: false)
+  file.write_at(0, bytes)
+  file.sync()
+}

@@ -1,0 +1,48 @@
+// A device simulator's process, which lasts from one power-on to the next reset or power cut.
+pub module
+
+import error
+import io
+import json
+import protocol/messages { Factory, Reply, Request }
+import ./firmware { Halted }
+import ./flash { Flash }
+
+// Boots from the flash image in `folder`, and serves the requests on standard input.
+pub fn run(folder: Path, factory: Factory) {
+  var input = io.stdin()
+  flash = Flash.open(folder)
+  serve(flash, edit input, factory) catch Halted(_) { wait_to_be_killed(edit input) }
+}
+
+fn serve(flash: Flash, edit input: io.Reader, factory: Factory) {
+  at_boot = firmware.boot(flash, factory)
+  send(:booted(at_boot))
+
+  var status = at_boot
+  while input.read_line() is some(line) {
+    request = json.decode_strict<Request>(line)
+    match request.action {
+      :stage(number, size) => {
+        if input.fill(size) < size { fail error.other("the input ended inside a capsule") }
+        status = firmware.stage(flash, status, number, input.buffered()[..size], request.cut)
+        input.skip(size)
+      }
+      :apply => {
+        if status != at_boot { fail error.other("an apply has to follow a reset") }
+        status = firmware.apply(flash, status, request.cut)
+      }
+      :roll_back => status = firmware.roll_back(flash, status, request.cut)
+      :reset => return
+    }
+
+    send(:done(status))
+  }
+}
+
+fn wait_to_be_killed(edit input: io.Reader) {
+  send(:halted)
+  while input.next() is not none {}
+}
+
+fn send(reply: Reply) { io.write_stdout(reply.line()) }

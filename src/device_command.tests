@@ -1,0 +1,77 @@
+// These tests talk to the real simulator, on a simulated machine.
+import capsule
+import json
+import protocol/messages { Reply, Request }
+import protocol/status { Phase, Status }
+import server/scenarios { CommandResult, read_file_bytes, run_command, start_command, write_file }
+import ./main
+
+with scenarios
+
+fn with_machine(scene: fn()) { scenarios.run(main.main, autostart: false, scene) }
+
+fn update() -> List<u8> { capsule.pack(2, "new\nfirmware") else panic("it's small") }
+
+fn stage_request() -> List<u8> {
+  concat([Request { action: :stage(1, update().size) }.line(), update()])
+}
+
+fn power_on(input: [u8]) -> CommandResult { run_command("device flash --version 1", input) }
+
+fn replies(result: CommandResult) -> List<Reply> {
+  result.stdout.lines().map(line => json.decode<Reply>(line))
+}
+
+fn status_at_boot() -> Status {
+  [:booted(status)] = replies(power_on("")) else panic("the device didn't boot")
+  status
+}
+
+test "a capsule is staged in one process, and applied in the next" {
+  with_machine(() => {
+    expect replies(power_on(concat([stage_request(), `{"action":"reset"}`])))
+        is [:booted(_), :done(staged)]
+      and staged.phase is :staged(_)
+    expect replies(power_on(`{"action":"apply"}`)) is [:booted(_), :done(applied)]
+      and applied == status_at_boot()
+      and applied.active.version == 2
+    expect read_file_bytes("flash/bank-b") == update()
+  })
+}
+
+test "a halted simulator does nothing more, and waits to be killed" {
+  with_machine(() => {
+    _ = power_on(stage_request())
+    process = start_command("device flash")
+    process.type_text(Request { action: :apply, cut: :mid_write(50) }.line())
+    process.type_text(Request { action: :roll_back }.line())
+    expect process.wait_for_exit(1m) is none and process.stdout().ends_with("\"halted\"\n")
+
+    process.signal(:kill)
+    expect status_at_boot().phase is :applying(_)
+    expect read_file_bytes("flash/bank-b") == update()[..14]
+  })
+}
+
+test "a request that's out of turn or cut short is refused" {
+  (input, message): (List<u8>, Str) = each(
+    (concat([stage_request(), `{"action":"apply"}`]), "an apply has to follow a reset\n"),
+    (concat([`{"action":"roll_back"}`]), "the status record doesn't allow that step now\n"),
+    (copy stage_request()[..stage_request().size - 1], "the input ended inside a capsule\n"),
+  )
+
+  with_machine(() => {
+    result = power_on(input)
+    expect result.exit_code == 1 and result.stderr == message
+    expect status_at_boot().active.version == 1
+  })
+}
+
+test "a damaged status record isn't taken for a new device" {
+  with_machine(() => {
+    _ = status_at_boot()
+    write_file("flash/status.json", "")
+    result = power_on("")
+    expect result.exit_code == 1 and result.stderr.starts_with("the status record is damaged")
+  })
+}

@@ -1,0 +1,27 @@
+// What the runner and a simulator say to each other: one line of JSON for each message.
+//
+// A simulator begins with `booted`, and then replies once to each request but `reset`, at which it
+// exits. It also exits at the end of its input. If it fails, it says why on standard error.
+pub module
+
+import json { Json }
+import ./cuts { Cut }
+import ./status { Status }
+
+// What a new device is made with. A simulator gets this on its command line.
+pub data Factory { version: u32, allows_downgrade: Bool }
+
+// `cut` tells the simulator to halt at that point of the action, so that it can be killed there.
+pub data Request is Json { action: Action, cut: Cut? = none }
+
+pub type Action =
+  | stage(number: Size, size: Size)  // The line is followed by that many bytes, the capsule's.
+  | apply
+  | roll_back
+  | reset
+
+pub type Reply = booted(Status) | done(Status) | halted
+pub Reply is Json
+
+pub fn Request.line(self) -> Text { json.encode(self) + "\n" }
+pub fn Reply.line(self) -> Text { json.encode(self) + "\n" }
