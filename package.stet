@@ -9,3 +9,4 @@ limits src/main.stet
 folder src/capsule restricted
 folder src/protocol restricted
 folder src/device trusted
+folder src/runner trusted
