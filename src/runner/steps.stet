@@ -1,0 +1,82 @@
+// Decides what to do next with a device.
+//
+// It goes by the device's status record and the number of results that have been reported. Both are
+// on disk, so the answer is the same after a crash of the simulator, of the runner, or of both.
+import json { Json }
+import protocol/cuts { Cut }
+import protocol/messages { Action }
+import protocol/status { Outcome, Status }
+
+// A capsule's result, with the version that the device was running afterward.
+internal data Report { outcome: Outcome, version: u32 }
+Report is Json { is_saved = true }
+
+// What a status record says about the first capsule that has no result yet.
+internal type Verdict = not_staged | never_began | must_roll_back | completed(Outcome)
+
+internal type Step = stage | reset | apply | roll_back | report(Report) | finish
+
+// Returns none if the record is about some other capsule, which no crash can cause.
+internal fn verdict(status: Status, reported: Size) -> Verdict? {
+  if status.number == reported and status.is_idle() { return :not_staged }
+  if status.number - 1 != reported { return none }
+  match status.phase {
+    :factory => none
+    :staged(_) => :never_began
+    :applying(_) => :must_roll_back
+    :finished(outcome) => :completed(outcome)
+  }
+}
+
+// `has_just_booted` is true if the device has done nothing since its launch. Returns none if the
+// device is out of step with the results or the plan.
+internal fn next_step(
+  status: Status,
+  reported: Size,
+  planned: Size,
+  has_just_booted: Bool,
+) -> Step? {
+  // A result is reported only for the capsule that's next, and as the device recorded it.
+  claim if result is some(:report(report)) {
+    status.number == reported + 1
+      and status.number <= planned
+      and status.phase == :finished(report.outcome)
+      and report.version == status.active.version
+  }
+
+  // No result is lost. Staging overwrites the last outcome, so that has to be reported first.
+  claim (result == :stage) == (status.is_idle() and status.number == reported < planned)
+  claim (result == :finish) == (status.is_idle() and status.number == reported == planned)
+  claim if status.number == reported + 1 <= planned and status.phase is :finished(_) {
+    result is some(:report(_)) or (result == :reset and not has_just_booted)
+  }
+
+  // An interrupted apply is rolled back, and never resumed.
+  claim if status.number == reported + 1 <= planned and status.phase is :applying(_) {
+    result == :roll_back
+  }
+
+  // There's no reset without an apply record, and no apply or `applied` without a reset.
+  claim if result == :reset { status.phase is :staged(_) | :finished(:applied) }
+  claim if result == :apply { has_just_booted and status.phase is :staged(_) }
+  claim if result is some(:report(report)) and report.outcome == :applied { has_just_booted }
+
+  if status.number > planned { return none }
+  match try verdict(status, reported) {
+    :not_staged => if reported == planned { :finish } else { :stage }
+    :never_began => if has_just_booted { :apply } else { :reset }
+    :must_roll_back => :roll_back
+    :completed(:applied) if not has_just_booted => :reset
+    :completed(outcome) => :report(Report { outcome, version: status.active.version })
+  }
+}
+
+// Finds the first of a capsule's remaining cuts that comes during this action.
+internal fn cut_during(action: Action, cuts: [Cut]) -> Cut? {
+  cuts.first_where(cut => match cut {
+    :mid_stage => action is :stage(_, _)
+    :before_apply | :after_erase | :mid_write(_) | :before_commit | :after_commit =>
+      action is :apply
+    :mid_rollback => action is :roll_back
+  })
+}
