@@ -35,7 +35,7 @@ internal fn Flash.open(path: Path) -> Flash {
 // Returns none if the flash is blank.
 internal fn Flash.load_status(self) -> Status? {
   saved = @folder.read(status_file) catch io.Error { reason: :missing, .. } { return none }
-  json.decode<Status>(saved) catch e { fail error.other("the status record is damaged: {e}") }
+  json.decode_saved<Status>(saved) catch e { fail error.other("the status record is damaged: {e}") }
 }
 
 internal fn Flash.save_status(self, status: Status) {
