@@ -1,0 +1,122 @@
+// The simulators that are running, each a child process that's known by its device's key.
+import children { Children }
+import exec
+import json
+import system
+import protocol/messages { Factory, Reply, Request }
+
+// A capsule is sent in pieces, so that dozens of devices don't each need a copy of it here.
+const piece_size = 256 << 10
+
+// `ended` is a process's last event. `errors` is what it wrote to standard error.
+internal type Event = replied(Reply) | garbled | ended(status: exec.ExitStatus, errors: Text)
+
+internal type Bench {
+  timeout: Duration,
+  processes: Children<Int>,
+  links: Map<Int, Link> = Map(),
+  events: Deque<(Int, Event)> = Deque(),
+}
+
+// What's on its way to or from one process.
+type Link { output: List<u8> = [], errors: List<u8> = [], upload: Upload? = none }
+type Upload { bytes: Frozen<List<u8>>, sent: Size = 0 }
+
+// A simulator is killed if it takes longer than `timeout` to boot or to answer a request.
+internal fn Bench.new(timeout: Duration) -> Bench {
+  Bench { timeout, processes: Children.new(max_queued_bytes: 2 * piece_size) }
+}
+
+// Powers a device on. Its last process has to have `ended`. A failure to start comes as that event.
+internal fn Bench.launch(edit self, key: Int, flash: Path, factory: Factory) {
+  options = exec.Start {
+    input: :pipe,
+    output: :pipe,
+    error: :pipe,
+    group: :new_group,
+    input_permit: exec.any_input(),  // A simulator reads requests and capsules, and runs neither.
+  }
+
+  started = exec.start(simulator_command(flash, factory), options)
+  is_new = @processes.add(key, started, timeout: @timeout, stop: exec.StopOptions { signal: :kill })
+  if not is_new { panic("a device has one simulator at a time") }
+  @links[key] = Link {}
+}
+
+fn simulator_command(flash: Path, factory: Factory) -> Command {
+  folder = exec.any_argument(flash)
+  if factory.allows_downgrade {
+    "/proc/self/exe device --version {factory.version} --allow-downgrade -- {folder}"
+  } else {
+    "/proc/self/exe device --version {factory.version} -- {folder}"
+  }
+}
+
+// A request to a process that has died is dropped, and its `ended` follows.
+internal fn Bench.send(edit self, key: Int, request: Request) {
+  @processes.set_time_limit(key, @timeout)
+  if @processes.send(key, request.line()) is :full { panic("the last request has been answered") }
+}
+
+// Sends the capsule that follows a request to stage it.
+internal fn Bench.upload(edit self, key: Int, bytes: Frozen<List<u8>>) {
+  @link(key).upload = Upload { bytes }
+  @continue_upload(key)
+}
+
+fn Bench.continue_upload(edit self, key: Int) {
+  var upload = @link(key).upload.take() else return
+  while upload.sent < upload.bytes.size {
+    piece = upload.bytes.value[upload.sent..].first_items(piece_size)
+    if @processes.send(key, piece) is not :queued { break }
+    upload.sent += piece.size
+  }
+
+  @link(key).upload = upload
+}
+
+// Kills the simulator with SIGKILL. It ends as `canceled`.
+internal fn Bench.cut_power(edit self, key: Int) { @processes.stop(key) }
+
+// Asks the simulator to exit.
+internal fn Bench.power_off(edit self, key: Int) {
+  @processes.set_time_limit(key, @timeout)
+  @processes.close(key)
+}
+
+// Waits for the next event. Returns none once every process has ended.
+internal fn Bench.next(edit self) -> (Int, Event)? {
+  while @events.is_empty() and not @processes.is_empty() {
+    @processes.wait()
+    while @processes.next() is some(news) { @take_in(news) }
+  }
+
+  @events.pop_front()
+}
+
+fn Bench.take_in(edit self, news: children.Event<Int>) {
+  match news {
+    :output(key, bytes) => {
+      @link(key).output.extend(bytes)
+      while @link(key).next_line() is some(line) { @events.push_back((key, event_of(line))) }
+    }
+    :error(key, bytes) => @link(key).errors.extend(bytes)
+    :writable(key) => @continue_upload(key)
+    :exited(key, result) => {
+      errors = @link(key).errors.trim().utf8_lossy()
+      @events.push_back((key, :ended(result.status, errors)))
+    }
+  }
+}
+
+fn event_of(line: [u8]) -> Event {
+  :replied(json.decode<Reply>(line) catch _ { return :garbled })
+}
+
+fn Bench.link(self, key: Int) -> edit Link { @links.get(key) else panic("the device was launched") }
+
+fn Link.next_line(edit self) -> List<u8>? {
+  end = try @output.find('\n')
+  rest = @output.split_off(end + 1)
+  replace(edit @output, rest)
+}
