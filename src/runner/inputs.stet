@@ -1,0 +1,39 @@
+// A plan and its capsules. They're read once, before any device starts, so a missing file stops
+// nothing halfway, and a file that's rebuilt during a run doesn't change the run.
+import codec
+import io
+import sha256 { Sha256 }
+import system
+import ./plan { Plan, Update }
+
+internal type Inputs {
+  internal readonly plan: Plan,
+  internal readonly fingerprint: Text,  // a hash of the plan and all of its capsules
+  capsules: Map<Text, Frozen<List<u8>>>,
+}
+
+internal fn Inputs.load(plan_path: Path, plan_folder: Path) -> Inputs {
+  plan_bytes = io.read(plan_path)
+  parsed = plan.parse(plan_bytes)
+  var hash = Sha256.new(), capsules = Map<Text, Frozen<List<u8>>>()
+  hash.add(sha256.sha256(plan_bytes))
+  for device in parsed.devices {
+    for update in device.capsules {
+      if capsules.has(update.file) { continue }
+      bytes = io.read(capsule_path(plan_folder, update.file))
+      hash.add(sha256.sha256(bytes))
+      capsules[update.file] = Frozen.of(bytes)
+    }
+  }
+
+  Inputs { plan: parsed, fingerprint: codec.hex(hash.digest()), capsules }
+}
+
+internal fn Inputs.capsule(self, update: Update) -> Frozen<List<u8>> {
+  @capsules.get(update.file) else panic("every capsule of the plan was loaded")
+}
+
+// The plan is the operator's own, so it may name any file, such as ../build/fw.cap.
+fn capsule_path(plan_folder: Path, file: Str) -> Path {
+  system.any_path(if file.starts_with("/") { copy file } else { "{plan_folder.display()}/{file}" })
+}
