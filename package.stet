@@ -2,9 +2,11 @@ stet 55 sha384:26ddffcae810c9e652173bd82c143449b901fbec22662ef3d37be99e9c436ea6b
 
 // All that this program may access. If its code needs more, stet check says what to add.
 limits src/main.stet
-  may read args
+  may read anything  // A plan may name a capsule anywhere.
   may edit args
   may run /proc/self/exe device *
+  only src/runner/inputs may use system.any_path
+  only src/runner/bench may use programs
 
 // The layers. Each can import only std and the other folders listed here, and never in a cycle.
 folder src/capsule restricted

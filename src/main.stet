@@ -3,13 +3,21 @@ import capsule
 import cli
 import error
 import io
+import logging
 import device/simulator
 import protocol/messages { Factory }
+import runner/rehearsal { Jobs, Rehearsal }
 
 // Rehearses firmware updates, and power failures during them, on simulated devices.
 type Command =
+  | run(plan: cli.File, folder: cli.File, RunOptions)  // run a plan, or finish an interrupted run
   | pack(payload: cli.File, capsule: cli.File, PackOptions)  // wrap a payload in a capsule
   | device(flash: cli.File, DeviceOptions)  // be one device's simulator, as `run` asks
+
+data RunOptions {
+  jobs: Jobs = 64,         // how many devices to run at once
+  timeout: Duration = 5m,  // how long a simulator may take to answer
+}
 
 data PackOptions {
   version: u32,  // the firmware's version
@@ -21,8 +29,25 @@ data DeviceOptions {
 }
 
 Command is cli.Cli
+RunOptions is cli.Cli { jobs as "-j --jobs N" }
 PackOptions is cli.Cli { version as "--version N" }
 DeviceOptions is cli.Cli { version as "--version N" }
+
+fn run(plan: cli.File, folder: Path, options: RunOptions) -> u8 {
+  plan_folder: Path = "{plan.setting().parent_folder()}"
+  var opened = Rehearsal.open(plan.path(), plan_folder, folder) catch e {
+    return io.report(2, "capsim: {e}")
+  }
+
+  with Log = logging.JsonLogger.new() {
+    opened.run(options.jobs, options.timeout) catch e {
+      logging.error("the run is incomplete", [("reason", "{e}")])
+      return 1
+    }
+  }
+
+  0
+}
 
 fn pack(payload_path: Path, capsule_path: Path, version: u32) {
   payload = io.read(payload_path)
@@ -37,6 +62,7 @@ fn pack(payload_path: Path, capsule_path: Path, version: u32) {
 fn main() -> u8 {
   command = cli.read<Command>("capsim") catch e { return cli.report(e) }
   match command {
+    :run(plan, folder, options) => return run(plan, folder.path(), options)
     :pack(payload, out, options) => pack(payload.path(), out.path(), options.version) catch e {
       return io.report(2, "capsim: {e}")
     }

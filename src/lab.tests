@@ -1,0 +1,50 @@
+// Helpers for the tests that run whole rehearsals, with the real main as runner and as simulator.
+import capsule
+import json
+import server/scenarios { CommandResult, read_file, run_command, write_file }
+import ./main
+
+pub fn firmware(version: u32) -> List<u8> {
+  capsule.pack(version, "firmware {version}") else panic("it's small")
+}
+
+// Runs a scene on a machine that has this plan, v1.cap to v4.cap, and two capsules that are
+// damaged.
+pub fn with_plan(devices: [Text], scene: fn()) {
+  scenarios.run(main.main, autostart: false, other_programs: _ => main.main(), () => {
+    write_file("lab/plan.json", `{"devices": [` + devices.join(",") + "]}")
+    for version in u32(1)..=4 { write_file("lab/v{version}.cap", firmware(version)) }
+
+    var damaged = firmware(9)
+    write_file("lab/short.cap", damaged[..20])
+    damaged[20] ^= 1
+    write_file("lab/flipped.cap", damaged)
+    scene()
+  })
+}
+
+pub fn device(name: Str, version: Int, capsules: [Text], allow_downgrade: Bool = false) -> Text {
+  "\{\"name\": \"{name}\", \"version\": {version}, \"allow_downgrade\": {allow_downgrade}, "
+    + "\"capsules\": [{capsules.join(",")}]}"
+}
+
+pub fn send(file: Str, cuts: Str = "") -> Text { "\{\"file\": \"{file}\", \"cuts\": [{cuts}]}" }
+
+pub fn rehearse(options: Str = "") -> CommandResult {
+  run_command("run lab/plan.json out {options}")
+}
+
+pub fn results() -> Text { read_file("out/results.txt") else "no results file" }
+
+// The messages that a run logged about one device, each with its verdict or its cut.
+pub fn story(log: Str, name: Str) -> Text {
+  log.lines()
+    .filter_map(line => {
+      record = json.parse(line)
+      if record.at("device").opt_text() != name { return none }
+      message = record.at("msg").text()
+      detail = record.at("apply").opt_text() else record.at("at").opt_text()
+      if detail is some(text) { "{message} ({text})" } else { copy message }
+    })
+    .join(", ")
+}

@@ -1,0 +1,80 @@
+// Whole rehearsals on a simulated machine, where nothing fails but what the plan asks for.
+import server/scenarios { CommandResult, read_file_bytes, remove_file, write_file }
+import ./lab { device, firmware, rehearse, results, send, story, with_plan }
+
+with scenarios
+
+test "each capsule gets one line, in the plan's order" {
+  devices = [
+    device("zeta", 2, [
+      send("v3.cap", `{"mid_write": 50}`),
+      send("v3.cap"),
+      send("v1.cap"),
+      send("short.cap"),
+      send("flipped.cap"),
+    ]),
+    device("idle", 1, []),
+    device("alpha", 2, [send("v1.cap", `"after_commit"`)], allow_downgrade: true),
+  ]
+
+  with_plan(devices, () => {
+    expect rehearse(each("", "--jobs 1", "--jobs 2")).exit_code == 0
+    expect results() == """
+      zeta 1 v3.cap rolled-back active=2
+      zeta 2 v3.cap applied active=3
+      zeta 3 v1.cap rejected:downgrade active=3
+      zeta 4 short.cap rejected:bad-length active=3
+      zeta 5 flipped.cap rejected:bad-checksum active=3
+      alpha 1 v1.cap applied active=1
+
+      """
+    expect read_file_bytes("out/flash/zeta/bank-b") == firmware(3)
+  })
+}
+
+test "the log has each stage, reset, cut, relaunch, verdict and result" {
+  cuts = `"mid_stage", "before_apply", "before_commit", "mid_rollback"`
+  with_plan([device("a", 1, [send("v2.cap", cuts), send("v2.cap")])], () => {
+    expect story(rehearse().stderr, "a")
+      == [
+        "launch, stage, power cut (mid_stage), relaunch, verdict (never began)",
+        "stage, reset, relaunch, verdict (never began)",
+        "apply, power cut (before_apply), relaunch, verdict (never began)",
+        "apply, power cut (before_commit), relaunch, verdict (has to roll back)",
+        "roll back, power cut (mid_rollback), relaunch, verdict (has to roll back)",
+        "roll back, result",
+        "stage, reset, relaunch, verdict (never began)",
+        "apply, reset, relaunch, verdict (completed), result",
+      ].join(", ")
+  })
+}
+
+test "a second run reports nothing again" {
+  with_plan([device("a", 1, [send("v2.cap")])], () => {
+    expect rehearse().exit_code == 0
+    remove_file("out/results.txt")
+    again = rehearse()
+    expect again.exit_code == 0 and story(again.stderr, "a") == "launch"
+    expect results() == "a 1 v2.cap applied active=2\n"
+  })
+}
+
+test "a plan with no devices has no results" {
+  with_plan([], () => { expect rehearse() == CommandResult {} and results() == "" })
+}
+
+test "bad input exits with 2 before any device starts" {
+  with_plan([device("a", 1, [send("v2.cap"), send("v5.cap")])], () => {
+    expect rehearse()
+      == CommandResult { exit_code: 2, stderr: "capsim: \"lab/v5.cap\": no such file or folder\n" }
+    expect read_file_bytes("out/inputs.sha256") is none
+
+    write_file("lab/v5.cap", firmware(5))
+    expect rehearse("--jobs 0").exit_code == 2
+    expect rehearse().exit_code == 0
+
+    write_file("lab/v5.cap", firmware(6))
+    rebuilt = rehearse()
+    expect rebuilt.exit_code == 2 and rebuilt.stderr.contains("use a new folder")
+  })
+}

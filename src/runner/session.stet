@@ -1,0 +1,175 @@
+// Takes one device through its capsules, by reacting to its simulator's events.
+import error
+import exec
+
+import logging
+import protocol/cuts { Cut }
+import protocol/messages { Action, Request }
+import protocol/status { Status }
+import ./bench { Bench, Event }
+import ./inputs { Inputs }
+import ./ledger { Ledger }
+import ./plan { Device, Update }
+import ./steps { Report }
+
+// A simulator that dies at every launch mustn't keep a run going forever. The next run tries again.
+const max_crashes_per_capsule = 100
+
+// Why the simulator is expected to end, if it is.
+type Ending = reset | power_cut | leaving
+
+internal type Session {
+  key: Int,
+  device: Device,
+  flash: Path,
+  ledger: Ledger,
+  ending: Ending? = none,
+  armed_cut: Cut? = none,  // the cut that went with the latest request
+  fired_cuts: List<Cut> = [],  // those of the current capsule
+  crashes: Size = 0,  // the deaths that the plan didn't ask for, during the current capsule
+  internal readonly has_failed: Bool = false,
+}
+
+internal fn Session.new(key: Int, device: Device, flash: Path, take results: Ledger) -> Session {
+  Session { key, device, flash, ledger: results }
+}
+
+internal fn Session.result_lines(self) -> Text { @ledger.lines(@device) }
+
+internal fn Session.start(edit self, edit simulators: Bench) {
+  @log(:info, "launch")
+  simulators.launch(@key, @flash, @device.factory())
+}
+
+// Returns true when the device is done with, and has no process left.
+internal fn Session.handle(edit self, event: Event, edit simulators: Bench, given: Inputs) -> Bool {
+  if @ending == :leaving { return event is :ended(_, _) }
+  {
+    match event {
+      :replied(:booted(status)) => {
+        @log_verdict(status)
+        @advance(status, true, edit simulators, given)
+      }
+      :replied(:done(status)) => @advance(status, false, edit simulators, given)
+      :replied(:halted) => @cut_power(edit simulators)
+      :garbled => fail error.other("its simulator's reply can't be read")
+      :ended(status, errors) => @relaunch(status, errors, edit simulators)
+    }
+  } catch e {
+    @log(:error, "gave up", [("reason", "{e}")])
+    (@has_failed, @ending) = (true, :leaving)
+    if event is :ended(_, _) { return true }
+    simulators.cut_power(@key)
+  }
+
+  false
+}
+
+// Reports what the status record has settled, and sends the device its next request.
+fn Session.advance(
+  edit self,
+  status: Status,
+  has_just_booted: Bool,
+  edit simulators: Bench,
+  given: Inputs,
+) {
+  loop {
+    reported = @ledger.reports.size
+    step = steps.next_step(status, reported, @device.capsules.size, has_just_booted)
+      else fail error.other(
+        "its flash is at capsule {status.number}, but it has {reported} results"
+      )
+    match step {
+      :report(report) => {
+        @report(report)
+        continue
+      }
+      :stage => {
+        bytes = given.capsule(@update())
+        @request("stage", :stage(reported + 1, bytes.size), edit simulators)
+        simulators.upload(@key, bytes)
+      }
+      :apply => @request("apply", :apply, edit simulators)
+      :roll_back => @request("roll back", :roll_back, edit simulators)
+      :reset => {
+        @request("reset", :reset, edit simulators)
+        @ending = :reset
+      }
+      :finish => {
+        simulators.power_off(@key)
+        @ending = :leaving
+      }
+    }
+
+    return
+  }
+}
+
+fn Session.update(self) -> read Update { @device.capsules[@ledger.reports.size] }
+
+fn Session.request(edit self, name: LogLine, action: Action, edit simulators: Bench) {
+  var remaining = copy @update().cuts
+  for cut in @fired_cuts {
+    remaining.remove(remaining.find(cut) else panic("it was planned"))
+  }
+
+  @armed_cut = steps.cut_during(action, remaining)
+  @log(:info, name)
+  simulators.send(@key, Request { action, cut: @armed_cut })
+}
+
+fn Session.report(edit self, report: Report) {
+  @ledger.add(report)
+  (@fired_cuts, @crashes) = ([], 0)
+  logging.log(
+    :info,
+    "result",
+    [("device", "{@device.name}"), ("outcome", "{ledger.outcome_text(report.outcome)}")],
+    [("capsule", @ledger.reports.size), ("active", report.version)],
+  )
+}
+
+fn Session.cut_power(edit self, edit simulators: Bench) {
+  cut = @armed_cut.take() else fail error.other("its simulator halted unasked")
+  @log(:info, "power cut", [("at", "{cut}")])
+  @fired_cuts.push(cut)
+  @ending = :power_cut
+  simulators.cut_power(@key)
+}
+
+fn Session.relaunch(edit self, status: exec.ExitStatus, errors: Str, edit simulators: Bench) {
+  match (@ending.take(), status) {
+    (some(:reset), :exited(0)) | (some(:power_cut), :canceled) => {}
+    (_, :killed(signal)) => {
+      @log(:warn, "unplanned crash", [("signal", "{signal}")])
+      @crashes += 1
+      if @crashes > max_crashes_per_capsule { fail error.other("its simulator keeps crashing") }
+    }
+    (_, :timed_out) => fail error.other("its simulator didn't answer in time")
+    (_, :exited(code)) => fail error.other("its simulator exited with {code}: {errors}")
+    else => fail error.other("its simulator can't be run: {status}")
+  }
+
+  @log(:info, "relaunch")
+  simulators.launch(@key, @flash, @device.factory())
+}
+
+fn Session.log_verdict(self, status: Status) {
+  if status.number <= @ledger.reports.size and @fired_cuts.is_empty() { return }
+  verdict: LogLine = match steps.verdict(status, @ledger.reports.size) else return {
+    :not_staged | :never_began => "never began"
+    :must_roll_back => "has to roll back"
+    :completed(_) => "completed"
+  }
+
+  @log(:info, "verdict", [("apply", verdict)])
+}
+
+fn Session.log(self, level: logging.Level, message: LogLine, fields: [(LogLine, LogLine)] = []) {
+  var numbers = List<(LogLine, Int)>()
+  if @ledger.reports.size < @device.capsules.size {
+    numbers.push(("capsule", @ledger.reports.size + 1))
+  }
+
+  logging.log(level, message, [("device", "{@device.name}")] + fields, numbers)
+}
