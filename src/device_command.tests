@@ -29,8 +29,7 @@ fn status_at_boot() -> Status {
 
 test "a capsule is staged in one process, and applied in the next" {
   with_machine(() => {
-    expect replies(power_on(concat([stage_request(), `{"action":"reset"}`])))
-        is [:booted(_), :done(staged)]
+    expect replies(power_on(stage_request())) is [:booted(_), :done(staged)]
       and staged.phase is :staged(_)
     expect replies(power_on(`{"action":"apply"}`)) is [:booted(_), :done(applied)]
       and applied == status_at_boot()

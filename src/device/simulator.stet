@@ -33,7 +33,6 @@ fn serve(flash: Flash, edit input: io.Reader, factory: Factory) {
         status = firmware.apply(flash, status, request.cut)
       }
       :roll_back => status = firmware.roll_back(flash, status, request.cut)
-      :reset => return
     }
 
     send(:done(status))

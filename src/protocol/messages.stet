@@ -1,7 +1,8 @@
 // What the runner and a simulator say to each other: one line of JSON for each message.
 //
-// A simulator begins with `booted`, and then replies once to each request but `reset`, at which it
-// exits. It also exits at the end of its input. If it fails, it says why on standard error.
+// A simulator begins with `booted`, and then replies once to each request. It exits at the end of
+// its input. If it fails, it says why on standard error. A reset or a power cut is a signal and not
+// a request, so that the device gets no chance to tidy up.
 pub module
 
 import json { Json }
@@ -18,7 +19,6 @@ pub type Action =
   | stage(number: Size, size: Size)  // The line is followed by that many bytes, the capsule's.
   | apply
   | roll_back
-  | reset
 
 pub type Reply = booted(Status) | done(Status) | halted
 pub Reply is Json

@@ -92,7 +92,8 @@ fn Session.advance(
       :apply => @request("apply", :apply, edit simulators)
       :roll_back => @request("roll back", :roll_back, edit simulators)
       :reset => {
-        @request("reset", :reset, edit simulators)
+        @log(:info, "reset")
+        simulators.reset(@key)
         @ending = :reset
       }
       :finish => {
@@ -139,7 +140,7 @@ fn Session.cut_power(edit self, edit simulators: Bench) {
 
 fn Session.relaunch(edit self, status: exec.ExitStatus, errors: Str, edit simulators: Bench) {
   match (@ending.take(), status) {
-    (some(:reset), :exited(0)) | (some(:power_cut), :canceled) => {}
+    (some(:reset), :killed(_)) | (some(:power_cut), :canceled) => {}
     (_, :killed(signal)) => {
       @log(:warn, "unplanned crash", [("signal", "{signal}")])
       @crashes += 1

@@ -47,5 +47,5 @@ test "each action gets its own first cut" {
   expect cut_during(:apply, cuts) == :before_apply
   expect cut_during(:apply, cuts[2..]) == :mid_write(5)
   expect cut_during(:roll_back, cuts) == :mid_rollback
-  expect cut_during(:reset, cuts) is none
+  expect cut_during(:roll_back, cuts[..3]) is none
 }
