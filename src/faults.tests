@@ -1,8 +1,13 @@
 // Whole rehearsals, and what keeps them safe from failures that the plan didn't ask for.
+import capsule
+import exec { Script }
 import json
 import protocol/status { Status }
-import server/scenarios
-import ./lab { device, rehearse, results, send, story, with_plan }
+import server/scenarios {
+  check_concurrent, checkpoint, power_loss, read_file, read_file_bytes, remove_file, write_file,
+}
+import ./lab { device, firmware, rehearse, results, send, story, with_plan }
+import ./main
 
 with scenarios
 
@@ -25,4 +30,144 @@ test "each apply record is written and durable before its reset is triggered" {
       }
     }
   })
+}
+
+// The bytes of the bank that the device's status record calls active.
+fn active_image(name: Str) -> List<u8>? {
+  status = json.decode<Status>(try read_file("out/flash/{name}/status.json"))
+  read_file_bytes("out/flash/{name}/bank-{status.active_bank.name}")
+}
+
+fn times_logged(log: [Text], name: Str, number: Int) -> Int {
+  log.count(line => {
+    line.contains(`"msg":"result"`)
+      and line.contains("\"device\":\"{name}\"")
+      and line.contains("\"capsule\":{number},")
+  })
+}
+
+test "whatever is killed or fails, each capsule has one result, and it's true of the flash" {
+  set_time_limit(300s)
+  devices = [
+    device("a", 1, [send("v2.cap"), send("v3.cap", `{"mid_write": 50}`)]),
+    device("b", 2, [send("v1.cap")]),
+  ]
+
+  with_plan(devices, () => {
+    since = checkpoint()
+    first = simulate(() => rehearse())
+    early_results = read_file("out/results.txt") else ""
+    expect rehearse().exit_code == 0
+    power_loss()
+
+    // A fault may interrupt the first apply. Nothing else can change.
+    (outcome, active): (Str, u32) = if active_image("a") == firmware(2) {
+      ("applied", 2)
+    } else {
+      ("rolled-back", 1)
+    }
+
+    expect results() == """
+      a 1 v2.cap {outcome} active={active}
+      a 2 v3.cap rolled-back active={active}
+      b 1 v1.cap rejected:downgrade active=2
+
+      """
+    expect active == 2 or active_image("a") == capsule.pack(1, [])
+    expect active_image("b") == capsule.pack(2, [])
+
+    // Nothing that was reported is taken back or said again. A runner that fails between saving a
+    // result and logging it leaves that line out of the log.
+    expect early_results.lines().all(line => results().contains(line))
+    if first.exit_code == 0 { expect early_results == results() }
+    for (name, number) in [("a", 1), ("a", 2), ("b", 1)] {
+      times = times_logged(since.log_lines(), name, number)
+      expect times == 1 or (times == 0 and first.exit_code != 0)
+    }
+  })
+}
+
+test "a run gets over the death of a simulator at any moment, by itself" {
+  set_time_limit(300s)
+  with_plan([device("a", 1, [send("v2.cap")])], () => {
+    since = checkpoint()
+    var run = simulate(only: [:process_crash], () => rehearse())
+    if run.exit_code == 137 { run = rehearse() }  // It was the runner that was killed.
+    expect run.exit_code == 0
+    if since.was_logged("has to roll back") {
+      expect results() == "a 1 v2.cap rolled-back active=1\n"
+      expect active_image("a") == capsule.pack(1, [])
+    } else {
+      expect results() == "a 1 v2.cap applied active=2\n" and active_image("a") == firmware(2)
+    }
+  })
+}
+
+test "two runs at once in one folder act as if one ran after the other" {
+  set_time_limit(300s)
+  with_plan([device("a", 1, [send("v2.cap")])], () => {
+    command = "run lab/plan.json out"
+    check_concurrent(command, command, busy: ["in use by another run"])
+  })
+}
+
+test "a device whose files were tampered with is given up on, and keeps its results" {
+  (file, reason) = each(
+    ("out/flash/a/bank-b", "no such file"),
+    ("out/flash/a/status.json", "its flash is at capsule 0, but it has 2 results"),
+    ("out/reported/a/1.json", "its flash is at capsule 2, but it has 0 results"),
+  )
+
+  devices = [device("a", 1, [send("v2.cap"), send("v1.cap")]), device("b", 1, [send("v2.cap")])]
+  with_plan(devices, () => {
+    expect rehearse().exit_code == 0
+    complete = results()
+    remove_file(file)
+    run = rehearse("--jobs 1")
+    expect run.exit_code == 1 and run.stderr.contains(reason)
+    expect story(run.stderr, "b") == "launch"
+    expect results()
+      == if file.contains("reported") { "b 1 v2.cap applied active=2\n" } else { complete }
+  })
+}
+
+test "a simulator that misbehaves is given up on, and its capsule has no result" {
+  (script, reason) = each(
+    (Script { steps: [:sleep(1h)] }, "didn't answer in time"),
+    (Script { steps: [:stdout("noise\n"), :sleep(1h)] }, "reply can't be read"),
+    (Script { steps: [:stdout("\"halted\"\n"), :sleep(1h)] }, "halted unasked"),
+    (Script { steps: [:stderr("oops")], code: 101 }, "exited with 101: oops"),
+    (Script { runnable: false }, "can't be run"),
+  )
+
+  with_plan([device("a", 1, [send("v2.cap")]), device("b", 1, [send("v2.cap")])], () => {
+    Exec.register_once("/proc/self/exe", script)
+    run = rehearse("--jobs 1 --timeout 10s")
+    expect run.exit_code == 1 and run.stderr.contains(reason)
+    expect results() == "b 1 v2.cap applied active=2\n"
+
+    expect rehearse().exit_code == 0
+    expect results() == "a 1 v2.cap applied active=2\nb 1 v2.cap applied active=2\n"
+  })
+}
+
+fn die_by_signal() -> u8 {
+  Signals.exit_with_signal(:term)
+  1
+}
+
+test "a simulator that dies at every launch doesn't keep a run going forever" {
+  plan = `{"devices": [{"name": "a", "capsules": []}]}`
+  files: [(Str, [u8])] = [("lab/plan.json", plan)]
+  scenarios.run(
+    main.main,
+    autostart: false,
+    files: files,
+    other_programs: _ => die_by_signal(),
+    () => {
+      run = rehearse()
+      expect run.exit_code == 1 and run.stderr.contains("its simulator keeps crashing")
+      expect story(run.stderr, "a").count("relaunch") == 100
+    },
+  )
 }
