@@ -18,16 +18,16 @@ fn is_apply_record(bytes: [u8]) -> Bool {
 }
 
 test "each apply record is written and durable before its reset is triggered" {
-  capsules = [send("v2.cap", `"mid_stage"`), send("v3.cap", `"after_erase"`), send("v4.cap")]
+  // The plan has no cuts, so every signal is a reset.
+  capsules = [send("v2.cap"), send("v1.cap"), send("v3.cap")]
   with_plan([device("a", 1, capsules)], () => {
-    expect rehearse().exit_code == 0
-    expect Exec.signal.calls.count(call => call.args.kind == :usr1) == 5
-    expect before Exec.signal(_, kind, _) {
-      if kind == :usr1 {
-        (last Disk.write_at(_, _, record) returned :done and is_apply_record(record))
-          and after Disk.write_at returned _ { Disk.publish returned :done }
-          and after Disk.publish returned _ { Disk.sync_yielding returned :done }
-      }
+    run = rehearse()
+    expect run.exit_code == 0 and story(run.stderr, "a").count("reset") == 4
+    expect Exec.signal.calls.size >= 4
+    expect before Exec.signal {
+      (last Disk.write_at(_, _, record) returned :done and is_apply_record(record))
+        and after Disk.write_at returned _ { Disk.publish returned :done }
+        and after Disk.publish returned _ { Disk.sync_yielding returned :done }
     }
   })
 }

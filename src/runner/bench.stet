@@ -75,15 +75,9 @@ fn Bench.continue_upload(edit self, key: Int) {
   @link(key).upload = upload
 }
 
-// Pulls the reset line, which is SIGUSR1. The simulator doesn't handle it, and so ends as `killed`.
-internal fn Bench.reset(edit self, key: Int) {
-  process = @processes.child(key) else return
-  @processes.set_time_limit(key, @timeout)
-  _ = Exec.signal(process, :usr1, false)  // This fails only if it has died, and `ended` follows.
-}
-
-// Kills the simulator with SIGKILL. It ends as `canceled`.
-internal fn Bench.cut_power(edit self, key: Int) { @processes.stop(key) }
+// Resets a device or cuts its power, and its simulator ends as `canceled`. Both are a SIGKILL,
+// since a child ignores any other signal that the runner's caller does.
+internal fn Bench.kill(edit self, key: Int) { @processes.stop(key) }
 
 // Asks the simulator to exit.
 internal fn Bench.power_off(edit self, key: Int) {

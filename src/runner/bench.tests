@@ -33,9 +33,9 @@ test "a large capsule follows its request, whole" {
   expect Exec.stdin_of(0) == request.line() + capsule
 }
 
-test "a power cut is a SIGKILL" {
+test "a simulator can't ignore a reset or a power cut" {
   var bench = bench_with(Script { steps: [:sleep(1h)], ignores_signals: true })
-  bench.cut_power(7)
+  bench.kill(7)
   expect bench.next() is some((7, :ended(:canceled, _)))
   expect not Exec.signals.is_empty() and Exec.signals.all(signal => signal == :kill)
 }

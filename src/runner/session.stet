@@ -16,7 +16,7 @@ import ./steps { Report }
 const max_crashes_per_capsule = 100
 
 // Why the simulator is expected to end, if it is.
-type Ending = reset | power_cut | leaving
+type Ending = restarting | leaving
 
 internal type Session {
   key: Int,
@@ -59,7 +59,7 @@ internal fn Session.handle(edit self, event: Event, edit simulators: Bench, give
     @log(:error, "gave up", [("reason", "{e}")])
     (@has_failed, @ending) = (true, :leaving)
     if event is :ended(_, _) { return true }
-    simulators.cut_power(@key)
+    simulators.kill(@key)
   }
 
   false
@@ -93,8 +93,7 @@ fn Session.advance(
       :roll_back => @request("roll back", :roll_back, edit simulators)
       :reset => {
         @log(:info, "reset")
-        simulators.reset(@key)
-        @ending = :reset
+        @restart(edit simulators)
       }
       :finish => {
         simulators.power_off(@key)
@@ -134,13 +133,17 @@ fn Session.cut_power(edit self, edit simulators: Bench) {
   cut = @armed_cut.take() else fail error.other("its simulator halted unasked")
   @log(:info, "power cut", [("at", "{cut}")])
   @fired_cuts.push(cut)
-  @ending = :power_cut
-  simulators.cut_power(@key)
+  @restart(edit simulators)
+}
+
+fn Session.restart(edit self, edit simulators: Bench) {
+  @ending = :restarting
+  simulators.kill(@key)
 }
 
 fn Session.relaunch(edit self, status: exec.ExitStatus, errors: Str, edit simulators: Bench) {
   match (@ending.take(), status) {
-    (some(:reset), :killed(_)) | (some(:power_cut), :canceled) => {}
+    (some(:restarting), :canceled) => {}
     (_, :killed(signal)) => {
       @log(:warn, "unplanned crash", [("signal", "{signal}")])
       @crashes += 1
