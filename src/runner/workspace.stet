@@ -7,12 +7,15 @@ const results_file = "results.txt"
 const flash_folder = "flash"
 const ledger_folder = "reported"
 
+// A run that was killed as it launched a simulator may hold its lock for a moment longer.
+const lock_wait = 1s
+
 internal type Workspace { folder: Path, lock: io.Lock }
 
 // Makes the folder, or checks that it holds a rehearsal of the same plan and capsules.
 internal fn Workspace.open(folder: Path, fingerprint: Str) -> Workspace {
   io.make_folders(folder)
-  lock = io.lock("{folder}/", 0s) catch io.Error { reason: :busy, .. } {
+  lock = io.lock("{folder}/", lock_wait) catch io.Error { reason: :busy, .. } {
     fail error.other("{folder} is in use by another run")
   }
 

@@ -1,0 +1,83 @@
+#!/usr/bin/env python3
+"""Rehearses 60 devices with the built program, while killing its simulators and the runner itself."""
+import json
+import os
+import random
+import signal
+import subprocess
+import time
+from pathlib import Path
+
+PROGRAM = os.environ["PROGRAM"]
+DEVICES = [f"d{n}" for n in range(60)]
+VERSIONS = range(1, 7)
+INTERRUPTED = {2: ["after_erase", "mid_rollback"], 4: ["mid_stage", {"mid_write": 99}]}
+RUNNER_KILLS = 8
+SIMULATOR_KILLS_PER_RUN = 90  # A run gives up on a capsule after 100.
+
+
+def write_inputs():
+    for version in VERSIONS:
+        Path("fw.bin").write_bytes(os.urandom(600_000))
+        pack = [PROGRAM, "pack", "fw.bin", f"v{version}.cap", "--version", str(version)]
+        subprocess.run(pack, check=True)
+    capsules = [{"file": f"v{v}.cap", "cuts": INTERRUPTED.get(v, [])} for v in VERSIONS]
+    plan = {"devices": [{"name": name, "capsules": capsules} for name in DEVICES]}
+    Path("plan.json").write_text(json.dumps(plan))
+
+
+def kill_a_simulator(runner):
+    try:
+        children = Path(f"/proc/{runner.pid}/task/{runner.pid}/children").read_text().split()
+        if children:
+            os.kill(int(random.choice(children)), signal.SIGKILL)
+    except (FileNotFoundError, ProcessLookupError):
+        pass  # It has just ended by itself.
+
+
+def rehearse(log):
+    """Kills each of the first runs once it has logged a little more, and lets the last finish."""
+    for run in range(RUNNER_KILLS + 1):
+        runner = subprocess.Popen([PROGRAM, "run", "plan.json", "out"], stderr=log)
+        kill_at = Path("log").stat().st_size + random.randrange(5_000, 30_000)
+        kills = 0
+        while runner.poll() is None:
+            time.sleep(0.02)
+            if run < RUNNER_KILLS and Path("log").stat().st_size > kill_at:
+                runner.kill()
+                runner.wait()
+            elif kills < SIMULATOR_KILLS_PER_RUN:
+                kills += 1
+                kill_a_simulator(runner)
+        assert runner.returncode in (0, -signal.SIGKILL), Path("log").read_text()[-2000:]
+    assert runner.returncode == 0
+
+
+def check():
+    lines = iter(Path("out/results.txt").read_text().splitlines())
+    for name in DEVICES:
+        active = 0
+        for version in VERSIONS:
+            line = next(lines)
+            applied = " applied " in line and version not in INTERRUPTED
+            active = version if applied else active
+            outcome = "applied" if applied else "rolled-back"
+            assert line == f"{name} {version} v{version}.cap {outcome} active={active}", line
+
+        flash = Path("out/flash") / name
+        bank = json.loads((flash / "status.json").read_text())["active_bank"]
+        image = (flash / f"bank-{bank}").read_bytes()
+        assert int.from_bytes(image[4:8], "little") == active
+        assert active == 0 or image == Path(f"v{active}.cap").read_bytes()
+    assert next(lines, None) is None
+
+    records = [json.loads(line) for line in Path("log").read_text().splitlines()]
+    logged = [(r["device"], r["capsule"]) for r in records if r["msg"] == "result"]
+    assert len(logged) == len(set(logged))
+    assert any(r["msg"] == "unplanned crash" for r in records)
+
+
+write_inputs()
+with open("log", "ab") as log_file:
+    rehearse(log_file)
+check()
