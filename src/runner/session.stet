@@ -1,9 +1,7 @@
 // Takes one device through its capsules, by reacting to its simulator's events.
 import error
 import exec
-
 import logging
-import protocol/cuts { Cut }
 import protocol/messages { Action, Request }
 import protocol/status { Status }
 import ./bench { Bench, Event }
@@ -24,9 +22,9 @@ internal type Session {
   flash: Path,
   ledger: Ledger,
   ending: Ending? = none,
-  armed_cut: Cut? = none,  // the cut that went with the latest request
-  fired_cuts: List<Cut> = [],  // those of the current capsule
-  crashes: Size = 0,  // the deaths that the plan didn't ask for, during the current capsule
+  armed_cut: Size? = none,  // the position of the cut that went with the latest request
+  cuts_passed: Size = 0,    // how far through its cuts the current capsule is
+  crashes: Size = 0,        // the deaths that the plan didn't ask for, during the current capsule
   internal readonly has_failed: Bool = false,
 }
 
@@ -108,19 +106,15 @@ fn Session.advance(
 fn Session.update(self) -> read Update { @device.capsules[@ledger.reports.size] }
 
 fn Session.request(edit self, name: LogLine, action: Action, edit simulators: Bench) {
-  var remaining = copy @update().cuts
-  for cut in @fired_cuts {
-    remaining.remove(remaining.find(cut) else panic("it was planned"))
-  }
-
-  @armed_cut = steps.cut_during(action, remaining)
+  cuts = @update().cuts
+  @armed_cut = steps.find_cut(action, cuts[@cuts_passed..]).map(at => @cuts_passed + at)
   @log(:info, name)
-  simulators.send(@key, Request { action, cut: @armed_cut })
+  simulators.send(@key, Request { action, cut: @armed_cut.map(at => cuts[at]) })
 }
 
 fn Session.report(edit self, report: Report) {
   @ledger.add(report)
-  (@fired_cuts, @crashes) = ([], 0)
+  (@cuts_passed, @crashes) = (0, 0)
   logging.log(
     :info,
     "result",
@@ -130,9 +124,9 @@ fn Session.report(edit self, report: Report) {
 }
 
 fn Session.cut_power(edit self, edit simulators: Bench) {
-  cut = @armed_cut.take() else fail error.other("its simulator halted unasked")
-  @log(:info, "power cut", [("at", "{cut}")])
-  @fired_cuts.push(cut)
+  at = @armed_cut.take() else fail error.other("its simulator halted unasked")
+  @log(:info, "power cut", [("at", "{@update().cuts[at]}")])
+  @cuts_passed = at + 1
   @restart(edit simulators)
 }
 
@@ -159,7 +153,8 @@ fn Session.relaunch(edit self, status: exec.ExitStatus, errors: Str, edit simula
 }
 
 fn Session.log_verdict(self, status: Status) {
-  if status.number <= @ledger.reports.size and @fired_cuts.is_empty() { return }
+  is_under_way = status.number > @ledger.reports.size or @cuts_passed > 0
+  if not is_under_way { return }
   verdict: LogLine = match steps.verdict(status, @ledger.reports.size) else return {
     :not_staged | :never_began => "never began"
     :must_roll_back => "has to roll back"

@@ -71,9 +71,9 @@ internal fn next_step(
   }
 }
 
-// Finds the first of a capsule's remaining cuts that comes during this action.
-internal fn cut_during(action: Action, cuts: [Cut]) -> Cut? {
-  cuts.first_where(cut => match cut {
+// Finds the position of the first of these cuts that comes during this action.
+internal fn find_cut(action: Action, cuts: [Cut]) -> Size? {
+  cuts.find_where(cut => match cut {
     :mid_stage => action is :stage(_, _)
     :before_apply | :after_erase | :mid_write(_) | :before_commit | :after_commit =>
       action is :apply

@@ -43,9 +43,9 @@ test "a device that's behind or ahead of its results has no next step" {
 
 test "each action gets its own first cut" {
   cuts: [Cut] = [:mid_stage, :before_apply, :mid_write(5), :mid_rollback]
-  expect cut_during(:stage(1, 0), cuts) == :mid_stage
-  expect cut_during(:apply, cuts) == :before_apply
-  expect cut_during(:apply, cuts[2..]) == :mid_write(5)
-  expect cut_during(:roll_back, cuts) == :mid_rollback
-  expect cut_during(:roll_back, cuts[..3]) is none
+  expect find_cut(:stage(1, 0), cuts) == 0
+  expect find_cut(:apply, cuts) == 1
+  expect find_cut(:apply, cuts[2..]) == 0
+  expect find_cut(:roll_back, cuts) == 3
+  expect find_cut(:roll_back, cuts[..3]) is none
 }
