@@ -7,6 +7,7 @@ limits src/main.stet
   may run /proc/self/exe device *
   only src/runner/inputs may use system.any_path
   only src/runner/bench may use programs
+  only src/main, src/device/flash, src/runner/ledger, src/runner/workspace may use files except files.read
 
 // The layers. Each can import only std and the other folders listed here, and never in a cycle.
 folder src/capsule restricted

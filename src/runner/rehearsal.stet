@@ -8,6 +8,9 @@ import ./ledger { Ledger }
 import ./session { Session }
 import ./workspace { Workspace }
 
+// So the claims on `advance` cover every result.
+claim never uses Ledger.add except [Session.advance]
+
 pub type Jobs = Int where it >= 1
 
 pub type Rehearsal { inputs: Inputs, workspace: Workspace, sessions: List<Session> }

@@ -71,6 +71,13 @@ fn Session.advance(
   edit simulators: Bench,
   given: Inputs,
 ) {
+  // Each result goes in its own capsule's place in the ledger, just as the device recorded it.
+  claim before Ledger.add(results, report) {
+    results.reports.size + 1 == status.number
+      and status.phase == :finished(report.outcome)
+      and report.version == status.active.version
+  }
+
   loop {
     reported = @ledger.reports.size
     step = steps.next_step(status, reported, @device.capsules.size, has_just_booted)
