@@ -17,3 +17,22 @@
 4. A device never goes to a lower version unless the plan allows a downgrade for that device.
 5. A capsule's apply record is on the flash before the reset that's meant to apply it.
 6. A capsule is reported as applied only if the device is running it, whole.
+
+## Other rules
+- A capsule with the same version as the active one is applied. "Lower" is judged against the image
+  that's active when the capsule's turn comes.
+- A rejected capsule is never staged, so none of its cuts happen.
+- A capsule that's damaged is rejected for that, even if it also looks like a downgrade.
+- A capsule file that can't be read is a mistake in the plan, and stops the run before it starts.
+- A device's name is ASCII letters, digits, `.`, `_` and `-`, starts with a letter or a digit, and
+  is unique in its plan. A plan with an unknown field is refused.
+- A new device runs an empty payload at the plan's `version`.
+- A simulator that's killed from outside, or dies with its runner, has had a power cut like any
+  other. So an apply that the plan didn't cut can be rolled back, and a cut that was still to come
+  may then not happen. After a restart of the runner, a cut that can repeat may happen again.
+- A run gives up on a device whose simulator fails, times out, or crashes more than 100 times
+  unasked during one capsule. Its remaining capsules get no line until a later run finishes them.
+- results.txt is written whole, at the end of a run, from the files in reported/. The log has a
+  result at most once: a runner that dies between saving one and logging it leaves it out.
+- A second run in a folder that's in use is refused. So is a first run in a folder that already has
+  a results.txt, flash or reported.
