@@ -80,11 +80,12 @@ simulator, and runner/ the plan runner.
 - Staging, applying and rolling back never erase or write the active bank. An apply records that it
   has begun before it touches the spare bank. Only the record that says `applied` changes the active
   image, and only to the staged capsule, once that has been read back intact from its bank.
-- Given a record of an unfinished apply, the runner's next step is a rollback, which records
-  `rolled-back` and keeps the previous image. Its next step is a reset only if the record shows a
-  staged or newly applied capsule.
-- Each result is filed under its own capsule's number, as the device recorded it, and the next step
-  is to stage another capsule only once that's done.
+- If the record shows that the current capsule's apply is unfinished, the runner's next step is a
+  rollback, which records `rolled-back` and keeps the previous image. Its next step is a reset only
+  if the record shows a staged or applied capsule.
+- Each result joins its device's list in its own capsule's place, as the device recorded it, and the
+  next step is to stage another capsule only once that's done. Saving that list and reading it back
+  is only tested.
 
 ## What's only tested or checked
 
