@@ -32,6 +32,9 @@
   may then not happen. After a restart of the runner, a cut that can repeat may happen again.
 - A run gives up on a device whose simulator fails, times out, or crashes more than 100 times
   unasked during one capsule. Its remaining capsules get no line until a later run finishes them.
+- A run gives up on a device whose status record its plan and results couldn't have led to, and
+  sends it nothing. A saved result that the plan couldn't have led to stops the run before it starts.
+  Files that this plan could have left are believed, even if they came from another rehearsal.
 - results.txt is written whole, at the end of a run, from the files in reported/. The log has a
   result at most once: a runner that dies between saving one and logging it leaves it out.
 - A second run in a folder that's in use is refused. So is a first run in a folder that already has

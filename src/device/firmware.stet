@@ -21,8 +21,7 @@ internal fn boot(flash: Flash, factory: Factory) -> Status {
 }
 
 fn provision(flash: Flash, factory: Factory) -> Status {
-  bytes = capsule.pack(factory.version, []) else panic("an empty payload fits")
-  image = capsule.parse(bytes) catch _ { panic("what's packed parses") }
+  (image, bytes) = factory.image()
   status = Status.from_factory(image, factory.allows_downgrade)
   flash.erase(:bank(status.active_bank))
   flash.write(:bank(status.active_bank), bytes)

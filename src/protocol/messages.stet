@@ -5,12 +5,21 @@
 // a request, so that the device gets no chance to tidy up.
 pub module
 
+import capsule { Header }
 import json { Json }
 import ./cuts { Cut }
 import ./status { Status }
 
 // What a new device is made with. A simulator gets this on its command line.
 pub data Factory { version: u32, allows_downgrade: Bool }
+
+// The capsule that a new device runs, which has an empty payload.
+pub fn Factory.image(self) -> (Header, List<u8>) {
+  claim result.0.version == @version
+
+  bytes = capsule.pack(@version, []) else panic("an empty payload fits")
+  (capsule.parse(bytes) catch _ { panic("what's packed parses") }, bytes)
+}
 
 // `cut` tells the simulator to halt at that point of the action, so that it can be killed there.
 pub data Request is Json { action: Action, cut: Cut? = none }

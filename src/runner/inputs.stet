@@ -1,35 +1,53 @@
 // A plan and its capsules. They're read once, before any device starts, so a missing file stops
 // nothing halfway, and a file that's rebuilt during a run doesn't change the run.
+import capsule { Defect, Header }
 import codec
 import io
 import sha256 { Sha256 }
 import system
 import ./plan { Plan, Update }
 
+internal type Content = intact(Header) | damaged(Defect)
+
+// A capsule file, and what a device will find in it.
+internal type Capsule {
+  internal readonly bytes: Frozen<List<u8>>,
+  internal readonly content: Content,
+}
+  claim match @content {
+    :intact(image) => capsule.is_intact(@bytes.value) and capsule.has_header(@bytes.value, image)
+    :damaged(_) => not capsule.is_intact(@bytes.value)
+  }
+
+internal fn Capsule.new(take bytes: List<u8>) -> Capsule {
+  content: Content = (:intact(capsule.parse(bytes))) catch defect { :damaged(defect) }
+  Capsule { bytes: Frozen.of(bytes), content }
+}
+
 internal type Inputs {
   internal readonly plan: Plan,
   internal readonly fingerprint: Text,  // a hash of the plan and all of its capsules
-  capsules: Map<Text, Frozen<List<u8>>>,
+  capsules: Map<Text, Capsule>,
 }
 
 internal fn Inputs.load(plan_path: Path, plan_folder: Path) -> Inputs {
   plan_bytes = io.read(plan_path)
   parsed = plan.parse(plan_bytes)
-  var hash = Sha256.new(), capsules = Map<Text, Frozen<List<u8>>>()
+  var hash = Sha256.new(), capsules = Map<Text, Capsule>()
   hash.add(sha256.sha256(plan_bytes))
   for device in parsed.devices {
     for update in device.capsules {
       if capsules.has(update.file) { continue }
       bytes = io.read(capsule_path(plan_folder, update.file))
       hash.add(sha256.sha256(bytes))
-      capsules[update.file] = Frozen.of(bytes)
+      capsules[update.file] = Capsule.new(bytes)
     }
   }
 
   Inputs { plan: parsed, fingerprint: codec.hex(hash.digest()), capsules }
 }
 
-internal fn Inputs.capsule(self, update: Update) -> Frozen<List<u8>> {
+internal fn Inputs.capsule(self, update: Update) -> Capsule {
   @capsules.get(update.file) else panic("every capsule of the plan was loaded")
 }
 

@@ -14,7 +14,7 @@ test "a capsule is found from the plan's folder, or by its absolute path" {
   expect load() fails io.Error { reason: :missing, .. }
 
   Fs.files[place] = [1, 2]
-  expect load().capsule(Update { file }).value == [1, 2]
+  expect load().capsule(Update { file }).bytes.value == [1, 2]
 }
 
 test "the fingerprint changes with the plan or a capsule" {

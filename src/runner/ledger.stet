@@ -4,40 +4,46 @@ import error
 import io
 import json
 import protocol/status { Outcome }
-import ./plan { Device }
+import ./history { History }
 import ./steps { Report }
 
-internal type Ledger { folder: Path, internal readonly reports: List<Report> }
-  claim every method { @reports.starts_with(old @reports) }
+internal type Ledger { folder: Path, internal readonly history: History }
+  claim every method { @history.reports.starts_with(old @history.reports) }
 
-internal fn Ledger.open(folder: Path) -> Ledger {
+// Adds the results that are in the folder to a history that has none.
+internal fn Ledger.open(folder: Path, take so_far: History) -> Ledger {
   io.make_folders(folder)
 
   // A run that was killed during a save may have left a result that isn't durable yet.
   io.sync(folder)
 
-  var reports = List<Report>()
-  while load(path_of(folder, reports.size + 1)) is some(report) { reports.push(report) }
-  Ledger { folder, reports }
+  loop {
+    path = path_of(folder, so_far.reports.size + 1)
+    report = load(path) else return Ledger { folder, history: so_far }
+    if not so_far.allows(report) { fail error.other("{path} doesn't agree with the plan") }
+    so_far.add(report)
+  }
 }
 
 // Reports the result of the next capsule.
 internal fn Ledger.add(edit self, report: Report) {
+  proved require @history.allows(report)
   claim if succeeds {
-    @reports == old @reports + [report] and io.save_new returned _
+    @history.reports == old @history.reports + [report] and io.save_new returned _
   }
 
-  claim if fails { @reports == old @reports }
+  claim if fails { @history == old @history }
 
-  io.save_new(path_of(@folder, @reports.size + 1), json.encode(report) + "\n")
-  @reports.push(report)
+  io.save_new(path_of(@folder, @history.reports.size + 1), json.encode(report) + "\n")
+  @history.add(report)
 }
 
 // The device's lines of the results file.
-internal fn Ledger.lines(self, device: Device) -> Text {
+internal fn Ledger.lines(self) -> Text {
+  device = @history.device
   var lines = ""
-  for index, update in device.capsules {
-    report = @reports.get(index) else break
+  for index, report in @history.reports {
+    update = device.capsules[index]
     outcome = outcome_text(report.outcome)
     lines.add("{device.name} {index + 1} {update.file} {outcome} active={report.version}\n")
   }

@@ -1,37 +1,49 @@
+import capsule
 import system { FakeDisk }
-import ./plan { Update }
+import ./inputs { Capsule }
+import ./plan { Device, Update }
 
 with Fs, Disk, FileInfo, FileControl = FakeDisk.new()
 
 const applied = Report { outcome: :applied, version: 2 }
 const refused = Report { outcome: :rejected(:malformed(:bad_length)), version: 2 }
 
+// The ledger of a device whose second capsule is cut short.
+fn open() -> Ledger {
+  sound = capsule.pack(2, "fw") else panic("it's small")
+  device = Device { name: "a", capsules: ["x.cap", "y.cap", "z.cap"].map(file => Update { file }) }
+  capsules = [sound, copy sound[..17], sound].map(bytes => Capsule.new(bytes))
+  Ledger.open("a", History.new(device, capsules))
+}
+
 test "results outlast a power failure, and each is one line" {
-  var ledger = Ledger.open("a")
+  var ledger = open()
   ledger.add(applied)
   ledger.add(refused)
   Disk.restart(each(0..4))
 
-  capsules = ["x.cap", "y.cap", "z.cap"].map(file => Update { file })
-  expect Ledger.open("a").lines(Device { name: "a", capsules })
-    == "a 1 x.cap applied active=2\na 2 y.cap rejected:bad-length active=2\n"
+  expect open().lines() == "a 1 x.cap applied active=2\na 2 y.cap rejected:bad-length active=2\n"
 }
 
 test "a result can't be reported a second time" {
-  var first = Ledger.open("a"), second = Ledger.open("a")
+  var first = open(), second = open()
   first.add(applied)
-  expect second.add(refused) fails io.Error { reason: :exists, .. }
-  expect Ledger.open("a").reports == [applied]
+  expect second.add(Report { outcome: :rolled_back, version: 0 }) fails io.Error {
+    reason: :exists,
+    ..,
+  }
+
+  expect open().history.reports == [applied]
 }
 
 test "a result that can't be saved isn't counted" {
-  var ledger = Ledger.open("a")
+  var ledger = open()
   Fs.free_bytes = 0
   expect ledger.add(applied) fails io.Error { reason: :full, .. }
-  expect ledger.reports.is_empty() and Ledger.open("a").reports.is_empty()
+  expect ledger.history.reports.is_empty() and open().history.reports.is_empty()
 }
 
 test "a damaged result isn't taken for a missing one" {
   Fs.files["a/1.json"] = []
-  expect Ledger.open("a") fails e and "{e}".contains("is damaged")
+  expect open() fails e and "{e}".contains("is damaged")
 }

@@ -3,6 +3,7 @@ pub module
 
 import error
 import ./bench { Bench }
+import ./history { History }
 import ./inputs { Inputs }
 import ./ledger { Ledger }
 import ./session { Session }
@@ -13,7 +14,7 @@ claim never uses Ledger.add except [Session.advance]
 
 pub type Jobs = Int where it >= 1
 
-pub type Rehearsal { inputs: Inputs, workspace: Workspace, sessions: List<Session> }
+pub type Rehearsal { workspace: Workspace, sessions: List<Session> }
 
 // Reads the plan, its capsules, and whatever an earlier run left in `folder`. No device starts yet.
 pub fn Rehearsal.open(plan: Path, plan_folder: Path, folder: Path) -> Rehearsal {
@@ -21,11 +22,12 @@ pub fn Rehearsal.open(plan: Path, plan_folder: Path, folder: Path) -> Rehearsal 
   place = Workspace.open(folder, given.fingerprint)
   var sessions = List<Session>()
   for key, device in given.plan.devices {
-    results = Ledger.open(place.ledger_path(device.name))
-    sessions.push(Session.new(key, device, place.flash_path(device.name), results))
+    planned = History.new(device, device.capsules.map(update => given.capsule(update)))
+    results = Ledger.open(place.ledger_path(device.name), planned)
+    sessions.push(Session.new(key, place.flash_path(device.name), results))
   }
 
-  Rehearsal { inputs: given, workspace: place, sessions }
+  Rehearsal { workspace: place, sessions }
 }
 
 // Runs at most `jobs` devices at a time, and writes the results file. A device that fails doesn't
@@ -34,7 +36,7 @@ pub fn Rehearsal.run(edit self, jobs: Jobs, timeout: Duration) {
   var simulators = Bench.new(timeout), started = min(jobs, @sessions.size)
   for key in 0..started { @sessions[key].start(edit simulators) }
   while simulators.next() is some((key, event)) {
-    is_done = @sessions[key].handle(event, edit simulators, @inputs)
+    is_done = @sessions[key].handle(event, edit simulators)
     if is_done and started < @sessions.size {
       @sessions[started].start(edit simulators)
       started += 1

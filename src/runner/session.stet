@@ -5,7 +5,6 @@ import logging
 import protocol/messages { Action, Request }
 import protocol/status { Status }
 import ./bench { Bench, Event }
-import ./inputs { Inputs }
 import ./ledger { Ledger }
 import ./plan { Device, Update }
 import ./steps { Report }
@@ -18,7 +17,6 @@ type Ending = restarting | leaving
 
 internal type Session {
   key: Int,
-  device: Device,
   flash: Path,
   ledger: Ledger,
   ending: Ending? = none,
@@ -28,27 +26,24 @@ internal type Session {
   internal readonly has_failed: Bool = false,
 }
 
-internal fn Session.new(key: Int, device: Device, flash: Path, take results: Ledger) -> Session {
-  Session { key, device, flash, ledger: results }
+internal fn Session.new(key: Int, flash: Path, take results: Ledger) -> Session {
+  Session { key, flash, ledger: results }
 }
 
-internal fn Session.result_lines(self) -> Text { @ledger.lines(@device) }
+internal fn Session.result_lines(self) -> Text { @ledger.lines() }
 
 internal fn Session.start(edit self, edit simulators: Bench) {
   @log(:info, "launch")
-  simulators.launch(@key, @flash, @device.factory())
+  simulators.launch(@key, @flash, @device().factory())
 }
 
 // Returns true when the device is done with, and has no process left.
-internal fn Session.handle(edit self, event: Event, edit simulators: Bench, given: Inputs) -> Bool {
+internal fn Session.handle(edit self, event: Event, edit simulators: Bench) -> Bool {
   if @ending == :leaving { return event is :ended(_, _) }
   {
     match event {
-      :replied(:booted(status)) => {
-        @log_verdict(status)
-        @advance(status, true, edit simulators, given)
-      }
-      :replied(:done(status)) => @advance(status, false, edit simulators, given)
+      :replied(:booted(status)) => @advance(status, true, edit simulators)
+      :replied(:done(status)) => @advance(status, false, edit simulators)
       :replied(:halted) => @cut_power(edit simulators)
       :garbled => fail error.other("its simulator's reply can't be read")
       :ended(status, errors) => @relaunch(status, errors, edit simulators)
@@ -64,33 +59,42 @@ internal fn Session.handle(edit self, event: Event, edit simulators: Bench, give
 }
 
 // Reports what the status record has settled, and sends the device its next request.
-fn Session.advance(
-  edit self,
-  status: Status,
-  has_just_booted: Bool,
-  edit simulators: Bench,
-  given: Inputs,
-) {
+fn Session.advance(edit self, status: Status, has_just_booted: Bool, edit simulators: Bench) {
   // Each result goes in its own capsule's place in the ledger, just as the device recorded it.
   claim before Ledger.add(results, report) {
-    results.reports.size + 1 == status.number
+    results.history.reports.size + 1 == status.number
       and status.phase == :finished(report.outcome)
       and report.version == status.active.version
   }
 
+  // A capsule is reported as applied only by a device that has just booted from its image.
+  claim before Ledger.add(results, report) {
+    if report.outcome == :applied { has_just_booted and results.history.is_next(status.active) }
+  }
+
+  // A device gets no request unless its record has the plan's rule about downgrades.
+  claim before Bench.send(_, _, _) {
+    status.allows_downgrade == old @ledger.history.device.allow_downgrade
+  }
+
   loop {
-    reported = @ledger.reports.size
-    step = steps.next_step(status, reported, @device.capsules.size, has_just_booted)
+    reported = @reported()
+    step = steps.next_step(status, reported, @device().capsules.size, has_just_booted)
       else fail error.other(
         "its flash is at capsule {status.number}, but it has {reported} results"
       )
+    if not @ledger.history.agrees_with(status) {
+      fail error.other("its flash doesn't agree with the plan and its results")
+    }
+
+    if has_just_booted { @log_verdict(status) }
     match step {
       :report(report) => {
         @report(report)
         continue
       }
       :stage => {
-        bytes = given.capsule(@update())
+        bytes = @ledger.history.capsules[reported].bytes
         @request("stage", :stage(reported + 1, bytes.size), edit simulators)
         simulators.upload(@key, bytes)
       }
@@ -110,7 +114,11 @@ fn Session.advance(
   }
 }
 
-fn Session.update(self) -> read Update { @device.capsules[@ledger.reports.size] }
+fn Session.device(self) -> read Device { @ledger.history.device }
+
+fn Session.reported(self) -> Size { @ledger.history.reports.size }
+
+fn Session.update(self) -> read Update { @device().capsules[@reported()] }
 
 fn Session.request(edit self, name: LogLine, action: Action, edit simulators: Bench) {
   cuts = @update().cuts
@@ -120,13 +128,15 @@ fn Session.request(edit self, name: LogLine, action: Action, edit simulators: Be
 }
 
 fn Session.report(edit self, report: Report) {
+  proved require @ledger.history.allows(report)
+
   @ledger.add(report)
   (@cuts_passed, @crashes) = (0, 0)
   logging.log(
     :info,
     "result",
-    [("device", "{@device.name}"), ("outcome", "{ledger.outcome_text(report.outcome)}")],
-    [("capsule", @ledger.reports.size), ("active", report.version)],
+    [("device", "{@device().name}"), ("outcome", "{ledger.outcome_text(report.outcome)}")],
+    [("capsule", @reported()), ("active", report.version)],
   )
 }
 
@@ -156,13 +166,13 @@ fn Session.relaunch(edit self, status: exec.ExitStatus, errors: Str, edit simula
   }
 
   @log(:info, "relaunch")
-  simulators.launch(@key, @flash, @device.factory())
+  simulators.launch(@key, @flash, @device().factory())
 }
 
 fn Session.log_verdict(self, status: Status) {
-  is_under_way = status.number > @ledger.reports.size or @cuts_passed > 0
+  is_under_way = status.number > @reported() or @cuts_passed > 0
   if not is_under_way { return }
-  verdict: LogLine = match steps.verdict(status, @ledger.reports.size) else return {
+  verdict: LogLine = match steps.verdict(status, @reported()) else return {
     :not_staged | :never_began => "never began"
     :must_roll_back => "has to roll back"
     :completed(_) => "completed"
@@ -173,9 +183,7 @@ fn Session.log_verdict(self, status: Status) {
 
 fn Session.log(self, level: logging.Level, message: LogLine, fields: [(LogLine, LogLine)] = []) {
   var numbers = List<(LogLine, Int)>()
-  if @ledger.reports.size < @device.capsules.size {
-    numbers.push(("capsule", @ledger.reports.size + 1))
-  }
+  if @reported() < @device().capsules.size { numbers.push(("capsule", @reported() + 1)) }
 
-  logging.log(level, message, [("device", "{@device.name}")] + fields, numbers)
+  logging.log(level, message, [("device", "{@device().name}")] + fields, numbers)
 }

@@ -1,0 +1,86 @@
+// Runs that find, in their folder, a device's files from a rehearsal of some other plan.
+import server/scenarios { read_file_bytes, remove_file, run_command, write_file }
+import ./lab { device, rehearse, results, send, story, with_plan }
+
+with scenarios
+
+const flash_files: [Str] = [
+  "flash/a/status.json", "flash/a/bank-a", "flash/a/bank-b", "flash/a/staging",
+]
+
+// Rehearses a plan with just this device, in the folder "other".
+fn rehearse_other(other: Str) {
+  write_file("lab/other.json", `{"devices": [` + other + "]}")
+  expect run_command("run lab/other.json other").exit_code == 0
+}
+
+// Leaves the folder "out" as a run does that's killed before its first result.
+fn start_run() {
+  expect rehearse().exit_code == 0
+  for file in flash_files + ["reported/a/1.json", "results.txt"] {
+    if read_file_bytes("out/{file}") is not none { remove_file("out/{file}") }
+  }
+}
+
+fn copy_from_other(files: [Str]) {
+  for file in files {
+    if read_file_bytes("other/{file}") is some(bytes) { write_file("out/{file}", bytes) }
+  }
+}
+
+test "a flash that this plan couldn't have left gives no result, and isn't touched" {
+  (planned, other) = each(
+    // It applied another capsule.
+    (device("a", 1, [send("v3.cap")]), device("a", 1, [send("v2.cap")])),
+    // It allows downgrades, and has yet to make one or has made it.
+    (device("a", 3, [send("v1.cap")]), device("a", 3, [], allow_downgrade: true)),
+    (device("a", 3, [send("v1.cap")]), device("a", 3, [send("v1.cap")], allow_downgrade: true)),
+    // It doesn't allow them, and the plan does.
+    (device("a", 3, [send("v1.cap")], allow_downgrade: true), device("a", 3, [])),
+    // It started at a lower version, so the plan's downgrade is none to it.
+    (device("a", 3, [send("v2.cap")]), device("a", 1, [])),
+    (device("a", 3, [send("v2.cap")]), device("a", 1, [send("v2.cap")])),
+    // It applied the capsule that this plan interrupts.
+    (device("a", 1, [send("v2.cap", `"after_erase"`)]), device("a", 1, [send("v2.cap")])),
+    // It applied or rolled back a capsule, where this plan's is damaged.
+    (device("a", 1, [send("flipped.cap")]), device("a", 1, [send("v2.cap")])),
+    (device("a", 1, [send("short.cap")]), device("a", 1, [send("v2.cap", `"after_erase"`)])),
+    // It rejected a capsule, where this plan's is sound or has another defect.
+    (device("a", 2, [send("v3.cap")]), device("a", 2, [send("v1.cap")])),
+    (device("a", 1, [send("flipped.cap")]), device("a", 1, [send("short.cap")])),
+  )
+
+  with_plan([planned, device("b", 1, [send("v2.cap")])], () => {
+    rehearse_other(other)
+    start_run()
+    copy_from_other(flash_files)
+
+    run = rehearse()
+    expect run.exit_code == 1 and run.stderr.contains("its flash doesn't agree with the plan")
+    expect story(run.stderr, "a") == "launch, gave up"
+    expect results() == "b 1 v2.cap applied active=2\n"
+    expect flash_files.all(file => {
+      read_file_bytes("out/{file}") == read_file_bytes("other/{file}")
+    })
+  })
+}
+
+test "a result that this plan couldn't have had stops the run before it starts" {
+  (planned, other) = each(
+    (device("a", 1, [send("v3.cap")]), device("a", 1, [send("v2.cap")])),
+    (device("a", 3, [send("v1.cap")]), device("a", 3, [send("v1.cap")], allow_downgrade: true)),
+    (device("a", 1, [send("v2.cap", `"after_erase"`)]), device("a", 1, [send("v2.cap")])),
+    (device("a", 1, [send("flipped.cap")]), device("a", 1, [send("v2.cap")])),
+    (device("a", 1, []), device("a", 1, [send("v2.cap")])),
+  )
+
+  with_plan([planned], () => {
+    rehearse_other(other)
+    start_run()
+    copy_from_other(flash_files + ["reported/a/1.json"])
+
+    run = rehearse()
+    expect run.exit_code == 2 and run.stderr.contains(`1.json" doesn't agree with the plan`)
+    expect results() == "no results file"
+  })
+}

@@ -1,0 +1,127 @@
+// One device's part of the plan, and its results so far.
+//
+// A run believes what's in its folder only if this plan could have left it there. Otherwise a file
+// from another rehearsal could pass for a result of this one.
+import capsule { Header }
+import protocol/status { Outcome, Status }
+import ./inputs { Capsule }
+import ./plan { Device }
+import ./steps { Report }
+
+internal type History {
+  internal readonly device: Device,
+  internal readonly capsules: List<Capsule>,  // the file of each of the device's updates
+  internal readonly reports: List<Report>,
+  internal readonly running: Header,  // the image that those results leave active
+}
+  claim @reports.size <= @capsules.size == @device.capsules.size
+  claim @running.version == version_before(@device, @reports, @reports.size)
+  claim every method { @reports.starts_with(old @reports) }
+  claim every method { @device == old @device and @capsules == old @capsules }
+
+  // The version never falls unless the plan allows it.
+  claim every index, report in @reports {
+    @device.allow_downgrade or report.version >= version_before(@device, @reports, index)
+  }
+
+  // Only an intact capsule is applied, and none that the plan interrupts. Nothing else changes the
+  // version.
+  claim every index, report in @reports {
+    if report.outcome == :applied {
+      @capsules[index].content is :intact(image)
+        and report.version == image.version
+        and not @device.capsules[index].cuts.any(cut => cut.interrupts_apply())
+    } else {
+      report.version == version_before(@device, @reports, index)
+    }
+  }
+
+  // A capsule is rejected exactly when it's damaged or a forbidden downgrade.
+  claim every index, report in @reports {
+    match @capsules[index].content {
+      :damaged(defect) => report.outcome == :rejected(:malformed(defect))
+      :intact(image) => if @device.allow_downgrade
+          or image.version >= version_before(@device, @reports, index) {
+        report.outcome is :applied | :rolled_back
+      } else {
+        report.outcome == :rejected(:downgrade)
+      }
+    }
+  }
+
+// The version that a device runs when its capsule at `index` has its turn.
+spec fn version_before(device: Device, reports: [Report], index: Int) -> Int {
+  if 1 <= index <= reports.size { reports[index - 1].version } else { device.version }
+}
+
+internal fn History.new(device: Device, take capsules: List<Capsule>) -> History {
+  require capsules.size == device.capsules.size
+
+  History { device, capsules, reports: [], running: device.factory().image().0 }
+}
+
+// Whether the plan could lead to this result for the next capsule.
+internal fn History.allows(self, report: Report) -> Bool {
+  @image_after(report.outcome) is some(image) and image.version == report.version
+}
+
+internal fn History.add(edit self, report: Report) {
+  require @allows(report)
+  claim @reports == old @reports + [report]
+
+  @running = @image_after(report.outcome) else panic("the result is allowed")
+  @reports.push(report)
+}
+
+// Whether the plan and these results could have left a device with this status record.
+internal fn History.agrees_with(self, status: Status) -> Bool {
+  claim if result { status.allows_downgrade == @device.allow_downgrade }
+
+  // The device has taken on no image but the plan's.
+  claim if result {
+    if status.number > @reports.size and status.phase == :finished(:applied) {
+      @is_next(status.active)
+    } else {
+      status.active == @running
+    }
+  }
+
+  claim if result and status.phase is :staged(image) | :applying(image) { @is_next(image) }
+
+  if status.allows_downgrade != @device.allow_downgrade { return false }
+  if status.number == @reports.size { return status.is_idle() and status.active == @running }
+  if status.number - 1 != @reports.size { return false }
+  match status.phase {
+    :factory => false
+    :staged(image) | :applying(image) => status.active == @running and @image_to_stage() == image
+    :finished(outcome) => @image_after(outcome) == status.active
+  }
+}
+
+// Whether the next capsule's file is intact, and has this header.
+internal spec fn History.is_next(self, image: Header) -> Bool {
+  @capsules.get(@reports.size) is some(next)
+    and capsule.is_intact(next.bytes.value)
+    and capsule.has_header(next.bytes.value, image)
+}
+
+// Returns none if there's no next capsule, or if it has to be rejected.
+fn History.image_to_stage(self) -> Header? {
+  :intact(image) = (try @capsules.get(@reports.size)).content else return none
+  if image.version < @running.version and not @device.allow_downgrade { return none }
+  image
+}
+
+// The image that's active if the next capsule has this outcome. Returns none if it can't have it.
+fn History.image_after(self, outcome: Outcome) -> Header? {
+  content = (try @capsules.get(@reports.size)).content
+  is_possible = match outcome {
+    :applied => not @device.capsules[@reports.size].cuts.any(cut => cut.interrupts_apply())
+    :rolled_back => @image_to_stage() is not none  // A kill from outside can interrupt any apply.
+    :rejected(:downgrade) => content is :intact(_) and @image_to_stage() is none
+    :rejected(:malformed(defect)) => content == :damaged(defect)
+  }
+
+  if not is_possible { return none }
+  if outcome == :applied { @image_to_stage() } else { @running }
+}
