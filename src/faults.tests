@@ -4,9 +4,9 @@ import exec { Script }
 import json
 import protocol/status { Status }
 import server/scenarios {
-  check_concurrent, checkpoint, power_loss, read_file, read_file_bytes, remove_file, write_file,
+  check_concurrent, checkpoint, power_loss, read_file, remove_file, write_file,
 }
-import ./lab { device, firmware, rehearse, results, send, story, with_plan }
+import ./lab { active_image, device, firmware, rehearse, results, send, story, with_plan }
 import ./main
 
 with scenarios
@@ -30,12 +30,6 @@ test "each apply record is written and durable before its reset is triggered" {
         and after Disk.publish returned _ { Disk.sync_yielding returned :done }
     }
   })
-}
-
-// The bytes of the bank that the device's status record calls active.
-fn active_image(name: Str) -> List<u8>? {
-  status = json.decode<Status>(try read_file("out/flash/{name}/status.json"))
-  read_file_bytes("out/flash/{name}/bank-{status.active_bank.name}")
 }
 
 fn times_logged(log: [Text], name: Str, number: Int) -> Int {

@@ -1,7 +1,8 @@
 // Helpers for the tests that run whole rehearsals, with the real main as runner and as simulator.
 import capsule
 import json
-import server/scenarios { CommandResult, read_file, run_command, write_file }
+import protocol/status { Status }
+import server/scenarios { CommandResult, read_file, read_file_bytes, run_command, write_file }
 import ./main
 
 pub fn firmware(version: u32) -> List<u8> {
@@ -35,6 +36,12 @@ pub fn rehearse(options: Str = "") -> CommandResult {
 }
 
 pub fn results() -> Text { read_file("out/results.txt") else "no results file" }
+
+// The bytes of the bank that the device's status record calls active.
+pub fn active_image(name: Str) -> List<u8>? {
+  status = json.decode<Status>(try read_file("out/flash/{name}/status.json"))
+  read_file_bytes("out/flash/{name}/bank-{status.active_bank.name}")
+}
 
 // The messages that a run logged about one device, each with its verdict or its cut.
 pub fn story(log: Str, name: Str) -> Text {

@@ -1,69 +1,166 @@
 // Compares whole rehearsals of generated plans with a model that's written from SPEC.md.
-import server/scenarios
-import ./lab { device, rehearse, results, send, story, with_plan }
+import capsule
+import server/scenarios { write_file }
+import ./lab { active_image, device, rehearse, results, send, story, with_plan }
 
 with scenarios
 
-table File | file: Str     | version: Int | defect: Str? {
-  v1       | "v1.cap"      | 1            | none
-  v2       | "v2.cap"      | 2            | none
-  v3       | "v3.cap"      | 3            | none
-  short    | "short.cap"   | 9            | "bad-length"
-  flipped  | "flipped.cap" | 9            | "bad-checksum"
+// A few versions, so that they often tie, from both ends of the range and either side of 2^31.
+table Version | number: u32 {
+  lowest      | 0
+  one         | 1
+  two         | 2
+  middle      | 0x8000_0000
+  highest     | 0xffff_ffff
 }
 
-table Trouble | cuts: Str                                  | count: Int | interrupts: Bool {
-  calm        | ""                                         | 0          | false
-  early       | `"mid_stage", "mid_stage", "before_apply"` | 3          | false
-  late        | `"before_apply", "after_commit"`           | 2          | false
-  erased      | `"after_erase"`                            | 1          | true
-  torn        | `"mid_stage", {"mid_write": 70}`           | 2          | true
-  relentless  | `"before_commit", "mid_rollback", "mid_rollback"` | 3   | true
+table Damage | defect: Str {
+  empty      | "short-header"
+  stub       | "short-header"
+  magic      | "bad-magic"
+  torn       | "bad-length"
+  padded     | "bad-length"
+  version    | "bad-checksum"
+  payload    | "bad-checksum"
 }
 
-type Sends = List<(File, Trouble)> where it.size <= 4
-data Board { allow_downgrade: Bool, sends: Sends }
+type Times = Int where 0 <= it <= 2
+type Percent = Int where 0 <= it <= 100
+type Point = after_erase | mid_write(Percent) | before_commit
+type Ending = calm | late | interrupted(Point, rollbacks: Times)
+
+// Any list of cuts that can all happen, with each at most twice.
+data Trouble { stagings: Times = 0, resets: Times = 0, ending: Ending = :calm }
+
+data Send { version: Version, damage: Damage? = none, trouble: Trouble = Trouble {} }
+type Sends = List<Send> where it.size <= 4
+data Board { version: Version, allow_downgrade: Bool, sends: Sends }
 type Boards = List<Board> where it.size <= 3
 
-// Returns a device's result lines, and the number of times that its power should be cut.
-fn model(name: Str, board: Board) -> (Text, Int) {
-  var lines = "", active = 2, cuts = 0
-  for index, (file, trouble) in board.sends {
-    outcome = if file.defect is some(defect) {
-      "rejected:{defect}"
-    } else if file.version < active and not board.allow_downgrade {
-      "rejected:downgrade"
-    } else {
-      cuts += trouble.count
-      if not trouble.interrupts { active = file.version }
-      if trouble.interrupts { "rolled-back" } else { "applied" }
-    }
-
-    lines.add("{name} {index + 1} {file.file} {outcome} active={active}\n")
+// Each capsule has its own payload, so one can't pass for another of the same version.
+fn capsule_bytes(file: Str, sent: Send) -> List<u8> {
+  var bytes = capsule.pack(sent.version.number, "firmware in {file}") else panic("it's small")
+  match sent.damage else return bytes {
+    :empty => bytes.clear()
+    :stub => bytes.truncate(15)
+    :magic => bytes[0] ^= 1
+    :torn => bytes.truncate(16)
+    :padded => bytes.push(0)
+    :version => bytes[4] ^= 1
+    :payload => bytes[16] ^= 1
   }
 
-  (lines, cuts)
+  bytes
+}
+
+// Each cut as the plan has it, and as the log does.
+fn cuts_of(trouble: Trouble) -> List<(Text, Text)> {
+  var cuts = List.filled(trouble.stagings, plain_cut("mid_stage"))
+  cuts.grow_by(trouble.resets, plain_cut("before_apply"))
+  match trouble.ending {
+    :calm => {}
+    :late => cuts.push(plain_cut("after_commit"))
+    :interrupted(point, rollbacks) => {
+      cuts.push(match point {
+        :after_erase => plain_cut("after_erase")
+        :mid_write(percent) => ("\{\"mid_write\": {percent}}", "mid_write({percent})")
+        :before_commit => plain_cut("before_commit")
+      })
+
+      cuts.grow_by(rollbacks, plain_cut("mid_rollback"))
+    }
+  }
+
+  cuts
+}
+
+fn plain_cut(name: Str) -> (Text, Text) { ("\"{name}\"", name) }
+
+fn file_of(name: Str, index: Int) -> Text { "{name}-{index}.cap" }
+
+// A device's result lines, the power cuts in its log, and the image that it ends up running.
+data Expected { lines: Text, cuts: List<Text>, image: List<u8>? }
+
+fn model(name: Str, board: Board) -> Expected {
+  var active = board.version.number
+  var expected = Expected { lines: "", cuts: [], image: capsule.pack(active, []) }
+  for index, sent in board.sends {
+    file = file_of(name, index)
+    outcome = if sent.damage is some(damage) {
+      "rejected:{damage.defect}"
+    } else if sent.version.number < active and not board.allow_downgrade {
+      "rejected:downgrade"
+    } else if sent.trouble.ending is :interrupted(_, _) {
+      "rolled-back"
+    } else {
+      (active, expected.image) = (sent.version.number, capsule_bytes(file, sent))
+      "applied"
+    }
+
+    if not outcome.starts_with("rejected") {
+      for (_, cut) in cuts_of(sent.trouble) { expected.cuts.push("power cut ({cut})") }
+    }
+
+    expected.lines.add("{name} {index + 1} {file} {outcome} active={active}\n")
+  }
+
+  expected
+}
+
+fn plan_entry(name: Str, board: Board) -> Text {
+  var capsules = List<Text>()
+  for index, sent in board.sends {
+    capsules.push(send(file_of(name, index), cuts_of(sent.trouble).map(cut => cut.0).join(",")))
+  }
+
+  device(name, board.version.number, capsules, board.allow_downgrade)
+}
+
+fn compare_with_model(boards: [Board]) {
+  var named = List<(Text, Board)>()
+  for index, board in boards { named.push(("d{index}", board)) }
+  with_plan(named.map(((name, board)) => plan_entry(name, board)), () => {
+    for (name, board) in named {
+      for index, sent in board.sends {
+        file = file_of(name, index)
+        write_file("lab/{file}", capsule_bytes(file, sent))
+      }
+    }
+
+    run = rehearse("--jobs 2")
+    expect run.exit_code == 0
+
+    var lines = ""
+    for (name, board) in named {
+      expected = model(name, board)
+      lines.add(expected.lines)
+      steps = story(run.stderr, name)
+      expect steps.split_text(", ").filter(step => step.starts_with("power cut")).join(", ")
+        == expected.cuts.join(", ")
+      expect active_image(name) == expected.image
+    }
+
+    expect results() == lines
+  })
 }
 
 test "a rehearsal matches the model" (boards: Boards) {
   set_time_limit(120s)
-  var devices = List<Text>()
-  for index, board in boards {
-    capsules = board.sends.map(((file, trouble)) => send(file.file, trouble.cuts))
-    devices.push(device("d{index}", 2, capsules, board.allow_downgrade))
-  }
+  compare_with_model(boards)
+}
 
-  with_plan(devices, () => {
-    run = rehearse("--jobs 2")
-    expect run.exit_code == 0
+test "each version is judged rightly by a device at each version" {
+  sends = [Send { version: each(Version.all) }]
+  version = each(Version.all)
+  compare_with_model([false, true].map(allow_downgrade => Board {
+    version,
+    allow_downgrade,
+    sends,
+  }))
+}
 
-    var expected = ""
-    for index, board in boards {
-      (lines, cuts) = model("d{index}", board)
-      expected.add(lines)
-      expect story(run.stderr, "d{index}").count("power cut") == cuts
-    }
-
-    expect results() == expected
-  })
+test "each kind of damage gets its reason, even in a downgrade, and none of its cuts" {
+  trouble = Trouble { stagings: 1, ending: :interrupted(:after_erase, 1) }
+  sends = [Send { version: :one, damage: each(Damage.all), trouble }, Send { version: :two }]
+  compare_with_model([Board { version: each(Version.lowest, :two), allow_downgrade: false, sends }])
 }
