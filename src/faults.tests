@@ -4,7 +4,7 @@ import exec { Script }
 import json
 import protocol/status { Status }
 import server/scenarios {
-  check_concurrent, checkpoint, power_loss, read_file, remove_file, write_file,
+  Checkpoint, check_concurrent, checkpoint, power_loss, read_file, remove_file, write_file,
 }
 import ./lab { active_image, device, firmware, rehearse, results, send, story, with_plan }
 import ./main
@@ -28,6 +28,31 @@ test "each apply record is written and durable before its reset is triggered" {
       (last Disk.write_at(_, _, record) returned :done and is_apply_record(record))
         and after Disk.write_at returned _ { Disk.publish returned :done }
         and after Disk.publish returned _ { Disk.sync_yielding returned :done }
+    }
+  })
+}
+
+test "cuts or no cuts, a reset follows a durable apply record" {
+  (cuts, resets) = each(
+    (`"mid_stage"`, 4),
+    (`"mid_stage", "mid_stage", "before_apply"`, 4),
+    (`"after_erase", "mid_rollback"`, 3),
+    (`{"mid_write": 50}`, 3),
+    (`"before_apply", "before_commit"`, 3),
+    (`"after_commit"`, 3),
+  )
+
+  capsules = [send("v1.cap", cuts), send("v3.cap")]
+  with_plan([device("a", 2, capsules, allow_downgrade: true)], () => {
+    run = rehearse()
+    expect run.exit_code == 0 and story(run.stderr, "a").count("reset") == resets
+
+    // A signal that follows `halted` is a power cut, and any other is a reset.
+    expect before Exec.signal {
+      (last Stdout.write_unbuffered(reply, _) returned _ and reply.contains("halted"))
+        or ((last Disk.write_at(_, _, record) returned :done and is_apply_record(record))
+          and after Disk.write_at returned _ { Disk.publish returned :done }
+          and after Disk.publish returned _ { Disk.sync_yielding returned :done })
     }
   })
 }
@@ -77,6 +102,43 @@ test "whatever is killed or fails, each capsule has one result, and it's true of
     for (name, number) in [("a", 1), ("a", 2), ("b", 1)] {
       times = times_logged(since.log_lines(), name, number)
       expect times == 1 or (times == 0 and first.exit_code != 0)
+    }
+  })
+}
+
+// Sends version 1 to a device at version 2 that allows it, with faults, and then finishes the run.
+// Returns whether the runner found an apply unfinished.
+fn downgrade_with_faults(since: Checkpoint) -> Bool {
+  first = simulate(() => rehearse())
+  early_results = read_file("out/results.txt") else ""
+  expect rehearse().exit_code == 0
+  power_loss()
+
+  expect early_results == results() or (early_results == "" and first.exit_code != 0)
+  times = times_logged(since.log_lines(), "a", 1)
+  expect times == 1 or (times == 0 and first.exit_code != 0)
+  since.was_logged("has to roll back")
+}
+
+test "whatever is killed or fails, a cut inside the apply has it rolled back" {
+  set_time_limit(300s)
+  cuts = each(`"before_apply", "before_commit"`, `"mid_stage", "after_erase", "mid_rollback"`)
+  with_plan([device("a", 2, [send("v1.cap", cuts)], allow_downgrade: true)], () => {
+    expect downgrade_with_faults(checkpoint())
+    expect results() == "a 1 v1.cap rolled-back active=2\n"
+    expect active_image("a") == capsule.pack(2, [])
+  })
+}
+
+test "whatever is killed or fails, a cut outside the apply has nothing rolled back by itself" {
+  set_time_limit(300s)
+  cuts = each(`"before_apply"`, `"after_commit"`)
+  with_plan([device("a", 2, [send("v1.cap", cuts)], allow_downgrade: true)], () => {
+    if downgrade_with_faults(checkpoint()) {
+      expect results() == "a 1 v1.cap rolled-back active=2\n"
+      expect active_image("a") == capsule.pack(2, [])
+    } else {
+      expect results() == "a 1 v1.cap applied active=1\n" and active_image("a") == firmware(1)
     }
   })
 }
