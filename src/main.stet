@@ -34,6 +34,9 @@ PackOptions is cli.Cli { version as "--version N" }
 DeviceOptions is cli.Cli { version as "--version N" }
 
 fn run(plan: cli.File, folder: Path, options: RunOptions) -> u8 {
+  // So exit code 0 means that each capsule has its line in the results file.
+  claim (result == 0) == (Rehearsal.run returned _)
+
   plan_folder: Path = "{plan.setting().parent_folder()}"
   var opened = Rehearsal.open(plan.path(), plan_folder, folder) catch e {
     return io.report(2, "capsim: {e}")
@@ -60,6 +63,8 @@ fn pack(payload_path: Path, capsule_path: Path, version: u32) {
 }
 
 fn main() -> u8 {
+  claim every run(_, _, _) returned code { result == code }
+
   command = cli.read<Command>("capsim") catch e { return cli.report(e) }
   match command {
     :run(plan, folder, options) => return run(plan, folder.path(), options)

@@ -3,7 +3,6 @@
 import error
 import io
 import json
-import protocol/status { Outcome }
 import ./history { History }
 import ./steps { Report }
 
@@ -12,12 +11,16 @@ internal type Ledger { folder: Path, internal readonly history: History }
 
 // Adds the results that are in the folder to a history that has none.
 internal fn Ledger.open(folder: Path, take so_far: History) -> Ledger {
+  claim if succeeds { result.history.device == old so_far.device }
+
   io.make_folders(folder)
 
   // A run that was killed during a save may have left a result that isn't durable yet.
   io.sync(folder)
 
   loop {
+    invariant so_far.device == old so_far.device
+
     path = path_of(folder, so_far.reports.size + 1)
     report = load(path) else return Ledger { folder, history: so_far }
     if not so_far.allows(report) { fail error.other("{path} doesn't agree with the plan") }
@@ -36,29 +39,6 @@ internal fn Ledger.add(edit self, report: Report) {
 
   io.save_new(path_of(@folder, @history.reports.size + 1), json.encode(report) + "\n")
   @history.add(report)
-}
-
-// The device's lines of the results file.
-internal fn Ledger.lines(self) -> Text {
-  device = @history.device
-  var lines = ""
-  for index, report in @history.reports {
-    update = device.capsules[index]
-    outcome = outcome_text(report.outcome)
-    lines.add("{device.name} {index + 1} {update.file} {outcome} active={report.version}\n")
-  }
-
-  lines
-}
-
-internal table outcome_text(outcome: Outcome) -> Str {
-  :applied                             => "applied"
-  :rolled_back                         => "rolled-back"
-  :rejected(:downgrade)                => "rejected:downgrade"
-  :rejected(:malformed(:short_header)) => "rejected:short-header"
-  :rejected(:malformed(:bad_magic))    => "rejected:bad-magic"
-  :rejected(:malformed(:bad_length))   => "rejected:bad-length"
-  :rejected(:malformed(:bad_checksum)) => "rejected:bad-checksum"
 }
 
 fn path_of(folder: Path, number: Int) -> Path { "{folder}/{number}.json" }

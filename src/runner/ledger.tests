@@ -2,6 +2,7 @@ import capsule
 import system { FakeDisk }
 import ./inputs { Capsule }
 import ./plan { Device, Update }
+import ./results
 
 with Fs, Disk, FileInfo, FileControl = FakeDisk.new()
 
@@ -22,7 +23,8 @@ test "results outlast a power failure, and each is one line" {
   ledger.add(refused)
   Disk.restart(each(0..4))
 
-  expect open().lines() == "a 1 x.cap applied active=2\na 2 y.cap rejected:bad-length active=2\n"
+  expect results.lines(open().history)
+    == "a 1 x.cap applied active=2\na 2 y.cap rejected:bad-length active=2\n"
 }
 
 test "a result can't be reported a second time" {

@@ -6,6 +6,8 @@ import ./bench { Bench }
 import ./history { History }
 import ./inputs { Inputs }
 import ./ledger { Ledger }
+import ./plan { Device }
+import ./results
 import ./session { Session }
 import ./workspace { Workspace }
 
@@ -17,14 +19,21 @@ pub type Jobs = Int where it >= 1
 pub type Rehearsal { workspace: Workspace, sessions: List<Session> }
 
 // Reads the plan, its capsules, and whatever an earlier run left in `folder`. No device starts yet.
-pub fn Rehearsal.open(plan: Path, plan_folder: Path, folder: Path) -> Rehearsal {
-  given = Inputs.load(plan, plan_folder)
+pub fn Rehearsal.open(plan_path: Path, plan_folder: Path, folder: Path) -> Rehearsal {
+  // There's a session for each of the plan's devices, in its order.
+  claim if succeeds {
+    any plan.parse(_) returned parsed { result.devices() == parsed.devices }
+  }
+
+  given = Inputs.load(plan_path, plan_folder)
   place = Workspace.open(folder, given.fingerprint)
   var sessions = List<Session>()
   for key, device in given.plan.devices {
+    invariant sessions.map(each => each.history().device) == given.plan.devices[..key]
+
     planned = History.new(device, device.capsules.map(update => given.capsule(update)))
-    results = Ledger.open(place.ledger_path(device.name), planned)
-    sessions.push(Session.new(key, place.flash_path(device.name), results))
+    saved = Ledger.open(place.ledger_path(device.name), planned)
+    sessions.push(Session.new(key, place.flash_path(device.name), saved))
   }
 
   Rehearsal { workspace: place, sessions }
@@ -33,6 +42,24 @@ pub fn Rehearsal.open(plan: Path, plan_folder: Path, folder: Path) -> Rehearsal 
 // Runs at most `jobs` devices at a time, and writes the results file. A device that fails doesn't
 // stop the others, but this then fails once their results are written.
 pub fn Rehearsal.run(edit self, jobs: Jobs, timeout: Duration) {
+  claim @devices() == (old self).devices()
+
+  // Whatever failed, the file has each device's lines in the plan's order, and nothing else.
+  claim every Workspace.save_results(_, text) returned _ { text.bytes == file_for(@sessions) }
+
+  // A run succeeds only if it has saved a line for each capsule of the plan.
+  claim if succeeds {
+    any Workspace.save_results(_, text) returned _ {
+      text.bytes.count_of('\n') == @devices().sum(device => device.capsules.size)
+    }
+  }
+
+  claim if succeeds {
+    every each in @sessions {
+      each.history().reports.size == each.history().device.capsules.size
+    }
+  }
+
   var simulators = Bench.new(timeout), started = min(jobs, @sessions.size)
   for key in 0..started { @sessions[key].start(edit simulators) }
   while simulators.next() is some((key, event)) {
@@ -44,9 +71,38 @@ pub fn Rehearsal.run(edit self, jobs: Jobs, timeout: Duration) {
   }
 
   // The file is made afresh from the ledgers, so no run can repeat a line that another wrote.
-  @workspace.save_results(@sessions.map(each => each.result_lines()).join(""))
-  failures = @sessions.count(each => each.has_failed)
+  @workspace.save_results(results_text(@sessions))
+  failures = @sessions.count(each => not each.has_finished())
   if failures > 0 {
     fail error.other("{failures} of {@sessions.size} devices didn't finish")
   }
+
+  prove every each in @sessions {
+    each.history().reports.size == each.history().device.capsules.size
+  }
+
+  prove @sessions.sum(each => each.history().reports.size)
+    == @sessions.sum(each => each.history().device.capsules.size)
 }
+
+fn results_text(sessions: [Session]) -> Text {
+  claim result.bytes == file_for(sessions)
+  claim result.bytes.count_of('\n') == sessions.sum(each => each.history().reports.size)
+
+  var text = ""
+  for index, each in sessions {
+    invariant text.bytes == file_for(sessions[..index])
+    invariant text.bytes.count_of('\n')
+      == sessions[..index].sum(done => done.history().reports.size)
+
+    text.add(results.lines(each.history()))
+  }
+
+  text
+}
+
+spec fn file_for(sessions: [Session]) -> [u8] {
+  sessions.flat_map(each => results.lines_for(each.history().device, each.history().reports))
+}
+
+spec fn Rehearsal.devices(self) -> [Device] { @sessions.map(each => each.history().device) }

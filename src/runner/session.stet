@@ -5,15 +5,17 @@ import logging
 import protocol/messages { Action, Request }
 import protocol/status { Status }
 import ./bench { Bench, Event }
+import ./history { History }
 import ./ledger { Ledger }
 import ./plan { Device, Update }
+import ./results
 import ./steps { Report }
 
 // A simulator that dies at every launch mustn't keep a run going forever. The next run tries again.
 const max_crashes_per_capsule = 100
 
 // Why the simulator is expected to end, if it is.
-type Ending = restarting | leaving
+type Ending = restarting | finished | given_up
 
 internal type Session {
   key: Int,
@@ -23,14 +25,20 @@ internal type Session {
   armed_cut: Size? = none,  // the position of the cut that went with the latest request
   cuts_passed: Size = 0,    // how far through its cuts the current capsule is
   crashes: Size = 0,        // the deaths that the plan didn't ask for, during the current capsule
-  internal readonly has_failed: Bool = false,
+}
+  claim if @ending == :finished {
+    @ledger.history.reports.size == @ledger.history.capsules.size
+  }
+  claim every method { @ledger.history.device == old @ledger.history.device }
+
+internal fn Session.new(key: Int, flash: Path, take saved: Ledger) -> Session {
+  Session { key, flash, ledger: saved }
 }
 
-internal fn Session.new(key: Int, flash: Path, take results: Ledger) -> Session {
-  Session { key, flash, ledger: results }
-}
+internal fn Session.history(self) -> read History { @ledger.history }
 
-internal fn Session.result_lines(self) -> Text { @ledger.lines() }
+// Whether every capsule has its result, and the device agrees with them.
+internal fn Session.has_finished(self) -> Bool { @ending == :finished }
 
 internal fn Session.start(edit self, edit simulators: Bench) {
   @log(:info, "launch")
@@ -39,7 +47,7 @@ internal fn Session.start(edit self, edit simulators: Bench) {
 
 // Returns true when the device is done with, and has no process left.
 internal fn Session.handle(edit self, event: Event, edit simulators: Bench) -> Bool {
-  if @ending == :leaving { return event is :ended(_, _) }
+  if @ending is some(:finished | :given_up) { return event is :ended(_, _) }
   {
     match event {
       :replied(:booted(status)) => @advance(status, true, edit simulators)
@@ -50,7 +58,7 @@ internal fn Session.handle(edit self, event: Event, edit simulators: Bench) -> B
     }
   } catch e {
     @log(:error, "gave up", [("reason", "{e}")])
-    (@has_failed, @ending) = (true, :leaving)
+    @ending = :given_up
     if event is :ended(_, _) { return true }
     simulators.kill(@key)
   }
@@ -61,15 +69,15 @@ internal fn Session.handle(edit self, event: Event, edit simulators: Bench) -> B
 // Reports what the status record has settled, and sends the device its next request.
 fn Session.advance(edit self, status: Status, has_just_booted: Bool, edit simulators: Bench) {
   // Each result goes in its own capsule's place in the ledger, just as the device recorded it.
-  claim before Ledger.add(results, report) {
-    results.history.reports.size + 1 == status.number
+  claim before Ledger.add(saved, report) {
+    saved.history.reports.size + 1 == status.number
       and status.phase == :finished(report.outcome)
       and report.version == status.active.version
   }
 
   // A capsule is reported as applied only by a device that has just booted from its image.
-  claim before Ledger.add(results, report) {
-    if report.outcome == :applied { has_just_booted and results.history.is_next(status.active) }
+  claim before Ledger.add(saved, report) {
+    if report.outcome == :applied { has_just_booted and saved.history.is_next(status.active) }
   }
 
   // A device gets no request unless its record has the plan's rule about downgrades.
@@ -106,7 +114,7 @@ fn Session.advance(edit self, status: Status, has_just_booted: Bool, edit simula
       }
       :finish => {
         simulators.power_off(@key)
-        @ending = :leaving
+        @ending = :finished
       }
     }
 
@@ -135,7 +143,7 @@ fn Session.report(edit self, report: Report) {
   logging.log(
     :info,
     "result",
-    [("device", "{@device().name}"), ("outcome", "{ledger.outcome_text(report.outcome)}")],
+    [("device", "{@device().name}"), ("outcome", "{results.outcome_text(report.outcome)}")],
     [("capsule", @reported()), ("active", report.version)],
   )
 }

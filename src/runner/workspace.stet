@@ -41,4 +41,10 @@ internal fn Workspace.ledger_path(self, device: Str) -> Path {
   "{@folder}/{ledger_folder}/{device}"
 }
 
-internal fn Workspace.save_results(self, lines: Str) { io.save("{@folder}/{results_file}", lines) }
+internal fn Workspace.save_results(self, lines: Str) {
+  claim if succeeds {
+    any io.save(_, saved, durable) returned _ { saved == lines.bytes and durable }
+  }
+
+  io.save("{@folder}/{results_file}", lines)
+}

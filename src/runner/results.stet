@@ -1,0 +1,57 @@
+// The text of the results file.
+import protocol/status { Outcome }
+import ./history { History }
+import ./plan { Device }
+import ./steps { Report }
+
+// A device's lines again, for the claims: one for each result, in order, and nothing else.
+internal spec fn lines_for(device: Device, reports: [Report]) -> [u8] {
+  report = reports.last() else return []
+  if reports.size > device.capsules.size { return [] }
+  lines_for(device, reports[..reports.size - 1])
+    + line_for(device.name, reports.size, device.capsules[reports.size - 1].file, report)
+}
+
+spec fn line_for(name: Str, number: Int, file: Str, report: Report) -> [u8] {
+  word = match report.outcome {
+    :applied => "applied"
+    :rolled_back => "rolled-back"
+    :rejected(:downgrade) => "rejected:downgrade"
+    :rejected(:malformed(:short_header)) => "rejected:short-header"
+    :rejected(:malformed(:bad_magic)) => "rejected:bad-magic"
+    :rejected(:malformed(:bad_length)) => "rejected:bad-length"
+    :rejected(:malformed(:bad_checksum)) => "rejected:bad-checksum"
+  }
+
+  "{name} {number} {file} {word} active={report.version}\n".bytes
+}
+
+internal fn lines(so_far: History) -> Text {
+  claim result.bytes == lines_for(so_far.device, so_far.reports)
+
+  // No name in a plan can split a line, or forge another.
+  claim result.bytes.count_of('\n') == so_far.reports.size
+
+  device = so_far.device
+  var text = ""
+  for index, report in so_far.reports {
+    invariant text.bytes == lines_for(device, so_far.reports[..index])
+    invariant text.bytes.count_of('\n') == index
+
+    file = device.capsules[index].file
+    outcome = outcome_text(report.outcome)
+    text.add("{device.name} {index + 1} {file} {outcome} active={report.version}\n")
+  }
+
+  text
+}
+
+internal table outcome_text(outcome: Outcome) -> Str {
+  :applied                             => "applied"
+  :rolled_back                         => "rolled-back"
+  :rejected(:downgrade)                => "rejected:downgrade"
+  :rejected(:malformed(:short_header)) => "rejected:short-header"
+  :rejected(:malformed(:bad_magic))    => "rejected:bad-magic"
+  :rejected(:malformed(:bad_length))   => "rejected:bad-length"
+  :rejected(:malformed(:bad_checksum)) => "rejected:bad-checksum"
+}
