@@ -34,6 +34,14 @@ internal fn stage(flash: Flash, status: Status, number: Size, bytes: [u8], cut: 
   claim before Flash.erase(_, area) { area == :staging }
   claim before Flash.write(_, area, _) { area == :staging }
   claim before Flash.save_status(_, saved) { keeps_image(status, saved) }
+
+  // The apply record comes after the whole capsule.
+  claim before Flash.save_status(_, saved) {
+    if saved.phase is :staged(_) {
+      last Flash.write(_, _, written) returned _ and written == bytes
+    }
+  }
+
   claim if succeeds { Flash.save_status(_, result) returned _ }
 
   var next = status

@@ -39,6 +39,12 @@ internal fn Flash.load_status(self) -> Status? {
 }
 
 internal fn Flash.save_status(self, status: Status) {
+  claim if succeeds {
+    any io.Folder.save(_, name, saved, _, durable) returned _ {
+      name == status_file and json.means_as_saved(saved, status) and durable
+    }
+  }
+
   @folder.save(status_file, json.encode(status) + "\n")
 }
 
@@ -52,6 +58,10 @@ internal fn Flash.erase(self, area: Area) {
 
 // The area has to be erased first.
 internal fn Flash.write(self, area: Area, bytes: [u8]) {
+  claim if succeeds {
+    io.File.write_at returned _ and after io.File.write_at returned _ { io.File.sync returned _ }
+  }
+
   file = @folder.open_to_write(area.file_name(), create: false)
   file.write_at(0, bytes)
   file.sync()

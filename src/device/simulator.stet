@@ -16,6 +16,15 @@ pub fn run(folder: Path, factory: Factory) {
 }
 
 fn serve(flash: Flash, edit input: io.Reader, factory: Factory) {
+  // The runner only hears of a record that's on the flash, so it can't reset a device too soon.
+  claim before send(reply) {
+    match reply {
+      :booted(told) => last firmware.boot returned found and found == told
+      :done(told) => last Flash.save_status(_, saved) returned _ and saved == told
+      :halted => false
+    }
+  }
+
   at_boot = firmware.boot(flash, factory)
   send(:booted(at_boot))
 

@@ -13,6 +13,19 @@ internal type Ledger { folder: Path, internal readonly history: History }
 internal fn Ledger.open(folder: Path, take so_far: History) -> Ledger {
   claim if succeeds { result.history.device == old so_far.device }
 
+  // Each result is read from its own capsule's file, and the list ends only at a missing one.
+  claim if succeeds {
+    every index in old so_far.reports.size..result.history.reports.size {
+      was_loaded(folder, index + 1, result.history.reports[index])
+    }
+  }
+
+  claim if succeeds {
+    result.folder == folder
+      and last load(path) returned none
+      and path == path_of(folder, result.history.reports.size + 1)
+  }
+
   io.make_folders(folder)
 
   // A run that was killed during a save may have left a result that isn't durable yet.
@@ -20,6 +33,9 @@ internal fn Ledger.open(folder: Path, take so_far: History) -> Ledger {
 
   loop {
     invariant so_far.device == old so_far.device
+    invariant every index in old so_far.reports.size..so_far.reports.size {
+      was_loaded(folder, index + 1, so_far.reports[index])
+    }
 
     path = path_of(folder, so_far.reports.size + 1)
     report = load(path) else return Ledger { folder, history: so_far }
@@ -31,19 +47,43 @@ internal fn Ledger.open(folder: Path, take so_far: History) -> Ledger {
 // Reports the result of the next capsule.
 internal fn Ledger.add(edit self, report: Report) {
   proved require @history.allows(report)
+  claim if succeeds { @history.reports == old @history.reports + [report] }
+
+  // It counts only once it's in its own capsule's file, in a form that reads back the same.
   claim if succeeds {
-    @history.reports == old @history.reports + [report] and io.save_new returned _
+    any io.save_new(path, saved, _) returned _ {
+      path == path_of(@folder, @history.reports.size) and json.means_as_saved(saved, report)
+    }
   }
 
   claim if fails { @history == old @history }
 
-  io.save_new(path_of(@folder, @history.reports.size + 1), json.encode(report) + "\n")
+  io.save_new(path_of(@folder, @history.reports.size + 1), encoded(report))
   @history.add(report)
 }
 
 fn path_of(folder: Path, number: Int) -> Path { "{folder}/{number}.json" }
 
+fn encoded(report: Report) -> Text {
+  claim json.means_as_saved(result, report)
+
+  json.encode(report) + "\n"
+}
+
 fn load(path: Path) -> Report? {
+  claim if succeeds {
+    match result {
+      some(report) => any io.read(from, _) returned saved {
+        from == path and json.means_as_saved(json.unmarked(saved), report)
+      }
+      none => any io.read(from, _) failed e { from == path and e.reason == :missing }
+    }
+  }
+
   saved = io.read(path) catch io.Error { reason: :missing, .. } { return none }
   json.decode_saved<Report>(saved) catch e { fail error.other("{path} is damaged: {e}") }
+}
+
+spec fn was_loaded(folder: Path, number: Int, report: Report) -> Bool {
+  any load(path) returned found { path == path_of(folder, number) and found == report }
 }

@@ -47,6 +47,15 @@ internal fn Session.start(edit self, edit simulators: Bench) {
 
 // Returns true when the device is done with, and has no process left.
 internal fn Session.handle(edit self, event: Event, edit simulators: Bench) -> Bool {
+  // The record that's acted on is the one that the simulator has just sent.
+  claim before Session.advance(_, status, has_just_booted, _) {
+    match event {
+      :replied(:booted(told)) => status == told and has_just_booted
+      :replied(:done(told)) => status == told and not has_just_booted
+      else => false
+    }
+  }
+
   if @ending is some(:finished | :given_up) { return event is :ended(_, _) }
   {
     match event {
@@ -84,6 +93,9 @@ fn Session.advance(edit self, status: Status, has_just_booted: Bool, edit simula
   claim before Bench.send(_, _, _) {
     status.allows_downgrade == old @ledger.history.device.allow_downgrade
   }
+
+  // A device is reset only once it has told of an apply record, or of an apply that's complete.
+  claim before Bench.kill(_, _) { status.phase is :staged(_) | :finished(:applied) }
 
   loop {
     reported = @reported()
