@@ -4,9 +4,9 @@
 // When it reaches `cut`, it fails with Halted and writes nothing more.
 import capsule { Header }
 import error
-import protocol/cuts { Cut }
+import protocol/cuts { Cut, Progress, progress_of }
 import protocol/messages { Factory }
-import protocol/status { Status }
+import protocol/status { OutOfOrder, Status }
 import ./flash { Area, Flash }
 
 internal data Halted {}
@@ -43,6 +43,11 @@ internal fn stage(flash: Flash, status: Status, number: Size, bytes: [u8], cut: 
   }
 
   claim if succeeds { Flash.save_status(_, result) returned _ }
+  claim if fails Halted(_) { has_halted_at(cut, number, :unstaged) }
+  claim before Flash.save_status(_, saved) {
+    saved.phase is :finished(:rejected(_))
+      or (progress_of(saved, number) == :staged and not is_due(cut, :unstaged))
+  }
 
   var next = status
   next.receive(number, bytes)
@@ -79,6 +84,13 @@ internal fn apply(flash: Flash, status: Status, cut: Cut?) -> Status {
     result.phase == :finished(:applied) and Flash.save_status(_, result) returned _
   }
 
+  claim if fails Halted(_) { has_halted_at(cut, status.number, :staged) }
+  claim if is_due(cut, :staged) { fails }
+  claim if cut == :before_apply { Flash.save_status never called }
+
+  // An apply that was interrupted is never resumed.
+  claim if status.phase is not :staged(_) { fails OutOfOrder(_) and Flash.save_status never called }
+
   var next = status
   image = next.begin_apply()
   bytes = read_verified(flash, :staging, image)
@@ -111,6 +123,8 @@ internal fn roll_back(flash: Flash, status: Status, cut: Cut?) -> Status {
   }
 
   claim if succeeds { Flash.save_status(_, result) returned _ }
+  claim if fails Halted(_) { has_halted_at(cut, status.number, :applying) }
+  claim if is_due(cut, :applying) { fails and Flash.save_status never called }
 
   var next = status
   next.roll_back()
@@ -151,4 +165,15 @@ spec fn was_read_back(area: Area, image: Header) -> Bool {
     and from == area
     and capsule.is_intact(bytes)
     and capsule.has_header(bytes, image)
+}
+
+spec fn is_due(cut: Cut?, start: Progress) -> Bool { cut is some(point) and point.is_due(start) }
+
+// The step that began at `start` was asked for this cut, and has left the record that it should.
+spec fn has_halted_at(cut: Cut?, number: Int, start: Progress) -> Bool {
+  cut is some(point)
+    and point.is_due(start)
+    and ((Flash.save_status never called and point.leaves() == start)
+      or (last Flash.save_status(_, saved) returned _
+        and progress_of(saved, number) == point.leaves()))
 }

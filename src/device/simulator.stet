@@ -4,6 +4,7 @@ pub module
 import error
 import io
 import json
+import protocol/cuts { Cut, Progress }
 import protocol/messages { Factory, Reply, Request }
 import ./firmware { Halted }
 import ./flash { Flash }
@@ -24,6 +25,11 @@ fn serve(flash: Flash, edit input: io.Reader, factory: Factory) {
       :halted => false
     }
   }
+
+  // Each step gets the cut that came with its request.
+  claim before firmware.stage(_, _, _, _, cut) { was_asked(:unstaged, cut) }
+  claim before firmware.apply(_, _, cut) { was_asked(:staged, cut) }
+  claim before firmware.roll_back(_, _, cut) { was_asked(:applying, cut) }
 
   at_boot = firmware.boot(flash, factory)
   send(:booted(at_boot))
@@ -54,3 +60,9 @@ fn wait_to_be_killed(edit input: io.Reader) {
 }
 
 fn send(reply: Reply) { io.write_stdout(reply.line()) }
+
+spec fn was_asked(start: Progress, cut: Cut?) -> Bool {
+  last json.decode_strict<Request> returned request
+    and request.action.starts_from() == start
+    and request.cut == cut
+}

@@ -2,6 +2,7 @@
 pub module
 
 import json { Json }
+import ./status { Outcome, Status }
 
 pub type Percent = Int where 0 <= it <= 100
 
@@ -19,3 +20,42 @@ pub Cut is Json
 
 // Whether the cut comes once the apply has begun, and before it's complete.
 pub fn Cut.interrupts_apply(self) -> Bool { self is :after_erase | :mid_write(_) | :before_commit }
+
+// How far a device has got with one capsule. The claims of both sides are written in these terms.
+pub spec type Progress = unstaged | staged | applying | finished(Outcome)
+
+// What a status record shows of the capsule with this number.
+pub spec fn progress_of(status: Status, number: Int) -> Progress {
+  if status.number != number { return :unstaged }
+  match status.phase {
+    :factory => :unstaged
+    :staged(_) => :staged
+    :applying(_) => :applying
+    :finished(outcome) => :finished(outcome)
+  }
+}
+
+// Whether the cut comes during the step that a device takes from there.
+pub spec fn Cut.is_due(self, progress: Progress) -> Bool {
+  match self {
+    :mid_stage => progress is :unstaged
+    :before_apply | :after_erase | :mid_write(_) | :before_commit | :after_commit =>
+      progress is :staged
+    :mid_rollback => progress is :applying
+  }
+}
+
+// What the device's record shows after the cut.
+pub spec fn Cut.leaves(self) -> Progress {
+  match self {
+    :mid_stage => :unstaged
+    :before_apply => :staged
+    :after_erase | :mid_write(_) | :before_commit | :mid_rollback => :applying
+    :after_commit => :finished(:applied)
+  }
+}
+
+// Where the first of these cuts is that's due.
+pub spec fn first_due(cuts: [Cut], progress: Progress) -> Int? {
+  cuts.find_where(cut => cut.is_due(progress))
+}

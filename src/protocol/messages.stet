@@ -7,7 +7,7 @@ pub module
 
 import capsule { Header }
 import json { Json }
-import ./cuts { Cut }
+import ./cuts { Cut, Progress }
 import ./status { Status }
 
 // What a new device is made with. A simulator gets this on its command line.
@@ -29,8 +29,28 @@ pub type Action =
   | apply
   | roll_back
 
+pub spec fn Action.starts_from(self) -> Progress {
+  match self {
+    :stage(_, _) => :unstaged
+    :apply => :staged
+    :roll_back => :applying
+  }
+}
+
 pub type Reply = booted(Status) | done(Status) | halted
 pub Reply is Json
 
-pub fn Request.line(self) -> Text { json.encode(self) + "\n" }
+pub fn Request.line(self) -> Text {
+  claim is_line_for(result.bytes, self)
+
+  text = json.encode(self)
+  prove (text.bytes + ['\n'])[..text.size] == text.bytes
+  text + "\n"
+}
+
+// Whether the bytes are one line, which reads back as this request.
+pub spec fn is_line_for(bytes: [u8], request: Request) -> Bool {
+  bytes.last() == '\n' and json.spells(bytes[..bytes.size - 1], request)
+}
+
 pub fn Reply.line(self) -> Text { json.encode(self) + "\n" }

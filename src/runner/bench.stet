@@ -54,6 +54,10 @@ fn simulator_command(flash: Path, factory: Factory) -> Command {
 
 // A request to a process that has died is dropped, and its `ended` follows.
 internal fn Bench.send(edit self, key: Int, request: Request) {
+  claim any Children<Int>.send(_, to, sent) returned _ {
+    to == key and messages.is_line_for(sent, request)
+  }
+
   @processes.set_time_limit(key, @timeout)
   if @processes.send(key, request.line()) is :full { panic("the last request has been answered") }
 }

@@ -14,6 +14,9 @@ import ./workspace { Workspace }
 // So the claims on `advance` cover every result.
 claim never uses Ledger.add except [Session.advance]
 
+// So the claims on `request` cover every request.
+claim never uses Bench.send except [Session.request]
+
 pub type Jobs = Int where it >= 1
 
 pub type Rehearsal { workspace: Workspace, sessions: List<Session> }

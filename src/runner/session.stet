@@ -2,6 +2,7 @@
 import error
 import exec
 import logging
+import protocol/cuts { first_due, progress_of }
 import protocol/messages { Action, Request }
 import protocol/status { Status }
 import ./bench { Bench, Event }
@@ -32,6 +33,8 @@ internal type Session {
   claim every method { @ledger.history.device == old @ledger.history.device }
 
 internal fn Session.new(key: Int, flash: Path, take saved: Ledger) -> Session {
+  claim result.cuts_passed == 0 and result.armed_cut is none
+
   Session { key, flash, ledger: saved }
 }
 
@@ -56,7 +59,17 @@ internal fn Session.handle(edit self, event: Event, edit simulators: Bench) -> B
     }
   }
 
-  if @ending is some(:finished | :given_up) { return event is :ended(_, _) }
+  // A cut is passed only when the device halts at it, and each capsule starts from its first.
+  claim @cuts_passed
+    == if @reported() != (old self).reported() {
+      0
+    } else if event is :replied(:halted) and old @is_active() and old @armed_cut is some(at) {
+      at + 1
+    } else {
+      old @cuts_passed
+    }
+
+  if not @is_active() { return event is :ended(_, _) }
   {
     match event {
       :replied(:booted(status)) => @advance(status, true, edit simulators)
@@ -97,7 +110,19 @@ fn Session.advance(edit self, status: Status, has_just_booted: Bool, edit simula
   // A device is reset only once it has told of an apply record, or of an apply that's complete.
   claim before Bench.kill(_, _) { status.phase is :staged(_) | :finished(:applied) }
 
+  // A device is asked for the step that comes next for its first capsule that has no result.
+  claim before Session.request(session, _, action, _) {
+    action.starts_from() == progress_of(status, session.reported() + 1)
+  }
+
+  claim @reported() >= (old self).reported()
+  claim @cuts_passed == if @reported() == (old self).reported() { old @cuts_passed } else { 0 }
+
   loop {
+    invariant @reported() >= (old self).reported()
+    invariant @cuts_passed
+      == if @reported() == (old self).reported() { old @cuts_passed } else { 0 }
+
     reported = @reported()
     step = steps.next_step(status, reported, @device().capsules.size, has_just_booted)
       else fail error.other(
@@ -134,6 +159,8 @@ fn Session.advance(edit self, status: Status, has_just_booted: Bool, edit simula
   }
 }
 
+fn Session.is_active(self) -> Bool { @ending is none | some(:restarting) }
+
 fn Session.device(self) -> read Device { @ledger.history.device }
 
 fn Session.reported(self) -> Size { @ledger.history.reports.size }
@@ -141,6 +168,20 @@ fn Session.reported(self) -> Size { @ledger.history.reports.size }
 fn Session.update(self) -> read Update { @device().capsules[@reported()] }
 
 fn Session.request(edit self, name: LogLine, action: Action, edit simulators: Bench) {
+  // The cut that's sent is the plan's next one for this action, and is the one that's armed.
+  claim match first_due((old self).update().cuts[old @cuts_passed..], action.starts_from()) {
+    some(at) => @armed_cut == old @cuts_passed + at
+    none => @armed_cut is none
+  }
+
+  claim Bench.send.calls.size == 1
+  claim every Bench.send(_, key, sent) returned _ {
+    key == @key and sent.action == action and match @armed_cut {
+      some(at) => sent.cut == @update().cuts[at]
+      none => sent.cut is none
+    }
+  }
+
   cuts = @update().cuts
   @armed_cut = steps.find_cut(action, cuts[@cuts_passed..]).map(at => @cuts_passed + at)
   @log(:info, name)
@@ -161,6 +202,8 @@ fn Session.report(edit self, report: Report) {
 }
 
 fn Session.cut_power(edit self, edit simulators: Bench) {
+  claim if old @armed_cut is not none { Bench.kill(_, @key) called }
+
   at = @armed_cut.take() else fail error.other("its simulator halted unasked")
   @log(:info, "power cut", [("at", "{@update().cuts[at]}")])
   @cuts_passed = at + 1

@@ -3,7 +3,7 @@
 // It goes by the device's status record and the number of results that have been reported. Both are
 // on disk, so the answer is the same after a crash of the simulator, of the runner, or of both.
 import json { Json }
-import protocol/cuts { Cut }
+import protocol/cuts { Cut, first_due }
 import protocol/messages { Action }
 import protocol/status { Outcome, Status }
 
@@ -73,6 +73,8 @@ internal fn next_step(
 
 // Finds the position of the first of these cuts that comes during this action.
 internal fn find_cut(action: Action, cuts: [Cut]) -> Size? {
+  claim result == first_due(cuts, action.starts_from())
+
   cuts.find_where(cut => match cut {
     :mid_stage => action is :stage(_, _)
     :before_apply | :after_erase | :mid_write(_) | :before_commit | :after_commit =>
