@@ -3,6 +3,7 @@ import error
 import json { Json }
 import protocol/cuts { Cut }
 import protocol/messages { Factory }
+import ./cut_model { can_reach, chains_happen, cuts_made, is_chain }
 
 internal data Plan is Json { devices: List<Device> }
 
@@ -27,9 +28,26 @@ type FileName = Text
 type Cuts = List<Cut> where can_all_happen(it), "can't all happen, in this order, to one capsule"
 
 internal fn parse(bytes: [u8]) -> Plan {
+  claim if succeeds { is_sound(result) }
+
+  // Nothing else is asked of a plan.
+  claim every meant: Plan {
+    if is_utf8(json.unmarked(bytes))
+        and json.means_strictly(json.unmarked(bytes), meant)
+        and is_sound(meant) {
+      succeeds and result == meant
+    }
+  }
+
   plan = json.decode_strict<Plan>(bytes) catch e { fail error.other("the plan is invalid: {e}") }
   var names = Set<Text>()
-  for device in plan.devices {
+  for index, device in plan.devices {
+    invariant every name: Text {
+      names.has(name) == any i in 0..index { plan.devices[i].name == name }
+    }
+
+    invariant has_distinct_names(plan.devices[..index])
+
     if names.has(device.name) {
       fail error.other("the plan has two devices named {device.name}")
     }
@@ -38,6 +56,18 @@ internal fn parse(bytes: [u8]) -> Plan {
   }
 
   plan
+}
+
+spec fn is_sound(plan: Plan) -> Bool {
+  has_distinct_names(plan.devices) and every device in plan.devices {
+    every update in device.capsules { cuts_made(:unstaged, update.cuts) == update.cuts }
+  }
+}
+
+spec fn has_distinct_names(devices: [Device]) -> Bool {
+  every j in 0..devices.size {
+    every i in 0..j { devices[i].name != devices[j].name }
+  }
 }
 
 internal fn Device.factory(self) -> Factory {
@@ -51,8 +81,14 @@ fn is_device_name(name: Str) -> Bool {
 }
 
 fn can_all_happen(cuts: [Cut]) -> Bool {
+  claim result == (cuts_made(:unstaged, cuts) == cuts)
+
+  proof chains_happen(:unstaged, cuts)
   var previous: Cut = :mid_stage  // That cut leaves a capsule as it was at the start.
-  for cut in cuts {
+  for index, cut in cuts {
+    invariant is_chain(:unstaged, cuts[..index])
+    invariant previous == if index == 0 { :mid_stage } else { cuts[index - 1] }
+
     if not can_follow(previous, cut) { return false }
     previous = cut
   }
@@ -61,6 +97,8 @@ fn can_all_happen(cuts: [Cut]) -> Bool {
 }
 
 fn can_follow(previous: Cut, next: Cut) -> Bool {
+  claim result == can_reach(previous.leaves(), next)
+
   match previous {
     :mid_stage => next is not :mid_rollback
     :before_apply => next is not :mid_stage | :mid_rollback
