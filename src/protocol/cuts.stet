@@ -19,7 +19,11 @@ pub type Cut =
 pub Cut is Json
 
 // Whether the cut comes once the apply has begun, and before it's complete.
-pub fn Cut.interrupts_apply(self) -> Bool { self is :after_erase | :mid_write(_) | :before_commit }
+pub fn Cut.interrupts_apply(self) -> Bool {
+  claim result == (@is_due(:staged) and @leaves() is :applying)
+
+  self is :after_erase | :mid_write(_) | :before_commit
+}
 
 // How far a device has got with one capsule. The claims of both sides are written in these terms.
 pub spec type Progress = unstaged | staged | applying | finished(Outcome)

@@ -70,3 +70,123 @@ proof fn staging_is_over(cuts: [Cut]) {
 
   if cuts.size > 0 { staging_is_over(cuts[..cuts.size - 1]) }
 }
+
+// Where the capsule ends up, if nothing else fails.
+spec fn ending(progress: Progress, left: [Cut]) -> Progress {
+  decreases (left.size, steps_left(progress))
+
+  if progress is :finished(_) { return progress }
+  at = first_due(left, progress) else return ending(after_step(progress), left)
+  ending(left[at].leaves(), left[at + 1..])
+}
+
+// If nothing else fails, a capsule is rolled back exactly when a cut is inside its apply.
+pub proof fn ends_as_planned(cuts: [Cut]) {
+  require cuts_made(:unstaged, cuts) == cuts
+  claim ending(:unstaged, cuts)
+    == :finished(if cuts.any(cut => cut.interrupts_apply()) { :rolled_back } else { :applied })
+
+  chains_happen(:unstaged, cuts)
+  chain_ends(:unstaged, cuts)
+}
+
+proof fn chain_ends(progress: Progress, cuts: [Cut]) {
+  require is_chain(progress, cuts) and progress is not :finished(_)
+  claim ending(progress, cuts) == :finished(
+    if progress is :applying or cuts.any(cut => cut.interrupts_apply()) {
+      :rolled_back
+    } else {
+      :applied
+    }
+  )
+
+  decreases (cuts.size, steps_left(progress))
+
+  if cuts.size == 0 { return }
+  if cuts[0].is_due(progress) {
+    prove is_chain(cuts[0].leaves(), cuts[1..])
+    prove cuts.any(cut => cut.interrupts_apply())
+      == (cuts[0].interrupts_apply() or cuts[1..].any(cut => cut.interrupts_apply()))
+    if cuts[0] != :after_commit {
+      chain_ends(cuts[0].leaves(), cuts[1..])
+    } else {
+      prove cuts.size == 1
+    }
+  } else {
+    staging_is_over(cuts)
+    chain_ends(after_step(progress), cuts)
+  }
+}
+
+// A device's record, and how many of the cuts the runner has passed.
+pub spec data State { progress: Progress, passed: Int }
+
+// One request, during which the simulator, the runner or both may also be killed at any moment.
+pub spec fn can_turn(cuts: [Cut], now: State, next: State) -> Bool {
+  if now.passed < 0 or now.passed > cuts.size { return false }
+  due = first_due(cuts[now.passed..], now.progress)
+  end = if due is some(at) { cuts[now.passed + at].leaves() } else { after_step(now.progress) }
+  if due is some(at) and next == State { progress: end, passed: now.passed + at + 1 } {
+    return true
+  }
+
+  // A runner that's restarted has passed no cuts.
+  (next.passed == now.passed or next.passed == 0)
+    and (next.progress == now.progress
+      or next.progress == end
+      or (next.progress is :applying and end == :finished(:applied) and now.progress is :staged))
+}
+
+// Whatever else is killed, and however often, a capsule with a cut inside its apply can only end as
+// rolled back.
+pub proof fn interrupted_is_rolled_back(cuts: [Cut], states: [State]) {
+  require cuts_made(:unstaged, cuts) == cuts and cuts.any(cut => cut.interrupts_apply())
+  require states.first() == State { progress: :unstaged, passed: 0 }
+  require every i in 1..states.size { can_turn(cuts, states[i - 1], states[i]) }
+  claim every state in states {
+    if state.progress is :finished(outcome) { outcome == :rolled_back }
+  }
+
+  chains_happen(:unstaged, cuts)
+  if cuts.find_where(cut => cut.interrupts_apply()) is some(fatal) {
+    staging_is_over(cuts)
+    only_early_cuts_before(cuts, fatal)
+    prove every n in 0..states.size { is_doomed(states[n], fatal) } by {
+      stays_doomed(cuts, fatal, states, n)
+    }
+  }
+}
+
+// The apply has been interrupted, or the cut at `fatal` is still to come.
+spec fn is_doomed(state: State, fatal: Int) -> Bool {
+  match state.progress {
+    :unstaged | :staged => state.passed <= fatal
+    :applying => true
+    :finished(outcome) => outcome == :rolled_back
+  }
+}
+
+proof fn only_early_cuts_before(cuts: [Cut], fatal: Int) {
+  require is_chain(:unstaged, cuts) and 0 <= fatal < cuts.size
+  claim every i in 0..fatal { cuts[i] != :after_commit }
+
+  prove every i in 0..fatal { can_reach(cuts[i].leaves(), cuts[i + 1]) }
+}
+
+proof fn stays_doomed(cuts: [Cut], fatal: Int, states: [State], n: Int) {
+  require 0 <= fatal < cuts.size and cuts[fatal].interrupts_apply()
+  require every i in 0..fatal { cuts[i] != :after_commit }
+  require every i in fatal..cuts.size { cuts[i] != :mid_stage }
+  require states.first() == State { progress: :unstaged, passed: 0 } and 0 <= n < states.size
+  require every i in 1..states.size { can_turn(cuts, states[i - 1], states[i]) }
+  claim is_doomed(states[n], fatal)
+
+  decreases n
+
+  if n > 0 {
+    stays_doomed(cuts, fatal, states, n - 1)
+    now = states[n - 1]
+    prove can_turn(cuts, now, states[n])
+    prove if now.passed <= fatal { cuts[now.passed..][fatal - now.passed] == cuts[fatal] }
+  }
+}
