@@ -10,8 +10,14 @@ from pathlib import Path
 
 PROGRAM = os.environ["PROGRAM"]
 DEVICES = [f"d{n}" for n in range(60)]
-VERSIONS = range(1, 7)
-INTERRUPTED = {2: ["after_erase", "mid_rollback"], 4: ["mid_stage", {"mid_write": 99}]}
+MAY_DOWNGRADE = DEVICES[::2]
+VERSIONS = [2, 3, 4, 5, 6, 7, 8, 1]
+INTERRUPTED = {
+    3: ["after_erase", "mid_rollback"],
+    5: ["mid_stage", {"mid_write": 99}],
+    8: ["before_apply", "before_commit"],
+}
+CUTS = {**INTERRUPTED, 6: ["before_apply", "after_commit"]}
 RUNNER_KILLS = 8
 SIMULATOR_KILLS_PER_RUN = 90  # A run gives up on a capsule after 100.
 
@@ -21,9 +27,12 @@ def write_inputs():
         Path("fw.bin").write_bytes(os.urandom(600_000))
         pack = [PROGRAM, "pack", "fw.bin", f"v{version}.cap", "--version", str(version)]
         subprocess.run(pack, check=True)
-    capsules = [{"file": f"v{v}.cap", "cuts": INTERRUPTED.get(v, [])} for v in VERSIONS]
-    plan = {"devices": [{"name": name, "capsules": capsules} for name in DEVICES]}
-    Path("plan.json").write_text(json.dumps(plan))
+    capsules = [{"file": f"v{v}.cap", "cuts": CUTS.get(v, [])} for v in VERSIONS]
+    devices = [
+        {"name": name, "allow_downgrade": name in MAY_DOWNGRADE, "capsules": capsules}
+        for name in DEVICES
+    ]
+    Path("plan.json").write_text(json.dumps({"devices": devices}))
 
 
 def kill_a_simulator(runner):
@@ -57,12 +66,15 @@ def check():
     lines = iter(Path("out/results.txt").read_text().splitlines())
     for name in DEVICES:
         active = 0
-        for version in VERSIONS:
+        for number, version in enumerate(VERSIONS, 1):
             line = next(lines)
-            applied = " applied " in line and version not in INTERRUPTED
-            active = version if applied else active
-            outcome = "applied" if applied else "rolled-back"
-            assert line == f"{name} {version} v{version}.cap {outcome} active={active}", line
+            if version < active and name not in MAY_DOWNGRADE:
+                outcome = "rejected:downgrade"
+            elif " applied " in line and version not in INTERRUPTED:
+                outcome, active = "applied", version
+            else:
+                outcome = "rolled-back"
+            assert line == f"{name} {number} v{version}.cap {outcome} active={active}", line
 
         flash = Path("out/flash") / name
         bank = json.loads((flash / "status.json").read_text())["active_bank"]
