@@ -43,6 +43,20 @@ pub spec fn has_header(bytes: [u8], header: Header) -> Bool {
     and header.checksum == number_at(bytes, 12)
 }
 
+// The reason that's given for bytes that aren't intact.
+pub spec fn is_first_defect(bytes: [u8], defect: Defect) -> Bool {
+  defect
+    == if bytes.size < 16 {
+      :short_header
+    } else if bytes[0] != 'F' or bytes[1] != 'W' or bytes[2] != 'C' or bytes[3] != 'P' {
+      :bad_magic
+    } else if number_at(bytes, 8) != bytes.size - 16 {
+      :bad_length
+    } else {
+      :bad_checksum
+    }
+}
+
 spec fn number_at(bytes: [u8], at: Int) -> Int {
   if at < 0 or at + 4 > bytes.size { return -1 }
   Int(bytes[at])
@@ -53,6 +67,7 @@ spec fn number_at(bytes: [u8], at: Int) -> Int {
 pub fn parse(bytes: [u8]) -> Header fails Defect {
   claim succeeds == is_intact(bytes)
   claim if succeeds { has_header(bytes, result) }
+  claim if fails defect { is_first_defect(bytes, defect) }
   claim never panics
 
   if bytes.size < header_size { fail Defect.short_header }

@@ -16,7 +16,8 @@ internal type Capsule {
 }
   claim match @content {
     :intact(image) => capsule.is_intact(@bytes.value) and capsule.has_header(@bytes.value, image)
-    :damaged(_) => not capsule.is_intact(@bytes.value)
+    :damaged(defect) =>
+      not capsule.is_intact(@bytes.value) and capsule.is_first_defect(@bytes.value, defect)
   }
 
 internal fn Capsule.new(take bytes: List<u8>) -> Capsule {
