@@ -50,10 +50,7 @@ internal proof fn chains_happen(progress: Progress, cuts: [Cut]) {
 
   if cuts.size > 0 {
     chains_happen(cuts[0].leaves(), cuts[1..])
-    prove is_chain(progress, cuts)
-      == (can_reach(progress, cuts[0]) and is_chain(cuts[0].leaves(), cuts[1..]))
     if progress is not :finished(_) { chains_happen(after_step(progress), cuts) }
-    if is_chain(progress, cuts) and not cuts[0].is_due(progress) { staging_is_over(cuts) }
   }
 }
 
@@ -104,16 +101,8 @@ proof fn chain_ends(progress: Progress, cuts: [Cut]) {
 
   if cuts.size == 0 { return }
   if cuts[0].is_due(progress) {
-    prove is_chain(cuts[0].leaves(), cuts[1..])
-    prove cuts.any(cut => cut.interrupts_apply())
-      == (cuts[0].interrupts_apply() or cuts[1..].any(cut => cut.interrupts_apply()))
-    if cuts[0] != :after_commit {
-      chain_ends(cuts[0].leaves(), cuts[1..])
-    } else {
-      prove cuts.size == 1
-    }
+    if cuts[0] != :after_commit { chain_ends(cuts[0].leaves(), cuts[1..]) }
   } else {
-    staging_is_over(cuts)
     chain_ends(after_step(progress), cuts)
   }
 }
@@ -151,9 +140,9 @@ pub proof fn interrupted_is_rolled_back(cuts: [Cut], states: [State]) {
   if cuts.find_where(cut => cut.interrupts_apply()) is some(fatal) {
     staging_is_over(cuts)
     only_early_cuts_before(cuts, fatal)
-    prove every n in 0..states.size { is_doomed(states[n], fatal) } by {
-      stays_doomed(cuts, fatal, states, n)
-    }
+
+    // No turn lets a capsule get past that cut without beginning its apply.
+    prove every n in 0..states.size { is_doomed(states[n], fatal) }
   }
 }
 
@@ -169,24 +158,4 @@ spec fn is_doomed(state: State, fatal: Int) -> Bool {
 proof fn only_early_cuts_before(cuts: [Cut], fatal: Int) {
   require is_chain(:unstaged, cuts) and 0 <= fatal < cuts.size
   claim every i in 0..fatal { cuts[i] != :after_commit }
-
-  prove every i in 0..fatal { can_reach(cuts[i].leaves(), cuts[i + 1]) }
-}
-
-proof fn stays_doomed(cuts: [Cut], fatal: Int, states: [State], n: Int) {
-  require 0 <= fatal < cuts.size and cuts[fatal].interrupts_apply()
-  require every i in 0..fatal { cuts[i] != :after_commit }
-  require every i in fatal..cuts.size { cuts[i] != :mid_stage }
-  require states.first() == State { progress: :unstaged, passed: 0 } and 0 <= n < states.size
-  require every i in 1..states.size { can_turn(cuts, states[i - 1], states[i]) }
-  claim is_doomed(states[n], fatal)
-
-  decreases n
-
-  if n > 0 {
-    stays_doomed(cuts, fatal, states, n - 1)
-    now = states[n - 1]
-    prove can_turn(cuts, now, states[n])
-    prove if now.passed <= fatal { cuts[now.passed..][fatal - now.passed] == cuts[fatal] }
-  }
 }

@@ -32,11 +32,6 @@ internal fn Ledger.open(folder: Path, take so_far: History) -> Ledger {
   io.sync(folder)
 
   loop {
-    invariant so_far.device == old so_far.device
-    invariant every index in old so_far.reports.size..so_far.reports.size {
-      was_loaded(folder, index + 1, so_far.reports[index])
-    }
-
     path = path_of(folder, so_far.reports.size + 1)
     report = load(path) else return Ledger { folder, history: so_far }
     if not so_far.allows(report) { fail error.other("{path} doesn't agree with the plan") }

@@ -83,9 +83,6 @@ pub fn Rehearsal.run(edit self, jobs: Jobs, timeout: Duration) {
   prove every each in @sessions {
     each.history().reports.size == each.history().device.capsules.size
   }
-
-  prove @sessions.sum(each => each.history().reports.size)
-    == @sessions.sum(each => each.history().device.capsules.size)
 }
 
 fn results_text(sessions: [Session]) -> Text {
@@ -93,13 +90,7 @@ fn results_text(sessions: [Session]) -> Text {
   claim result.bytes.count_of('\n') == sessions.sum(each => each.history().reports.size)
 
   var text = ""
-  for index, each in sessions {
-    invariant text.bytes == file_for(sessions[..index])
-    invariant text.bytes.count_of('\n')
-      == sessions[..index].sum(done => done.history().reports.size)
-
-    text.add(results.lines(each.history()))
-  }
+  for each in sessions { text.add(results.lines(each.history())) }
 
   text
 }

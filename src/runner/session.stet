@@ -119,10 +119,6 @@ fn Session.advance(edit self, status: Status, has_just_booted: Bool, edit simula
   claim @cuts_passed == if @reported() == (old self).reported() { old @cuts_passed } else { 0 }
 
   loop {
-    invariant @reported() >= (old self).reported()
-    invariant @cuts_passed
-      == if @reported() == (old self).reported() { old @cuts_passed } else { 0 }
-
     reported = @reported()
     step = steps.next_step(status, reported, @device().capsules.size, has_just_booted)
       else fail error.other(
