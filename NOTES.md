@@ -7,6 +7,10 @@
 - **When is an apply no longer "interrupted"?** Here, once the status record names the new bank. A
   power cut after that write and before the report gives `applied`.
 - **Is a rolled-back capsule tried again?** Not here. To rehearse a retry, list the capsule twice.
+- **Should a flash say which rehearsal it's from?** Here it doesn't, and files that this plan could
+  have left are believed. A record doesn't say which capsule it rolled back or rejected, so a flash
+  from another rehearsal, on the same image, can pass off such an outcome as this one's, if the
+  plan's capsule could have had it. It can't pass off `applied` for another image.
 
 ## Rules that always hold
 1. An interrupted apply leaves the previous image active, and its capsule is reported as rolled
@@ -33,8 +37,8 @@
 - A run gives up on a device whose simulator fails, times out, or crashes more than 100 times
   unasked during one capsule. Its remaining capsules get no line until a later run finishes them.
 - A run gives up on a device whose status record its plan and results couldn't have led to, and
-  sends it nothing. A saved result that the plan couldn't have led to stops the run before it starts.
-  Files that this plan could have left are believed, even if they came from another rehearsal.
+  sends it nothing. A saved result that the plan couldn't have led to stops the run before it
+  starts, with exit code 2.
 - results.txt is written whole, at the end of a run, from the files in reported/. The log has a
   result at most once: a runner that dies between saving one and logging it leaves it out.
 - A second run in a folder that's in use is refused. So is a first run in a folder that already has

@@ -73,26 +73,59 @@ simulator, and runner/ the plan runner.
 
 ## What's proved
 
-- The parser accepts a capsule exactly when its magic, length and checksum agree with its bytes, and
-  it never reads past its buffer. What `pack` makes of a payload is such a capsule.
-- No step of a device's status record lowers its version unless the record allows downgrades, and
-  none grants that. Getting the plan's setting into the record is only tested.
-- Staging, applying and rolling back never erase or write the active bank. An apply records that it
-  has begun before it touches the spare bank. Only the record that says `applied` changes the active
-  image, and only to the staged capsule, once that has been read back intact from its bank.
-- If the record shows that the current capsule's apply is unfinished, the runner's next step is a
-  rollback, which records `rolled-back` and keeps the previous image. Its next step is a reset only
-  if the record shows a staged or applied capsule.
-- Each result joins its device's list in its own capsule's place, as the device recorded it, and the
-  next step is to stage another capsule only once that's done. Saving that list and reading it back
-  is only tested.
+Each proof is about one process. None covers the disk, or a kill in the middle of a write. A saved
+result or a status record counts as written once Stet's library says so.
 
-## What's only tested or checked
+- **Capsules.** The parser accepts a capsule exactly when its magic, length and checksum agree with
+  its bytes, gives the first of those that's wrong as its reason, and never reads past its buffer.
+  What `pack` makes of a payload is such a capsule.
+- **Downgrades.** No step of a device's status record lowers its version unless the record allows
+  downgrades, and none grants that.
+- **The flash.** Staging, applying and rolling back never erase or write the active bank. An apply
+  records that it has begun before it touches the spare bank, and is never resumed. Only the record
+  that says `applied` changes the active image, and only to the staged capsule, once that has been
+  read back intact from its bank.
+- **Resets.** A device saves an apply record only after the whole capsule, and tells the runner only
+  of a record that it has saved or booted from. The runner's next step is a reset only if the record
+  that it was just told of shows a staged or applied capsule.
+- **Cuts.** A well-formed plan is accepted exactly when its devices' names differ and each capsule's
+  cuts can all happen, in order. Each request carries the plan's next cut for that step, and a cut
+  is passed only when the device halts at it. A step that's given its cut never completes, unless it
+  rejects the capsule, and it halts with the record that the table above calls for.
+- **Rollbacks.** If the record shows that the current capsule's apply is unfinished, the runner's
+  next step is a rollback, which records `rolled-back` and keeps the previous image. A capsule that
+  isn't rejected, and has a cut inside its apply, can end only as `rolled-back`, whatever else is
+  killed. With no other failure, it does end so, and any other is applied. Those two, and "can all
+  happen", are proved of a model of the turns that runner and device take, in
+  src/runner/cut_model.stet. That the processes take those turns is only tested.
+- **Results.** Each result is saved in its own capsule's file, as the device recorded it, before it
+  counts, and the next step is to stage another capsule only once that's done. A later run reads
+  each back from that file.
+- **The results file.** It has one line for each result, worded as above and in the plan's order,
+  and nothing else. `run` exits with 0 only if it has saved a line for every capsule of the plan.
 
-- That these steps add up to exactly one true line per capsule across crashes, and that each write
-  is durable in time. Tests run the whole program on a simulated machine whose processes are killed,
-  whose power fails and whose disk fails, and a script kills real simulators and runners at random.
-- That an apply record is on disk before its reset, reading the plan, where each cut lands, which
-  reason a damaged capsule gets, and the wording of the results file and the log.
-- On every launch, a simulator checks its active bank against its status record, and the runner
-  checks that record against the results so far. If either is wrong, the device is given up on.
+## What's checked on every run
+
+The runner checks each status record that it's told of, and each result that it reads back, against
+the plan. It gives up on a device whose record fails, and doesn't start if a result does. It's
+proved that nothing gets past these checks that breaks one of these rules:
+
+- A device gets a request only if its record has the plan's `allow_downgrade`, and no result shows a
+  fall in version that the plan doesn't allow.
+- A new result is `applied` only if the device has just booted, and its active image has the
+  version, length and checksum of the plan's capsule. No result is `applied` if the plan cuts that
+  apply, and no other outcome changes the version.
+- A capsule's result is a rejection exactly when it's damaged or a forbidden downgrade, and has the
+  right reason.
+
+On every launch, a simulator also checks its active bank against its status record.
+
+## What's only tested
+
+- That the steps add up to exactly one true line per capsule across crashes, that each write is
+  durable in time, that a run ends, and that the checks never refuse an honest device. Tests run the
+  whole program on a simulated machine whose processes are killed, whose power fails and whose disk
+  fails, and a script kills real simulators and runners at random. Generated plans are compared with
+  a model.
+- Finding each capsule's file and the run's own files, carrying messages between the processes, how
+  much is on the flash at each cut, and the log.
