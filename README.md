@@ -91,7 +91,7 @@ result or a status record counts as written once Stet's library says so.
 - **Cuts.** A well-formed plan is accepted exactly when its devices' names differ and each capsule's
   cuts can all happen, in order. Each request carries the plan's next cut for that step, and a cut
   is passed only when the device halts at it. A step that's given its cut never completes, unless it
-  rejects the capsule, and it halts with the record that the table above calls for.
+  rejects the capsule, and if it halts, it leaves the record that the table above calls for.
 - **Rollbacks.** If the record shows that the current capsule's apply is unfinished, the runner's
   next step is a rollback, which records `rolled-back` and keeps the previous image. A capsule that
   isn't rejected, and has a cut inside its apply, can end only as `rolled-back`, whatever else is

@@ -161,7 +161,12 @@ fn Session.device(self) -> read Device { @ledger.history.device }
 
 fn Session.reported(self) -> Size { @ledger.history.reports.size }
 
-fn Session.update(self) -> read Update { @device().capsules[@reported()] }
+// The plan's first capsule that has no result.
+fn Session.update(self) -> read Update {
+  claim result == @ledger.history.device.capsules[@ledger.history.reports.size]
+
+  @device().capsules[@reported()]
+}
 
 fn Session.request(edit self, name: LogLine, action: Action, edit simulators: Bench) {
   // The cut that's sent is the plan's next one for this action, and is the one that's armed.
