@@ -1,4 +1,5 @@
 import exec { FakeExec, FakeStreams, Script, Scripts }
+import tasks
 
 with Exec, Scripts = FakeExec.new(), Net = FakeStreams.new()
 
@@ -31,6 +32,14 @@ test "a large capsule follows its request, whole" {
   bench.upload(7, Frozen.of(copy capsule.bytes))
   expect bench.next() is some((7, :ended(:timed_out, _)))
   expect Exec.stdin_of(0) == request.line() + capsule
+}
+
+test "a simulator isn't late for a request that the runner was slow to deliver" {
+  steps: List<exec.ScriptStep> = [:read_until("\n"), :sleep(1s), :stdout("\"halted\"\n")]
+  var bench = bench_with(Script { steps })
+  bench.send(7, Request { action: :apply })
+  _ = tasks.sleep(1h)
+  expect bench.next() is some((7, :replied(:halted)))
 }
 
 test "a simulator can't ignore a reset or a power cut" {
