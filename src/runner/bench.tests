@@ -54,3 +54,54 @@ test "only a device that may downgrade is told so" {
   _ = bench_with(Script {}, allows_downgrade)
   expect Exec.calls[0].has("--allow-downgrade") == allows_downgrade
 }
+
+// A clock that skips ahead once, as it does for processes that are all frozen for a while.
+type SkippingClock { at: MonotonicTime, by: Duration }
+
+SkippingClock is Clock {
+  forward now, monotonic_micros
+  fn monotonic(self) -> MonotonicTime {
+    time = Clock.monotonic()
+    if time > @at { time + @by } else { time }
+  }
+}
+
+type Seconds = Int where 0 <= it <= 120
+
+// A simulator takes `work` to answer, or never does. The runner is `busy` just after it asks, and
+// everything is `frozen` once it's waiting.
+data Exchange { work: Seconds?, busy: Seconds, frozen: Seconds, has_upload: Bool }
+type Exchanges = List<Exchange> where it.size <= 3
+
+test "a simulator is late exactly when its own work takes too long" (exchanges: Exchanges) {
+  var steps = List<exec.ScriptStep>()
+  for exchange in exchanges {
+    steps.push(:read_until("\n"))
+    if exchange.has_upload { steps.push(:read_until("!")) }
+    steps.push(:sleep(if exchange.work is some(work) { work * 1s + 500ms } else { 24h }))
+    steps.push(:stdout("\"halted\"\n"))
+  }
+
+  var bench = bench_with(Script { steps })
+  for exchange in exchanges {
+    bench.send(7, Request { action: :apply })
+    if exchange.has_upload {
+      bench.upload(7, Frozen.of(concat([".".repeat(100_000), "!"])))
+    }
+
+    _ = tasks.sleep(exchange.busy * 1s)
+
+    start = Clock.monotonic()
+    event = with Clock = SkippingClock { at: start + 50ms, by: exchange.frozen * 1s } {
+      bench.next()
+    }
+
+    if (exchange.work else 60) >= 60 {
+      expect event is some((7, :ended(:timed_out, _)))
+      expect 59.5s < Clock.monotonic() - start < 60.5s
+      return
+    }
+
+    expect event is some((7, :replied(:halted)))
+  }
+}
