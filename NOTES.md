@@ -36,6 +36,8 @@
   may then not happen. After a restart of the runner, a cut that can repeat may happen again.
 - A run gives up on a device whose simulator fails, times out, or crashes more than 100 times
   unasked during one capsule. Its remaining capsules get no line until a later run finishes them.
+- `--timeout` counts only the time that the runner spends waiting for its simulators. So a run can be
+  suspended, or its log left unread, for any length of time.
 - A run gives up on a device whose status record its plan and results couldn't have led to, and
   sends it nothing. A saved result that the plan couldn't have led to stops the run before it
   starts, with exit code 2.

@@ -3,10 +3,14 @@ import children { Children }
 import exec
 import json
 import system
+import tasks
 import protocol/messages { Factory, Reply, Request }
 
 // A capsule is sent in pieces, so that dozens of devices don't each need a copy of it here.
 const piece_size = 256 << 10
+
+// The runner may be suspended in the middle of a wait, so no wait counts for more than this.
+const longest_wait = 100ms
 
 // `ended` is a process's last event. `errors` is what it wrote to standard error.
 internal type Event = replied(Reply) | garbled | ended(status: exec.ExitStatus, errors: Text)
@@ -15,14 +19,22 @@ internal type Bench {
   timeout: Duration,
   processes: Children<Int>,
   links: Map<Int, Link> = Map(),
+  time_left: Map<Int, Duration> = Map(),  // for each process that's running, and isn't being killed
   events: Deque<(Int, Event)> = Deque(),
 }
 
 // What's on its way to or from one process.
-type Link { output: List<u8> = [], errors: List<u8> = [], upload: Upload? = none }
+type Link {
+  output: List<u8> = [],
+  errors: List<u8> = [],
+  upload: Upload? = none,
+  is_late: Bool = false,
+}
+
 type Upload { bytes: Frozen<List<u8>>, sent: Size = 0 }
 
-// A simulator is killed if it takes longer than `timeout` to boot or to answer a request.
+// A simulator is killed if it takes longer than `timeout` to boot or to answer a request. Only
+// the time that's spent waiting in `next` counts, since nothing is sent or heard at any other time.
 internal fn Bench.new(timeout: Duration) -> Bench {
   Bench { timeout, processes: Children.new(max_queued_bytes: 2 * piece_size) }
 }
@@ -38,9 +50,10 @@ internal fn Bench.launch(edit self, key: Int, flash: Path, factory: Factory) {
   }
 
   started = exec.start(simulator_command(flash, factory), options)
-  is_new = @processes.add(key, started, timeout: @timeout, stop: exec.StopOptions { signal: :kill })
+  is_new = @processes.add(key, started, stop: exec.StopOptions { signal: :kill })
   if not is_new { panic("a device has one simulator at a time") }
   @links[key] = Link {}
+  @time_left[key] = @timeout
 }
 
 fn simulator_command(flash: Path, factory: Factory) -> Command {
@@ -58,7 +71,7 @@ internal fn Bench.send(edit self, key: Int, request: Request) {
     to == key and messages.is_line_for(sent, request)
   }
 
-  @processes.set_time_limit(key, @timeout)
+  @renew_time(key)
   if @processes.send(key, request.line()) is :full { panic("the last request has been answered") }
 }
 
@@ -81,22 +94,44 @@ fn Bench.continue_upload(edit self, key: Int) {
 
 // Resets a device or cuts its power, and its simulator ends as `canceled`. Both are a SIGKILL,
 // since a child ignores any other signal that the runner's caller does.
-internal fn Bench.kill(edit self, key: Int) { @processes.stop(key) }
+internal fn Bench.kill(edit self, key: Int) {
+  _ = @time_left.swap_remove(key)
+  @processes.stop(key)
+}
 
 // Asks the simulator to exit.
 internal fn Bench.power_off(edit self, key: Int) {
-  @processes.set_time_limit(key, @timeout)
+  @renew_time(key)
   @processes.close(key)
 }
 
 // Waits for the next event. Returns none once every process has ended.
 internal fn Bench.next(edit self) -> (Int, Event)? {
   while @events.is_empty() and not @processes.is_empty() {
-    @processes.wait()
+    @kill_the_late()
+    @wait()
     while @processes.next() is some(news) { @take_in(news) }
   }
 
   @events.pop_front()
+}
+
+fn Bench.renew_time(edit self, key: Int) {
+  if edit @time_left.get(key) is some(left) { left = @timeout }
+}
+
+fn Bench.kill_the_late(edit self) {
+  for key in @time_left.filter_map((key, left) => if left <= 0s { key } else { none }) {
+    @link(key).is_late = true
+    @kill(key)
+  }
+}
+
+fn Bench.wait(edit self) {
+  start = Clock.monotonic()
+  tasks.limit_waits(longest_wait, () => @processes.wait())
+  waited = min(Clock.monotonic() - start, longest_wait)
+  for _, edit left in @time_left { left -= waited }
 }
 
 fn Bench.take_in(edit self, news: children.Event<Int>) {
@@ -109,7 +144,9 @@ fn Bench.take_in(edit self, news: children.Event<Int>) {
     :writable(key) => @continue_upload(key)
     :exited(key, result) => {
       errors = @link(key).errors.trim().utf8_lossy()
-      @events.push_back((key, :ended(result.status, errors)))
+      status = if @link(key).is_late { :timed_out } else { result.status }
+      _ = @time_left.swap_remove(key)
+      @events.push_back((key, :ended(status, errors)))
     }
   }
 }
