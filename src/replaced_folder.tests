@@ -1,7 +1,8 @@
 // Runs whose folder is moved or deleted under them, and replaced by another rehearsal's.
 import io
+import sim
 import server/scenarios { main_host, read_file, run_command, start_command, wait_for, write_file }
-import ./lab { device, results, send, with_plan }
+import ./lab { device, rehearse, results, send, with_plan }
 
 with scenarios
 
@@ -19,5 +20,55 @@ test "a run that's woken after the user has started over leaves the new results 
     first.signal(:cont)
     expect first.wait_for_exit(1m) == 1
     expect results() == "b 1 v4.cap applied active=4\n"
+  })
+}
+
+// Each file below the folder with its bytes, and each folder.
+fn contents(folder: Path) -> List<(Text, List<u8>?)> {
+  main_host().run_function(() => {
+    io.walk(folder, _ => true).map(entry => {
+      bytes = if entry.stat.kind is :file {
+        io.read(folder.inside(entry.name) else panic("it's listed"))
+      } else {
+        none
+      }
+
+      (entry.name, bytes)
+    })
+  })
+}
+
+fn replace_out(is_kept: Bool) {
+  main_host().run_function(() => {
+    if is_kept { io.rename("out", "moved") } else { io.remove_tree("out") }
+    io.rename("other", "out")
+  })
+}
+
+const last_operation = 300
+
+test "whenever its folder is replaced, a run changes nothing in the new one" {
+  set_time_limit(300s)
+  operation = each(1..=last_operation)
+
+  // The other rehearsal has a flash that this plan would accept, or none of that name.
+  (is_kept, name) = each((true, "a"), (false, "b"))
+  with_plan([device("a", 1, [send("v2.cap")])], () => {
+    write_file("lab/other.json", `{"devices": [` + device(name, 1, []) + "]}")
+    expect run_command("run lab/other.json other").exit_code == 0
+    before = contents("other")
+
+    main_host().run_function(() => io.make_folders("out"))
+    (run, replaced) =
+      sim.pause_at_file_operation(operation, 1m, () => rehearse(), _ => replace_out(is_kept))
+    if replaced is none { return }
+    expect operation < last_operation  // So no operation was left out.
+    expect contents("out") == before
+
+    // A rehearsal that was moved can be finished where it is.
+    if is_kept {
+      if run.exit_code != 0 { expect run_command("run lab/plan.json moved").exit_code == 0 }
+      expect read_file("moved/results.txt") == "a 1 v2.cap applied active=2\n"
+    }
   })
 }

@@ -2,6 +2,8 @@
 pub module
 
 import error
+import exec
+import io
 import ./bench { Bench }
 import ./history { History }
 import ./inputs { Inputs }
@@ -46,6 +48,9 @@ pub fn Rehearsal.open(plan_path: Path, plan_folder: Path, folder: Path) -> Rehea
 // stop the others, but this then fails once their results are written.
 pub fn Rehearsal.run(edit self, jobs: Jobs, timeout: Duration) {
   claim @devices() == (old self).devices()
+
+  // It saves only into a folder that it has open, since a path may have come to name another run's.
+  claim never uses files except [io.Folder.save, io.Folder.save_new, exec.start]
 
   // Whatever failed, the file has each device's lines in the plan's order, and nothing else.
   claim every Workspace.save_results(_, text) returned _ { text.bytes == file_for(@sessions) }
