@@ -45,3 +45,6 @@
   result at most once: a runner that dies between saving one and logging it leaves it out.
 - A second run in a folder that's in use is refused. So is a first run in a folder that already has
   a results.txt, flash or reported.
+- A run whose folder is deleted or moved gives up on its devices, and writes nothing in a folder that
+  takes its name. One that was moved can be finished where it is.
+- A run's folder may be a link, but no link inside it is followed.

@@ -16,7 +16,7 @@ fn stage_request() -> List<u8> {
   concat([Request { action: :stage(1, update().size) }.line(), update()])
 }
 
-fn power_on(input: [u8]) -> CommandResult { run_command("device flash --version 1", input) }
+fn power_on(input: [u8]) -> CommandResult { run_command("device . flash --version 1", input) }
 
 fn replies(result: CommandResult) -> List<Reply> {
   result.stdout.lines().map(line => json.decode<Reply>(line))
@@ -41,7 +41,7 @@ test "a capsule is staged in one process, and applied in the next" {
 test "a halted simulator does nothing more, and waits to be killed" {
   with_machine(() => {
     _ = power_on(stage_request())
-    process = start_command("device flash")
+    process = start_command("device . flash")
     process.type_text(Request { action: :apply, cut: :mid_write(50) }.line())
     process.type_text(Request { action: :roll_back }.line())
     expect process.wait_for_exit(1m) is none and process.stdout().ends_with("\"halted\"\n")

@@ -12,7 +12,7 @@ import runner/rehearsal { Jobs, Rehearsal }
 type Command =
   | run(plan: cli.File, folder: cli.File, RunOptions)  // run a plan, or finish an interrupted run
   | pack(payload: cli.File, capsule: cli.File, PackOptions)  // wrap a payload in a capsule
-  | device(flash: cli.File, DeviceOptions)  // be one device's simulator, as `run` asks
+  | device(folder: cli.File, flash: Text, DeviceOptions)  // be one simulator, as `run` asks
 
 data RunOptions {
   jobs: Jobs = 64,         // how many devices to run at once
@@ -26,12 +26,13 @@ data PackOptions {
 data DeviceOptions {
   version: u32 = 0,       // the version that a new device starts with
   allow_downgrade: Bool,  // let a new device take lower versions
+  folder_id: Text?,       // stop unless FOLDER is still the one that `run` has open
 }
 
 Command is cli.Cli
 RunOptions is cli.Cli { jobs as "-j --jobs N" }
 PackOptions is cli.Cli { version as "--version N" }
-DeviceOptions is cli.Cli { version as "--version N" }
+DeviceOptions is cli.Cli { version as "--version N", folder_id as "--folder-id ID" }
 
 fn run(plan: cli.File, folder: Path, options: RunOptions) -> u8 {
   // So exit code 0 means that each capsule has its line in the results file.
@@ -71,9 +72,11 @@ fn main() -> u8 {
     :pack(payload, out, options) => pack(payload.path(), out.path(), options.version) catch e {
       return io.report(2, "capsim: {e}")
     }
-    :device(flash, options) => {
+    :device(folder, flash, options) => {
       factory = Factory { version: options.version, allows_downgrade: options.allow_downgrade }
-      simulator.run(flash.path(), factory) catch e { return io.report(1, "{e}") }
+      simulator.run(folder.path(), options.folder_id, flash, factory) catch e {
+        return io.report(1, "{e}")
+      }
     }
   }
 

@@ -8,10 +8,12 @@ const factory = Factory { version: 1, allows_downgrade: false }
 // A capsule of 100 bytes.
 fn update() -> List<u8> { capsule.pack(2, "x".repeat(84)) else panic("it's small") }
 
+fn open_flash() -> Flash { Flash.open(".", none, "flash") }
+
 fn staged(flash: Flash) -> Status { stage(flash, boot(flash, factory), 1, update(), none) }
 
 test "an apply leaves the capsule in the other bank, and boots from it" {
-  flash = Flash.open("flash")
+  flash = open_flash()
   status = apply(flash, staged(flash), none)
   expect boot(flash, factory) == status
   expect status.active.version == 2 and status.active_bank == :b
@@ -27,7 +29,7 @@ test "a cut in the middle of an apply leaves that much written, and the old imag
     (:before_commit, 100),
   )
 
-  flash = Flash.open("flash")
+  flash = open_flash()
   expect apply(flash, staged(flash), cut) fails Halted {}
   expect flash.read(:bank(:b)) == update()[..written]
   expect roll_back(flash, boot(flash, factory), :mid_rollback) fails Halted {}
@@ -39,7 +41,7 @@ test "a cut in the middle of an apply leaves that much written, and the old imag
 }
 
 test "a cut outside the apply leaves nothing to roll back" {
-  flash = Flash.open("flash")
+  flash = open_flash()
   expect stage(flash, boot(flash, factory), 1, update(), :mid_stage) fails Halted {}
   expect boot(flash, factory).phase == :factory and flash.read(:staging) == update()[..50]
 
@@ -53,7 +55,7 @@ test "a cut outside the apply leaves nothing to roll back" {
 
 fn update_new_device() -> Bool {
   {
-    flash = Flash.open("flash")
+    flash = open_flash()
     _ = apply(flash, staged(flash), none)
     true
   } catch _ {
@@ -68,21 +70,21 @@ test "a device boots after a power failure at any change, on the image that its 
   if changes == 60 { expect has_finished }  // So no change was left out.
   Disk.restart(each(0..4))
 
-  status = boot(Flash.open("flash"), factory)
+  status = boot(open_flash(), factory)
   is_applied = status.phase == :finished(:applied)
   expect status.active.version == if is_applied { 2 } else { 1 }
   expect is_applied or not has_finished
 }
 
 test "a rejected capsule isn't stored" {
-  flash = Flash.open("flash")
+  flash = open_flash()
   status = stage(flash, boot(flash, factory), 1, update()[..99], :mid_stage)
   expect status.phase == :finished(:rejected(:malformed(:bad_length)))
   expect boot(flash, factory) == status and not io.exists("flash/staging")
 }
 
 test "an image that doesn't read back is never made active" {
-  flash = Flash.open("flash")
+  flash = open_flash()
   status = staged(flash)
   other = capsule.pack(0, "older") else panic("it's small")
   wrong = each(other, copy update()[..99])
@@ -99,7 +101,7 @@ test "an image that doesn't read back is never made active" {
 }
 
 test "a device whose active bank is damaged doesn't boot" {
-  flash = Flash.open("flash")
+  flash = open_flash()
   _ = boot(flash, factory)
   io.save("flash/bank-a", update())
   expect boot(flash, factory) fails e and "{e}" == `"bank-a" isn't the image that was recorded`

@@ -3,6 +3,7 @@
 import error
 import io
 import json
+import protocol/messages
 import protocol/status { Bank, Status }
 
 const status_file = "status.json"
@@ -23,8 +24,16 @@ internal fn Area.file_name(self) -> Str {
 
 internal type Flash { folder: io.Folder, lock: io.Lock }
 
-internal fn Flash.open(path: Path) -> Flash {
-  folder = io.Folder.open_or_create(path)
+// Opens or makes the flash at `path` inside a run's folder. Given a `folder_id`, it touches no
+// other folder than that one.
+internal fn Flash.open(run_path: Path, folder_id: Text?, path: Str) -> Flash {
+  root = io.Folder.open_to_edit(run_path)
+  if folder_id is some(id) and root.stat().map(found => messages.folder_id(found)) != id {
+    fail error.other("the run's folder has been replaced")
+  }
+
+  root.make_folders(path)
+  folder = root.subfolder(path)
   lock = folder.lock(lock_wait)
 
   // A simulator that was killed during a save may have left a record that isn't durable yet.

@@ -9,10 +9,11 @@ import protocol/messages { Factory, Reply, Request }
 import ./firmware { Halted }
 import ./flash { Flash }
 
-// Boots from the flash image in `folder`, and serves the requests on standard input.
-pub fn run(folder: Path, factory: Factory) {
+// Boots from the flash image at `flash_path` in a run's folder, and serves the requests on standard
+// input.
+pub fn run(run_path: Path, folder_id: Text?, flash_path: Str, factory: Factory) {
   var input = io.stdin()
-  flash = Flash.open(folder)
+  flash = Flash.open(run_path, folder_id, flash_path)
   serve(flash, edit input, factory) catch Halted(_) { wait_to_be_killed(edit input) }
 }
 

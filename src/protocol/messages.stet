@@ -7,6 +7,7 @@ pub module
 
 import capsule { Header }
 import json { Json }
+import system { Stat }
 import ./cuts { Cut, Progress }
 import ./status { Status }
 
@@ -20,6 +21,10 @@ pub fn Factory.image(self) -> (Header, List<u8>) {
   bytes = capsule.pack(@version, []) else panic("an empty payload fits")
   (capsule.parse(bytes) catch _ { panic("what's packed parses") }, bytes)
 }
+
+// Tells a run's folder from any that takes its name, for as long as the runner has it open. A
+// simulator gets this on its command line too.
+pub fn folder_id(folder: Stat) -> Text { "{folder.device}:{folder.inode}" }
 
 // `cut` tells the simulator to halt at that point of the action, so that it can be killed there.
 pub data Request is Json { action: Action, cut: Cut? = none }

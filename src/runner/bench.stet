@@ -2,9 +2,9 @@
 import children { Children }
 import exec
 import json
-import system
 import tasks
 import protocol/messages { Factory, Reply, Request }
+import ./workspace { Address }
 
 // A capsule is sent in pieces, so that dozens of devices don't each need a copy of it here.
 const piece_size = 256 << 10
@@ -16,6 +16,7 @@ const longest_wait = 100ms
 internal type Event = replied(Reply) | garbled | ended(status: exec.ExitStatus, errors: Text)
 
 internal type Bench {
+  folder: Address,
   timeout: Duration,
   processes: Children<Int>,
   links: Map<Int, Link> = Map(),
@@ -35,12 +36,12 @@ type Upload { bytes: Frozen<List<u8>>, sent: Size = 0 }
 
 // A simulator is killed if it takes longer than `timeout` to boot or to answer a request. Only
 // the time that's spent waiting in `next` counts, since nothing is sent or heard at any other time.
-internal fn Bench.new(timeout: Duration) -> Bench {
-  Bench { timeout, processes: Children.new(max_queued_bytes: 2 * piece_size) }
+internal fn Bench.new(folder: Address, timeout: Duration) -> Bench {
+  Bench { folder, timeout, processes: Children.new(max_queued_bytes: 2 * piece_size) }
 }
 
 // Powers a device on. Its last process has to have `ended`. A failure to start comes as that event.
-internal fn Bench.launch(edit self, key: Int, flash: Path, factory: Factory) {
+internal fn Bench.launch(edit self, key: Int, flash: Str, factory: Factory) {
   options = exec.Start {
     input: :pipe,
     output: :pipe,
@@ -49,19 +50,22 @@ internal fn Bench.launch(edit self, key: Int, flash: Path, factory: Factory) {
     input_permit: exec.any_input(),  // A simulator reads requests and capsules, and runs neither.
   }
 
-  started = exec.start(simulator_command(flash, factory), options)
+  started = exec.start(simulator_command(@folder, flash, factory), options)
   is_new = @processes.add(key, started, stop: exec.StopOptions { signal: :kill })
   if not is_new { panic("a device has one simulator at a time") }
   @links[key] = Link {}
   @time_left[key] = @timeout
 }
 
-fn simulator_command(flash: Path, factory: Factory) -> Command {
-  folder = exec.any_argument(flash)
+fn simulator_command(folder: Address, flash: Str, factory: Factory) -> Command {
+  id = exec.any_argument(folder.id)
+  path = exec.any_argument(folder.path)
+  place = exec.any_argument(flash)
+  version = factory.version
   if factory.allows_downgrade {
-    "/proc/self/exe device --version {factory.version} --allow-downgrade -- {folder}"
+    "/proc/self/exe device --version {version} --allow-downgrade --folder-id {id} -- {path} {place}"
   } else {
-    "/proc/self/exe device --version {factory.version} -- {folder}"
+    "/proc/self/exe device --version {version} --folder-id {id} -- {path} {place}"
   }
 }
 

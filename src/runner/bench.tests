@@ -5,7 +5,7 @@ with Exec, Scripts = FakeExec.new(), Net = FakeStreams.new()
 
 fn bench_with(script: Script, allows_downgrade: Bool = false) -> Bench {
   Exec.register("/proc/self/exe", script)
-  var bench = Bench.new(1m)
+  var bench = Bench.new(Address { path: "out", id: "1:2" }, 1m)
   bench.launch(7, "flash", Factory { version: 3, allows_downgrade })
   bench
 }

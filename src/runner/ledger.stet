@@ -6,58 +6,66 @@ import json
 import ./history { History }
 import ./steps { Report }
 
-internal type Ledger { folder: Path, internal readonly history: History }
+// `folder` is a path inside the run's folder, which is passed to each call as `root`.
+internal type Ledger { folder: Text, internal readonly history: History }
   claim every method { @history.reports.starts_with(old @history.reports) }
 
 // Adds the results that are in the folder to a history that has none.
-internal fn Ledger.open(folder: Path, take so_far: History) -> Ledger {
+internal fn Ledger.open(root: io.Folder, folder: Str, take so_far: History) -> Ledger {
   claim if succeeds { result.history.device == old so_far.device }
 
   // Each result is read from its own capsule's file, and the list ends only at a missing one.
   claim if succeeds {
     every index in old so_far.reports.size..result.history.reports.size {
-      was_loaded(folder, index + 1, result.history.reports[index])
+      was_loaded(root, folder, index + 1, result.history.reports[index])
     }
   }
 
   claim if succeeds {
     result.folder == folder
-      and last load(path) returned none
+      and last load(inside, path) returned none
+      and inside == root
       and path == path_of(folder, result.history.reports.size + 1)
   }
 
-  io.make_folders(folder)
+  root.make_folders(folder)
 
   // A run that was killed during a save may have left a result that isn't durable yet.
-  io.sync(folder)
+  root.sync(folder)
 
   loop {
     path = path_of(folder, so_far.reports.size + 1)
-    report = load(path) else return Ledger { folder, history: so_far }
-    if not so_far.allows(report) { fail error.other("{path} doesn't agree with the plan") }
+    report = load(root, path) else return Ledger { folder, history: so_far }
+    if not so_far.allows(report) {
+      fail error.other("{root.name_of(path)} doesn't agree with the plan")
+    }
+
     so_far.add(report)
   }
 }
 
 // Reports the result of the next capsule.
-internal fn Ledger.add(edit self, report: Report) {
+internal fn Ledger.add(edit self, root: io.Folder, report: Report) {
   proved require @history.allows(report)
   claim if succeeds { @history.reports == old @history.reports + [report] }
 
   // It counts only once it's in its own capsule's file, in a form that reads back the same.
   claim if succeeds {
-    any io.save_new(path, saved, _) returned _ {
-      path == path_of(@folder, @history.reports.size) and json.means_as_saved(saved, report)
+    any io.Folder.save_new(into, path, saved, _, durable) returned _ {
+      into == root
+        and path == path_of(@folder, @history.reports.size)
+        and json.means_as_saved(saved, report)
+        and durable
     }
   }
 
   claim if fails { @history == old @history }
 
-  io.save_new(path_of(@folder, @history.reports.size + 1), encoded(report))
+  root.save_new(path_of(@folder, @history.reports.size + 1), encoded(report))
   @history.add(report)
 }
 
-fn path_of(folder: Path, number: Int) -> Path { "{folder}/{number}.json" }
+fn path_of(folder: Str, number: Int) -> Text { "{folder}/{number}.json" }
 
 fn encoded(report: Report) -> Text {
   claim json.means_as_saved(result, report)
@@ -65,20 +73,26 @@ fn encoded(report: Report) -> Text {
   json.encode(report) + "\n"
 }
 
-fn load(path: Path) -> Report? {
+fn load(root: io.Folder, path: Str) -> Report? {
   claim if succeeds {
     match result {
-      some(report) => any io.read(from, _) returned saved {
-        from == path and json.means_as_saved(json.unmarked(saved), report)
+      some(report) => any io.Folder.read(inside, from, _) returned saved {
+        inside == root and from == path and json.means_as_saved(json.unmarked(saved), report)
       }
-      none => any io.read(from, _) failed e { from == path and e.reason == :missing }
+      none => any io.Folder.read(inside, from, _) failed e {
+        inside == root and from == path and e.reason == :missing
+      }
     }
   }
 
-  saved = io.read(path) catch io.Error { reason: :missing, .. } { return none }
-  json.decode_saved<Report>(saved) catch e { fail error.other("{path} is damaged: {e}") }
+  saved = root.read(path) catch io.Error { reason: :missing, .. } { return none }
+  json.decode_saved<Report>(saved) catch e {
+    fail error.other("{root.name_of(path)} is damaged: {e}")
+  }
 }
 
-spec fn was_loaded(folder: Path, number: Int, report: Report) -> Bool {
-  any load(path) returned found { path == path_of(folder, number) and found == report }
+spec fn was_loaded(root: io.Folder, folder: Str, number: Int, report: Report) -> Bool {
+  any load(inside, path) returned found {
+    inside == root and path == path_of(folder, number) and found == report
+  }
 }

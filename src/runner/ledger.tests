@@ -9,18 +9,20 @@ with Fs, Disk, FileInfo, FileControl = FakeDisk.new()
 const applied = Report { outcome: :applied, version: 2 }
 const refused = Report { outcome: :rejected(:malformed(:bad_length)), version: 2 }
 
+fn root() -> io.Folder { io.Folder.open_to_edit(".") }
+
 // The ledger of a device whose second capsule is cut short.
 fn open() -> Ledger {
   sound = capsule.pack(2, "fw") else panic("it's small")
   device = Device { name: "a", capsules: ["x.cap", "y.cap", "z.cap"].map(file => Update { file }) }
   capsules = [sound, copy sound[..17], sound].map(bytes => Capsule.new(bytes))
-  Ledger.open("a", History.new(device, capsules))
+  Ledger.open(root(), "a", History.new(device, capsules))
 }
 
 test "results outlast a power failure, and each is one line" {
   var ledger = open()
-  ledger.add(applied)
-  ledger.add(refused)
+  ledger.add(root(), applied)
+  ledger.add(root(), refused)
   Disk.restart(each(0..4))
 
   expect results.lines(open().history)
@@ -29,8 +31,8 @@ test "results outlast a power failure, and each is one line" {
 
 test "a result can't be reported a second time" {
   var first = open(), second = open()
-  first.add(applied)
-  expect second.add(Report { outcome: :rolled_back, version: 0 }) fails io.Error {
+  first.add(root(), applied)
+  expect second.add(root(), Report { outcome: :rolled_back, version: 0 }) fails io.Error {
     reason: :exists,
     ..,
   }
@@ -41,7 +43,7 @@ test "a result can't be reported a second time" {
 test "a result that can't be saved isn't counted" {
   var ledger = open()
   Fs.free_bytes = 0
-  expect ledger.add(applied) fails io.Error { reason: :full, .. }
+  expect ledger.add(root(), applied) fails io.Error { reason: :full, .. }
   expect ledger.history.reports.is_empty() and open().history.reports.is_empty()
 }
 

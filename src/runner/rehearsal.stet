@@ -37,8 +37,8 @@ pub fn Rehearsal.open(plan_path: Path, plan_folder: Path, folder: Path) -> Rehea
     invariant sessions.map(each => each.history().device) == given.plan.devices[..key]
 
     planned = History.new(device, device.capsules.map(update => given.capsule(update)))
-    saved = Ledger.open(place.ledger_path(device.name), planned)
-    sessions.push(Session.new(key, place.flash_path(device.name), saved))
+    saved = Ledger.open(place.folder, workspace.ledger_path(device.name), planned)
+    sessions.push(Session.new(key, workspace.flash_path(device.name), saved))
   }
 
   Rehearsal { workspace: place, sessions }
@@ -68,10 +68,10 @@ pub fn Rehearsal.run(edit self, jobs: Jobs, timeout: Duration) {
     }
   }
 
-  var simulators = Bench.new(timeout), started = min(jobs, @sessions.size)
+  var simulators = Bench.new(@workspace.address, timeout), started = min(jobs, @sessions.size)
   for key in 0..started { @sessions[key].start(edit simulators) }
   while simulators.next() is some((key, event)) {
-    is_done = @sessions[key].handle(event, edit simulators)
+    is_done = @sessions[key].handle(event, @workspace.folder, edit simulators)
     if is_done and started < @sessions.size {
       @sessions[started].start(edit simulators)
       started += 1

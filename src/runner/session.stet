@@ -1,6 +1,7 @@
 // Takes one device through its capsules, by reacting to its simulator's events.
 import error
 import exec
+import io
 import logging
 import protocol/cuts { first_due, progress_of }
 import protocol/messages { Action, Request }
@@ -20,7 +21,7 @@ type Ending = restarting | finished | given_up
 
 internal type Session {
   key: Int,
-  flash: Path,
+  flash: Text,
   ledger: Ledger,
   ending: Ending? = none,
   armed_cut: Size? = none,  // the position of the cut that went with the latest request
@@ -32,7 +33,7 @@ internal type Session {
   }
   claim every method { @ledger.history.device == old @ledger.history.device }
 
-internal fn Session.new(key: Int, flash: Path, take saved: Ledger) -> Session {
+internal fn Session.new(key: Int, flash: Text, take saved: Ledger) -> Session {
   claim result.cuts_passed == 0 and result.armed_cut is none
 
   Session { key, flash, ledger: saved }
@@ -48,10 +49,15 @@ internal fn Session.start(edit self, edit simulators: Bench) {
   simulators.launch(@key, @flash, @device().factory())
 }
 
-// Returns true when the device is done with, and has no process left.
-internal fn Session.handle(edit self, event: Event, edit simulators: Bench) -> Bool {
+// Returns true when the device is done with, and has no process left. `root` is the run's folder.
+internal fn Session.handle(
+  edit self,
+  event: Event,
+  root: io.Folder,
+  edit simulators: Bench,
+) -> Bool {
   // The record that's acted on is the one that the simulator has just sent.
-  claim before Session.advance(_, status, has_just_booted, _) {
+  claim before Session.advance(_, status, has_just_booted, _, _) {
     match event {
       :replied(:booted(told)) => status == told and has_just_booted
       :replied(:done(told)) => status == told and not has_just_booted
@@ -72,8 +78,8 @@ internal fn Session.handle(edit self, event: Event, edit simulators: Bench) -> B
   if not @is_active() { return event is :ended(_, _) }
   {
     match event {
-      :replied(:booted(status)) => @advance(status, true, edit simulators)
-      :replied(:done(status)) => @advance(status, false, edit simulators)
+      :replied(:booted(status)) => @advance(status, true, root, edit simulators)
+      :replied(:done(status)) => @advance(status, false, root, edit simulators)
       :replied(:halted) => @cut_power(edit simulators)
       :garbled => fail error.other("its simulator's reply can't be read")
       :ended(status, errors) => @relaunch(status, errors, edit simulators)
@@ -89,16 +95,22 @@ internal fn Session.handle(edit self, event: Event, edit simulators: Bench) -> B
 }
 
 // Reports what the status record has settled, and sends the device its next request.
-fn Session.advance(edit self, status: Status, has_just_booted: Bool, edit simulators: Bench) {
+fn Session.advance(
+  edit self,
+  status: Status,
+  has_just_booted: Bool,
+  root: io.Folder,
+  edit simulators: Bench,
+) {
   // Each result goes in its own capsule's place in the ledger, just as the device recorded it.
-  claim before Ledger.add(saved, report) {
+  claim before Ledger.add(saved, _, report) {
     saved.history.reports.size + 1 == status.number
       and status.phase == :finished(report.outcome)
       and report.version == status.active.version
   }
 
   // A capsule is reported as applied only by a device that has just booted from its image.
-  claim before Ledger.add(saved, report) {
+  claim before Ledger.add(saved, _, report) {
     if report.outcome == :applied { has_just_booted and saved.history.is_next(status.active) }
   }
 
@@ -131,7 +143,7 @@ fn Session.advance(edit self, status: Status, has_just_booted: Bool, edit simula
     if has_just_booted { @log_verdict(status) }
     match step {
       :report(report) => {
-        @report(report)
+        @report(root, report)
         continue
       }
       :stage => {
@@ -189,10 +201,10 @@ fn Session.request(edit self, name: LogLine, action: Action, edit simulators: Be
   simulators.send(@key, Request { action, cut: @armed_cut.map(at => cuts[at]) })
 }
 
-fn Session.report(edit self, report: Report) {
+fn Session.report(edit self, root: io.Folder, report: Report) {
   proved require @ledger.history.allows(report)
 
-  @ledger.add(report)
+  @ledger.add(root, report)
   (@cuts_passed, @crashes) = (0, 0)
   logging.log(
     :info,

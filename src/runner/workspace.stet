@@ -1,6 +1,10 @@
 // The folder that holds one rehearsal, so that a run that was interrupted can be finished.
+//
+// A run keeps the folder open, and writes only through that. The user may delete or move it to
+// start over, and its path then names another run's.
 import error
 import io
+import protocol/messages
 
 const fingerprint_file = "inputs.sha256"
 const results_file = "results.txt"
@@ -10,41 +14,49 @@ const ledger_folder = "reported"
 // A run that was killed as it launched a simulator may hold its lock for a moment longer.
 const lock_wait = 1s
 
-internal type Workspace { folder: Path, lock: io.Lock }
+// How a simulator finds the folder, and knows that it's still the run's.
+internal data Address { path: Path, id: Text }
+
+internal type Workspace {
+  internal readonly folder: io.Folder,
+  internal readonly address: Address,
+  lock: io.Lock,
+}
 
 // Makes the folder, or checks that it holds a rehearsal of the same plan and capsules.
-internal fn Workspace.open(folder: Path, fingerprint: Str) -> Workspace {
-  io.make_folders(folder)
-  lock = io.lock("{folder}/", lock_wait) catch io.Error { reason: :busy, .. } {
-    fail error.other("{folder} is in use by another run")
+internal fn Workspace.open(path: Path, fingerprint: Str) -> Workspace {
+  folder = io.Folder.open_or_create(path)
+  lock = folder.lock(lock_wait) catch io.Error { reason: :busy, .. } {
+    fail error.other("{path} is in use by another run")
   }
 
-  marker: Path = "{folder}/{fingerprint_file}"
-  if not io.exists(marker) {
+  if not folder.exists(fingerprint_file) {
     for name in [results_file, flash_folder, ledger_folder] {
-      if io.exists("{folder}/{name}") { fail error.other("{folder} already has its own {name}") }
+      if folder.exists(name) { fail error.other("{path} already has its own {name}") }
     }
-  } else if io.read_text(marker).trim() != fingerprint {
+  } else if folder.read_text(fingerprint_file).trim() != fingerprint {
     fail error.other(
-      "{folder} holds a rehearsal of another plan or other capsules, so use a new folder"
+      "{path} holds a rehearsal of another plan or other capsules, so use a new folder"
     )
   }
 
   // It's saved each time, since a run that was killed may have left it before it was durable.
-  io.save(marker, "{fingerprint}\n")
-  Workspace { folder, lock }
+  folder.save(fingerprint_file, "{fingerprint}\n")
+  id = messages.folder_id(folder.stat() else panic("the folder is open"))
+  Workspace { folder, address: Address { path, id }, lock }
 }
 
-internal fn Workspace.flash_path(self, device: Str) -> Path { "{@folder}/{flash_folder}/{device}" }
+// Where a device's files are, inside the folder.
+internal fn flash_path(device: Str) -> Text { "{flash_folder}/{device}" }
 
-internal fn Workspace.ledger_path(self, device: Str) -> Path {
-  "{@folder}/{ledger_folder}/{device}"
-}
+internal fn ledger_path(device: Str) -> Text { "{ledger_folder}/{device}" }
 
 internal fn Workspace.save_results(self, lines: Str) {
   claim if succeeds {
-    any io.save(_, saved, durable) returned _ { saved == lines.bytes and durable }
+    any io.Folder.save(_, name, saved, _, durable) returned _ {
+      name == results_file and saved == lines.bytes and durable
+    }
   }
 
-  io.save("{@folder}/{results_file}", lines)
+  @folder.save(results_file, lines)
 }
