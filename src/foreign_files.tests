@@ -84,3 +84,14 @@ test "a result that this plan couldn't have had stops the run before it starts" 
     expect results() == "no results file"
   })
 }
+
+test "a result that the device's record contradicts isn't accepted, even if the image is the same" {
+  with_plan([device("a", 1, [send("v2.cap"), send("v2.cap")])], () => {
+    rehearse_other(device("a", 1, [send("v2.cap"), send("v2.cap", `"after_erase"`)]))
+    expect rehearse().exit_code == 0
+    copy_from_other(["reported/a/2.json"])
+
+    run = rehearse()
+    expect run.exit_code == 1 and run.stderr.contains("its flash doesn't agree with the plan")
+  })
+}
