@@ -77,6 +77,12 @@ internal fn History.add(edit self, report: Report) {
 internal fn History.agrees_with(self, status: Status) -> Bool {
   claim if result { status.allows_downgrade == @device.allow_downgrade }
 
+  // If the record is of a capsule that has a result, the two say the same.
+  claim if result and 1 <= status.number <= @reports.size {
+    status.phase == :finished(@reports[status.number - 1].outcome)
+      and status.active.version == @reports[status.number - 1].version
+  }
+
   // The device has taken on no image but the plan's.
   claim if result {
     if status.number > @reports.size and status.phase == :finished(:applied) {
