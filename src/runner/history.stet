@@ -3,7 +3,7 @@
 // A run believes what's in its folder only if this plan could have left it there. Otherwise a file
 // from another rehearsal could pass for a result of this one.
 import capsule { Header }
-import protocol/status { Outcome, Status }
+import protocol/status { Outcome, Phase, Status }
 import ./inputs { Capsule }
 import ./plan { Device }
 import ./steps { Report }
@@ -95,7 +95,11 @@ internal fn History.agrees_with(self, status: Status) -> Bool {
   claim if result and status.phase is :staged(image) | :applying(image) { @is_next(image) }
 
   if status.allows_downgrade != @device.allow_downgrade { return false }
-  if status.number == @reports.size { return status.is_idle() and status.active == @running }
+  if status.number == @reports.size {
+    phase: Phase = if @reports.last() is some(last) { :finished(last.outcome) } else { :factory }
+    return status.phase == phase and status.active == @running
+  }
+
   if status.number - 1 != @reports.size { return false }
   match status.phase {
     :factory => false
