@@ -49,6 +49,20 @@ test "the log has each stage, reset, cut, relaunch, verdict and result" {
   })
 }
 
+test "an outcome that's first heard of at a launch gets its own verdict" {
+  (capsule, verdict) = each(
+    (send("v2.cap"), "completed"),
+    (send("v2.cap", `"after_erase"`), "rolled back"),
+    (send("short.cap"), "never began"),
+  )
+
+  with_plan([device("a", 1, [capsule])], () => {
+    expect rehearse().exit_code == 0
+    remove_file("out/reported/a/1.json")  // as if the runner had been killed before it saved that
+    expect story(rehearse().stderr, "a") == "launch, verdict ({verdict}), result"
+  })
+}
+
 test "a second run reports nothing again" {
   with_plan([device("a", 1, [send("v2.cap")])], () => {
     expect rehearse().exit_code == 0
