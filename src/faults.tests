@@ -159,6 +159,17 @@ test "a run gets over the death of a simulator at any moment, by itself" {
   })
 }
 
+test "whatever is killed, the log calls an apply completed exactly when it was" {
+  set_time_limit(300s)
+  capsule = each(send("v3.cap"), send("v3.cap", `"after_erase"`), send("v1.cap"), send("short.cap"))
+  with_plan([device("a", 2, [capsule])], () => {
+    since = checkpoint()
+    _ = simulate(only: [:process_crash], () => rehearse())
+    expect rehearse().exit_code == 0
+    expect since.was_logged(`"apply":"completed"`) == results().contains(" applied ")
+  })
+}
+
 test "two runs at once in one folder act as if one ran after the other" {
   set_time_limit(300s)
   with_plan([device("a", 1, [send("v2.cap")])], () => {
