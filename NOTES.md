@@ -43,6 +43,8 @@
   starts, with exit code 2.
 - results.txt is written whole, at the end of a run, from the files in reported/. The log has a
   result at most once: a runner that dies between saving one and logging it leaves it out.
+- A verdict in the log is `completed`, `has to roll back` or `never began`, which a rejected capsule
+  can get too. It's `rolled back` if a kill came between a rollback and its result.
 - A second run in a folder that's in use is refused. So is a first run in a folder that already has
   a results.txt, flash or reported.
 - A run whose folder is deleted or moved gives up on its devices, and writes nothing in a folder that

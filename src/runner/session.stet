@@ -249,9 +249,10 @@ fn Session.log_verdict(self, status: Status) {
   is_under_way = status.number > @reported() or @cuts_passed > 0
   if not is_under_way { return }
   verdict: LogLine = match steps.verdict(status, @reported()) else return {
-    :not_staged | :never_began => "never began"
+    :not_staged | :never_began | :completed(:rejected(_)) => "never began"
     :must_roll_back => "has to roll back"
-    :completed(_) => "completed"
+    :completed(:rolled_back) => "rolled back"
+    :completed(:applied) => "completed"
   }
 
   @log(:info, "verdict", [("apply", verdict)])
