@@ -22,6 +22,11 @@ internal fn Area.file_name(self) -> Str {
   }
 }
 
+// So a write to one area can't harm another, or the status record.
+claim every one: Area, other: Area {
+  one.file_name() != status_file and (one == other or one.file_name() != other.file_name())
+}
+
 internal type Flash { folder: io.Folder, lock: io.Lock }
 
 // Opens or makes the flash at `path` inside a run's folder. Given a `folder_id`, it touches no
@@ -57,9 +62,17 @@ internal fn Flash.save_status(self, status: Status) {
   @folder.save(status_file, json.encode(status) + "\n")
 }
 
-internal fn Flash.read(self, area: Area) -> List<u8> { @folder.read(area.file_name()) }
+internal fn Flash.read(self, area: Area) -> List<u8> {
+  claim if succeeds {
+    any io.Folder.read(_, name, _) returned bytes { name == area.file_name() and bytes == result }
+  }
+
+  @folder.read(area.file_name())
+}
 
 internal fn Flash.erase(self, area: Area) {
+  claim before io.Folder.open_to_write(_, name, _, _, _) { name == area.file_name() }
+
   file = @folder.open_to_write(area.file_name())
   file.resize(0)
   file.sync()
@@ -67,6 +80,8 @@ internal fn Flash.erase(self, area: Area) {
 
 // The area has to be erased first.
 internal fn Flash.write(self, area: Area, bytes: [u8]) {
+  claim before io.Folder.open_to_write(_, name, _, _, _) { name == area.file_name() }
+  claim before io.File.write_at(_, at, written) { at == 0 and written == bytes }
   claim if succeeds {
     io.File.write_at returned _ and after io.File.write_at returned _ { io.File.sync returned _ }
   }

@@ -6,6 +6,7 @@ import io
 import json
 import protocol/cuts { Cut, Progress }
 import protocol/messages { Factory, Reply, Request }
+import protocol/status { Status }
 import ./firmware { Halted }
 import ./flash { Flash }
 
@@ -31,6 +32,11 @@ fn serve(flash: Flash, edit input: io.Reader, factory: Factory) {
   claim before firmware.stage(_, _, _, _, cut) { was_asked(:unstaged, cut) }
   claim before firmware.apply(_, _, cut) { was_asked(:staged, cut) }
   claim before firmware.roll_back(_, _, cut) { was_asked(:applying, cut) }
+
+  // Each step starts from the record that was sent last, so it knows which bank is active.
+  claim before firmware.stage(_, from, _, _, _) { was_last_told(from) }
+  claim before firmware.apply(_, from, _) { was_last_told(from) }
+  claim before firmware.roll_back(_, from, _) { was_last_told(from) }
 
   at_boot = firmware.boot(flash, factory)
   send(:booted(at_boot))
@@ -61,6 +67,10 @@ fn wait_to_be_killed(edit input: io.Reader) {
 }
 
 fn send(reply: Reply) { io.write_stdout(reply.line()) }
+
+spec fn was_last_told(status: Status) -> Bool {
+  last send(reply) returned _ and (reply == :booted(status) or reply == :done(status))
+}
 
 spec fn was_asked(start: Progress, cut: Cut?) -> Bool {
   last json.decode_strict<Request> returned request
