@@ -7,10 +7,18 @@
 - **When is an apply no longer "interrupted"?** Here, once the status record names the new bank. A
   power cut after that write and before the report gives `applied`.
 - **Is a rolled-back capsule tried again?** Not here. To rehearse a retry, list the capsule twice.
-- **Should a flash say which rehearsal it's from?** Here it doesn't, and files that this plan could
-  have left are believed. A record doesn't say which capsule it rolled back or rejected, so a flash
-  from another rehearsal, on the same image, can pass off such an outcome as this one's, if the
-  plan's capsule could have had it. It can't pass off `applied` for another image.
+- **Should a result say that the plan didn't cause it?** Here it doesn't. After Ctrl-C and a second
+  run, or a simulator that's killed for lack of memory, a capsule with no cuts can be `rolled-back`,
+  with exit code 0, and a cut can happen twice or not at all. The line is true of the device, but
+  isn't the expected one. The alternative is to mark such a line, or to exit with another code.
+- **Should a cut on a capsule that's rejected be a mistake in the plan?** Here it's accepted, and
+  the cut never happens, with no warning. Refusing it would stop one plan from being used with both
+  sound and damaged capsules.
+- **Should a flash or a saved result say which rehearsal it's from?** Here neither does, and files
+  that this plan could have left are believed. So someone who copies them from another run's folder
+  can get a line that this run never earned, with exit code 0. A copied flash can give a rollback or
+  a rejection. Copied results can also give `applied` for another image of the same version, if the
+  device's latest image is the plan's. Closing that takes a new field in both saved formats.
 
 ## Rules that always hold
 1. An interrupted apply leaves the previous image active, and its capsule is reported as rolled
@@ -36,8 +44,10 @@
   may then not happen. After a restart of the runner, a cut that can repeat may happen again.
 - A run gives up on a device whose simulator fails, times out, or crashes more than 100 times
   unasked during one capsule. Its remaining capsules get no line until a later run finishes them.
-- `--timeout` counts only the time that the runner spends waiting for its simulators. So a run can be
-  suspended, or its log left unread, for any length of time.
+- Each of `--jobs` takes three open files. If the system runs out, the run gives up on the devices
+  that it can't launch, and doesn't wait for room.
+- `--timeout` counts only the time that the runner spends waiting for its simulators. So a run can
+  be suspended, or its log left unread, for any length of time.
 - A run gives up on a device whose status record its plan and results couldn't have led to, and
   sends it nothing. A saved result that the plan couldn't have led to stops the run before it
   starts, with exit code 2.
@@ -47,6 +57,6 @@
   can get too. It's `rolled back` if a kill came between a rollback and its result.
 - A second run in a folder that's in use is refused. So is a first run in a folder that already has
   a results.txt, flash or reported.
-- A run whose folder is deleted or moved gives up on its devices, and writes nothing in a folder that
-  takes its name. One that was moved can be finished where it is.
+- A run whose folder is deleted or moved gives up on its devices, and writes nothing in a folder
+  that takes its name. One that was moved can be finished where it is.
 - A run's folder may be a link, but no link inside it is followed.

@@ -34,8 +34,9 @@ runs 64 devices at once (`--jobs`), and waits 5 minutes for a simulator to answe
 exits with 0 if every capsule has a result, whatever that is, with 1 if some device couldn't finish,
 and with 2 if the run couldn't start.
 
-**If a run is interrupted, run the same command again,** and it carries on. To start over, or after
-changing the plan or a capsule, use a new folder or delete the old one.
+**If a run is interrupted, run the same command again,** and it carries on. The interruption is a
+power cut for every device that was running, so a capsule may be `rolled-back` where the plan has no
+cut. To start over, or after changing the plan or a capsule, use a new folder or delete the old one.
 
 ## The plan
 
@@ -47,7 +48,8 @@ changing the plan or a capsule, use a new folder or delete the old one.
 
 `version` is what the device starts with, 0 by default. `allow_downgrade` is false by default. A
 `file` is relative to the plan's folder. `cuts` lists where the power fails, in order, and each one
-happens once. A plan whose cuts can't all happen in that order is refused.
+happens once, if nothing else is killed. A plan whose cuts can't all happen in that order is
+refused. A capsule that's rejected gets none of its cuts.
 
 | Cut | The simulator is killed | Then |
 |-|-|-|
@@ -89,9 +91,10 @@ result or a status record counts as written once Stet's library says so.
   of a record that it has saved or booted from. The runner's next step is a reset only if the record
   that it was just told of shows a staged or applied capsule.
 - **Cuts.** A well-formed plan is accepted exactly when its devices' names differ and each capsule's
-  cuts can all happen, in order. Each request carries the plan's next cut for that step, and a cut
-  is passed only when the device halts at it. A step that's given its cut never completes, unless it
-  rejects the capsule, and if it halts, it leaves the record that the table above calls for.
+  cuts can all happen, in order, supposing that it isn't rejected. Each request carries the plan's
+  next cut for that step, and a cut is passed only when the device halts at it. A step that's given
+  its cut never completes, unless it rejects the capsule, and if it halts, it leaves the record that
+  the table above calls for.
 - **Rollbacks.** If the record shows that the current capsule's apply is unfinished, the runner's
   next step is a rollback, which records `rolled-back` and keeps the previous image. A capsule that
   isn't rejected, and has a cut inside its apply, can end only as `rolled-back`, whatever else is
@@ -117,6 +120,7 @@ proved that nothing gets past these checks that breaks one of these rules:
   apply, and no other outcome changes the version.
 - A capsule's result is a rejection exactly when it's damaged or a forbidden downgrade, and has the
   right reason.
+- A device's record of a capsule that already has a result says the same as that result.
 
 On every launch, a simulator also checks its active bank against its status record.
 
@@ -128,4 +132,5 @@ On every launch, a simulator also checks its active bank against its status reco
   fails, and a script kills real simulators and runners at random. Generated plans are compared with
   a model.
 - Finding each capsule's file and the run's own files, carrying messages between the processes, how
-  much is on the flash at each cut, and the log.
+  much is on the flash at each cut, the timeout, and the log.
+- That a run writes nothing in a folder that has replaced its own.
