@@ -55,3 +55,13 @@ pub fn story(log: Str, name: Str) -> Text {
     })
     .join(", ")
 }
+
+// The device and the capsule's number of each warning with this message, as in "a 2".
+pub fn warnings(log: Str, message: Str) -> List<Text> {
+  log.lines().filter_map(line => {
+    record = json.parse(line)
+    if record.at("level").text() != "warn" or record.at("msg").text() != message { return none }
+    (name, number) = (record.at("device").text(), record.at("capsule").int())
+    "{name} {number}"
+  })
+}
