@@ -6,7 +6,7 @@ import protocol/status { Status }
 import server/scenarios {
   Checkpoint, check_concurrent, checkpoint, power_loss, read_file, remove_file, write_file,
 }
-import ./lab { active_image, device, firmware, rehearse, results, send, story, with_plan }
+import ./lab { active_image, device, firmware, rehearse, results, send, story, warnings, with_plan }
 import ./main
 
 with scenarios
@@ -76,24 +76,32 @@ test "whatever is killed or fails, each capsule has one result, and it's true of
     since = checkpoint()
     first = simulate(() => rehearse())
     early_results = read_file("out/results.txt") else ""
-    expect rehearse().exit_code == 0
+    second = rehearse()
+    expect second.exit_code == 0
     power_loss()
 
     // A fault may interrupt the first apply. Nothing else can change.
-    (outcome, active): (Str, u32) = if active_image("a") == firmware(2) {
-      ("applied", 2)
+    (outcome, active, mark): (Str, u32, Str) = if active_image("a") == firmware(2) {
+      ("applied", 2, "")
     } else {
-      ("rolled-back", 1)
+      ("rolled-back", 1, " unplanned")
     }
 
     expect results() == """
-      a 1 v2.cap {outcome} active={active}
+      a 1 v2.cap {outcome} active={active}{mark}
       a 2 v3.cap rolled-back active={active}
       b 1 v1.cap rejected:downgrade active=2
 
       """
     expect active == 2 or active_image("a") == capsule.pack(1, [])
     expect active_image("b") == capsule.pack(2, [])
+
+    // Each run warns of the marked lines that it writes.
+    marked: List<Text> = if active == 1 { ["a 1"] } else { [] }
+    expect warnings(second.stderr, "unplanned rollback") == marked
+    if early_results.contains("unplanned") {
+      expect warnings(first.stderr, "unplanned rollback") == marked
+    }
 
     // Nothing that was reported is taken back or said again. A runner that fails between saving a
     // result and logging it leaves that line out of the log.
@@ -135,7 +143,7 @@ test "whatever is killed or fails, a cut outside the apply has nothing rolled ba
   cuts = each(`"before_apply"`, `"after_commit"`)
   with_plan([device("a", 2, [send("v1.cap", cuts)], allow_downgrade: true)], () => {
     if downgrade_with_faults(checkpoint()) {
-      expect results() == "a 1 v1.cap rolled-back active=2\n"
+      expect results() == "a 1 v1.cap rolled-back active=2 unplanned\n"
       expect active_image("a") == capsule.pack(2, [])
     } else {
       expect results() == "a 1 v1.cap applied active=1\n" and active_image("a") == firmware(1)
@@ -151,7 +159,7 @@ test "a run gets over the death of a simulator at any moment, by itself" {
     if run.exit_code == 137 { run = rehearse() }  // It was the runner that was killed.
     expect run.exit_code == 0
     if since.was_logged("has to roll back") {
-      expect results() == "a 1 v2.cap rolled-back active=1\n"
+      expect results() == "a 1 v2.cap rolled-back active=1 unplanned\n"
       expect active_image("a") == capsule.pack(1, [])
     } else {
       expect results() == "a 1 v2.cap applied active=2\n" and active_image("a") == firmware(2)

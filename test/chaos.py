@@ -45,10 +45,14 @@ def kill_a_simulator(runner):
 
 
 def rehearse(log):
-    """Kills each of the first runs once it has logged a little more, and lets the last finish."""
+    """Kills each of the first runs once it has logged a little more, and lets the last finish.
+
+    Returns where the last run's log begins.
+    """
     for run in range(RUNNER_KILLS + 1):
+        start = Path("log").stat().st_size
         runner = subprocess.Popen([PROGRAM, "run", "plan.json", "out"], stderr=log)
-        kill_at = Path("log").stat().st_size + random.randrange(5_000, 30_000)
+        kill_at = start + random.randrange(5_000, 30_000)
         kills = 0
         while runner.poll() is None:
             time.sleep(0.02)
@@ -60,10 +64,12 @@ def rehearse(log):
                 kill_a_simulator(runner)
         assert runner.returncode in (0, -signal.SIGKILL), Path("log").read_text()[-2000:]
     assert runner.returncode == 0
+    return start
 
 
-def check():
+def check(last_run_start):
     lines = iter(Path("out/results.txt").read_text().splitlines())
+    unplanned = []
     for name in DEVICES:
         active = 0
         for number, version in enumerate(VERSIONS, 1):
@@ -74,7 +80,11 @@ def check():
                 outcome, active = "applied", version
             else:
                 outcome = "rolled-back"
-            assert line == f"{name} {number} v{version}.cap {outcome} active={active}", line
+            expected = f"{name} {number} v{version}.cap {outcome} active={active}"
+            if outcome == "rolled-back" and version not in INTERRUPTED:
+                expected += " unplanned"
+                unplanned.append((name, number))
+            assert line == expected, line
 
         flash = Path("out/flash") / name
         bank = json.loads((flash / "status.json").read_text())["active_bank"]
@@ -88,8 +98,12 @@ def check():
     assert len(logged) == len(set(logged))
     assert any(r["msg"] == "unplanned crash" for r in records)
 
+    last_run = [json.loads(line) for line in Path("log").read_bytes()[last_run_start:].splitlines()]
+    warned = [(r["device"], r["capsule"]) for r in last_run if r["msg"] == "unplanned rollback"]
+    assert warned == unplanned
+
 
 write_inputs()
 with open("log", "ab") as log_file:
-    rehearse(log_file)
-check()
+    last_start = rehearse(log_file)
+check(last_start)

@@ -1,7 +1,7 @@
 // The text of the results file.
 import protocol/status { Outcome }
 import ./history { History }
-import ./plan { Device }
+import ./plan { Device, Update }
 import ./steps { Report }
 
 // A device's lines again, for the claims: one for each result, in order, and nothing else.
@@ -9,10 +9,10 @@ internal spec fn lines_for(device: Device, reports: [Report]) -> [u8] {
   report = reports.last() else return []
   if reports.size > device.capsules.size { return [] }
   lines_for(device, reports[..reports.size - 1])
-    + line_for(device.name, reports.size, device.capsules[reports.size - 1].file, report)
+    + line_for(device.name, reports.size, device.capsules[reports.size - 1], report)
 }
 
-spec fn line_for(name: Str, number: Int, file: Str, report: Report) -> [u8] {
+spec fn line_for(name: Str, number: Int, update: Update, report: Report) -> [u8] {
   word = match report.outcome {
     :applied => "applied"
     :rolled_back => "rolled-back"
@@ -23,7 +23,10 @@ spec fn line_for(name: Str, number: Int, file: Str, report: Report) -> [u8] {
     :rejected(:malformed(:bad_checksum)) => "rejected:bad-checksum"
   }
 
-  "{name} {number} {file} {word} active={report.version}\n".bytes
+  // A rollback is marked unless the plan cuts that apply, and no other line is.
+  is_asked_for = any cut in update.cuts { cut is :after_erase | :mid_write(_) | :before_commit }
+  mark = if report.outcome == :rolled_back and not is_asked_for { " unplanned" } else { "" }
+  "{name} {number} {update.file} {word} active={report.version}{mark}\n".bytes
 }
 
 internal fn lines(so_far: History) -> Text {
