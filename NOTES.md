@@ -7,10 +7,6 @@
 - **When is an apply no longer "interrupted"?** Here, once the status record names the new bank. A
   power cut after that write and before the report gives `applied`.
 - **Is a rolled-back capsule tried again?** Not here. To rehearse a retry, list the capsule twice.
-- **Should a result say that the plan didn't cause it?** Here it doesn't. After Ctrl-C and a second
-  run, or a simulator that's killed for lack of memory, a capsule with no cuts can be `rolled-back`,
-  with exit code 0, and a cut can happen twice or not at all. The line is true of the device, but
-  isn't the expected one. The alternative is to mark such a line, or to exit with another code.
 - **Should a cut on a capsule that's rejected be a mistake in the plan?** Here it's accepted, and
   the cut never happens, with no warning. Refusing it would stop one plan from being used with both
   sound and damaged capsules.
@@ -29,6 +25,7 @@
 4. A device never goes to a lower version unless the plan allows a downgrade for that device.
 5. A capsule's apply record is on the flash before the reset that's meant to apply it.
 6. A capsule is reported as applied only if the device is running it, whole.
+7. A rollback that the plan didn't ask for is always marked, and no other line is.
 
 ## Other rules
 - A capsule with the same version as the active one is applied. "Lower" is judged against the image

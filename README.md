@@ -34,9 +34,17 @@ runs 64 devices at once (`--jobs`), and waits 5 minutes for a simulator to answe
 exits with 0 if every capsule has a result, whatever that is, with 1 if some device couldn't finish,
 and with 2 if the run couldn't start.
 
-**If a run is interrupted, run the same command again,** and it carries on. The interruption is a
-power cut for every device that was running, so a capsule may be `rolled-back` where the plan has no
-cut. To start over, or after changing the plan or a capsule, use a new folder or delete the old one.
+**If a run is interrupted, run the same command again,** and it carries on. To start over, or after
+changing the plan or a capsule, use a new folder or delete the old one.
+
+The interruption is a power cut for every device that was running, so a capsule may be rolled back
+though it has no `after_erase`, `mid_write` or `before_commit` cut. It isn't retried. Its line is
+marked, and every run that writes that line logs the warning `unplanned rollback`:
+
+    d5 2 v3.cap rolled-back active=1 unplanned
+
+Only that line is marked. The device's later lines can differ from an undisturbed run's too, since
+it kept its old image. And after an interruption, a cut can still be repeated or missed.
 
 ## The plan
 
@@ -105,7 +113,9 @@ result or a status record counts as written once Stet's library says so.
   counts, and the next step is to stage another capsule only once that's done. A later run reads
   each back from that file.
 - **The results file.** It has one line for each result, worded as above and in the plan's order,
-  and nothing else. `run` exits with 0 only if it has saved a line for every capsule of the plan.
+  and nothing else. A line is marked `unplanned` exactly when it's a rollback and its capsule has no
+  cut inside the apply. `run` exits with 0 only if it has saved a line for every capsule of the
+  plan.
 
 ## What's checked on every run
 

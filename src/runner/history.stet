@@ -73,6 +73,13 @@ internal fn History.add(edit self, report: Report) {
   @reports.push(report)
 }
 
+// Whether the result at `index` is a rollback that none of its capsule's cuts called for.
+internal fn History.is_unplanned_rollback(self, index: Size) -> Bool {
+  require index < @reports.size
+
+  @reports[index].outcome == :rolled_back and not @device.capsules[index].interrupts_apply()
+}
+
 // Whether the plan and these results could have left a device with this status record.
 internal fn History.agrees_with(self, status: Status) -> Bool {
   claim if result { status.allows_downgrade == @device.allow_downgrade }
@@ -126,7 +133,7 @@ fn History.image_to_stage(self) -> Header? {
 fn History.image_after(self, outcome: Outcome) -> Header? {
   content = (try @capsules.get(@reports.size)).content
   is_possible = match outcome {
-    :applied => not @device.capsules[@reports.size].cuts.any(cut => cut.interrupts_apply())
+    :applied => not @device.capsules[@reports.size].interrupts_apply()
     :rolled_back => @image_to_stage() is not none  // A kill from outside can interrupt any apply.
     :rejected(:downgrade) => content is :intact(_) and @image_to_stage() is none
     :rejected(:malformed(defect)) => content == :damaged(defect)

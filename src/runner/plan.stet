@@ -74,6 +74,8 @@ internal fn Device.factory(self) -> Factory {
   Factory { version: @version, allows_downgrade: @allow_downgrade }
 }
 
+internal fn Update.interrupts_apply(self) -> Bool { @cuts.any(cut => cut.interrupts_apply()) }
+
 fn is_device_name(name: Str) -> Bool {
   first = name.get(0) else return false
   (first.is_letter() or first.is_digit())

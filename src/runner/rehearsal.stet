@@ -78,6 +78,9 @@ pub fn Rehearsal.run(edit self, jobs: Jobs, timeout: Duration) {
     }
   }
 
+  // These come first, so that a run that's killed leaves no marked line without its warning.
+  for each in @sessions { each.warn_of_unplanned_rollbacks() }
+
   // The file is made afresh from the ledgers, so no run can repeat a line that another wrote.
   @workspace.save_results(results_text(@sessions))
   failures = @sessions.count(each => not each.has_finished())

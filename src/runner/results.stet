@@ -43,7 +43,8 @@ internal fn lines(so_far: History) -> Text {
 
     file = device.capsules[index].file
     outcome = outcome_text(report.outcome)
-    text.add("{device.name} {index + 1} {file} {outcome} active={report.version}\n")
+    mark = if so_far.is_unplanned_rollback(index) { " unplanned" } else { "" }
+    text.add("{device.name} {index + 1} {file} {outcome} active={report.version}{mark}\n")
   }
 
   text

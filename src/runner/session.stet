@@ -94,6 +94,12 @@ internal fn Session.handle(
   false
 }
 
+internal fn Session.warn_of_unplanned_rollbacks(self) {
+  for index in 0..@reported() {
+    if @ledger.history.is_unplanned_rollback(index) { @warn_of("unplanned rollback", index + 1) }
+  }
+}
+
 // Reports what the status record has settled, and sends the device its next request.
 fn Session.advance(
   edit self,
@@ -263,4 +269,9 @@ fn Session.log(self, level: logging.Level, message: LogLine, fields: [(LogLine, 
   if @reported() < @device().capsules.size { numbers.push(("capsule", @reported() + 1)) }
 
   logging.log(level, message, [("device", "{@device().name}")] + fields, numbers)
+}
+
+// Logs a warning about a capsule that has its result.
+fn Session.warn_of(self, message: LogLine, number: Int) {
+  logging.log(:warn, message, [("device", "{@device().name}")], [("capsule", number)])
 }
