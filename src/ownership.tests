@@ -1,7 +1,7 @@
 // A flash or a saved result counts only for the plan, capsules and device that it was made for.
 import capsule
-import server/scenarios { read_file_bytes, run_command, write_file }
-import ./lab { device, rehearse, results, send, story, with_plan }
+import server/scenarios { CommandResult, read_file, read_file_bytes, run_command, write_file }
+import ./lab { device, firmware, rehearse, results, send, story, with_plan }
 
 with scenarios
 
@@ -95,5 +95,89 @@ test "a result that doesn't say whose it is stops the run" {
     run = rehearse()
     expect results() == "no results file"
     expect run.exit_code == 2 and run.stderr == "capsim: {refusal}\n"
+  })
+}
+
+// What sets some files apart from the ones that device a would have saved itself.
+type Difference = plan | capsule | other_devices_capsule | device
+
+// Devices a and b are sent the same two capsules, and `first` may have any kind of outcome.
+fn with_twins(scene: fn()) {
+  first = each(send("v3.cap"), send("v3.cap", `"after_erase"`), send("v1.cap"))
+  twins = ["a", "b"].map(name => device(name, 2, [first, send("v4.cap")]))
+  with_plan(twins + [device("c", 1, [send("v2.cap")])], scene)
+}
+
+// Finishes a rehearsal in the folder "other", with just this difference, and starts one in "out".
+// Returns the device whose files are to be copied.
+fn rehearse_with(difference: Difference) -> Str {
+  plan = read_file_bytes("lab/plan.json") else panic("it's the lab's")
+  match difference {
+    :plan => write_file("lab/plan.json", concat([plan, "\n"]))
+    :capsule => write_file("lab/v4.cap", packed(4, "rebuilt"))
+    :other_devices_capsule => write_file("lab/v2.cap", packed(2, "rebuilt"))
+    :device => {}
+  }
+
+  expect run_command("run lab/plan.json other").exit_code == 0
+  write_file("lab/plan.json", plan)
+  for version in [u32(2), 4] { write_file("lab/v{version}.cap", firmware(version)) }
+  expect rehearse("--timeout 0s").exit_code == 1 and results() == ""
+  if difference is :device { "b" } else { "a" }
+}
+
+test "any flash that was made for something else is left alone, and the others finish" {
+  with_twins(() => {
+    source = rehearse_with(each(Difference.all))
+    copy_files(each(flash_files, flash_files[..1]), "other/flash/{source}", "out/flash/a")
+    before = flash_files.map(name => read_file_bytes("out/flash/a/{name}"))
+
+    run = rehearse()
+    expect run.exit_code == 1 and run.stderr.contains(refusal)
+    expect story(run.stderr, "a") == "launch, gave up"
+    expect flash_files.map(name => read_file_bytes("out/flash/a/{name}")) == before
+    expect results().lines().map(line => copy line[..3]) == ["b 1", "b 2", "c 1"]
+  })
+}
+
+test "any result that was made for something else stops the run before it starts" {
+  with_twins(() => {
+    source = rehearse_with(each(Difference.all))
+    results_copied = each(result_files, result_files[..1], result_files[1..])
+    copy_files(results_copied, "other/reported/{source}", "out/reported/a")
+    if each(false, true) {
+      copy_files(flash_files, "other/flash/{source}", "out/flash/a")
+    }
+
+    expect rehearse() == CommandResult { exit_code: 2, stderr: "capsim: {refusal}\n" }
+    expect results() == ""
+  })
+}
+
+test "another rehearsal's result stops the run even if the plan has no place for it" {
+  with_plan([each(device("a", 1, []), device("b", 1, []))], () => {
+    write_file("lab/other.json", `{"devices": [` + device("a", 1, [send("v2.cap")]) + "]}")
+    expect run_command("run lab/other.json other").exit_code == 0
+    expect rehearse().exit_code == 0
+    copy_files(result_files, "other/reported/a", "out/reported/a")
+
+    expect rehearse() == CommandResult { exit_code: 2, stderr: "capsim: {refusal}\n" }
+  })
+}
+
+test "a copy of a whole folder can be finished" {
+  with_twins(() => {
+    expect rehearse().exit_code == 0
+
+    // The copy is as if the runner had been killed before it saved the last results.
+    copy_files(["inputs.sha256"], "out", "copy")
+    for name in ["a", "b"] {
+      copy_files(flash_files, "out/flash/{name}", "copy/flash/{name}")
+      copy_files(result_files[..1], "out/reported/{name}", "copy/reported/{name}")
+    }
+
+    run = run_command("run lab/plan.json copy")
+    expect run.exit_code == 0 and story(run.stderr, "a") == "launch, verdict (completed), result"
+    expect read_file("copy/results.txt") == results()
   })
 }
