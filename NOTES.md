@@ -10,11 +10,6 @@
 - **Should a cut on a capsule that's rejected be a mistake in the plan?** Here it's accepted, and
   the cut never happens, with no warning. Refusing it would stop one plan from being used with both
   sound and damaged capsules.
-- **Should a flash or a saved result say which rehearsal it's from?** Here neither does, and files
-  that this plan could have left are believed. So someone who copies them from another run's folder
-  can get a line that this run never earned, with exit code 0. A copied flash can give a rollback or
-  a rejection. Copied results can also give `applied` for another image of the same version, if the
-  device's latest image is the plan's. Closing that takes a new field in both saved formats.
 
 ## Rules that always hold
 1. An interrupted apply leaves the previous image active, and its capsule is reported as rolled
@@ -26,6 +21,7 @@
 5. A capsule's apply record is on the flash before the reset that's meant to apply it.
 6. A capsule is reported as applied only if the device is running it, whole.
 7. A rollback that the plan didn't ask for is always marked, and no other line is.
+8. No line comes from the files of another plan, other capsules or another device.
 
 ## Other rules
 - A capsule with the same version as the active one is applied. "Lower" is judged against the image
@@ -48,6 +44,9 @@
 - A run gives up on a device whose status record its plan and results couldn't have led to, and
   sends it nothing. A saved result that the plan couldn't have led to stops the run before it
   starts, with exit code 2.
+- Another rehearsal's result stops the run wherever it is in reported/, even past a missing result
+  or under a device that the plan doesn't have. The flash of such a device isn't looked at.
+- A device that's given up on for its flash keeps the lines of its own saved results.
 - results.txt is written whole, at the end of a run, from the files in reported/. The log has a
   result at most once: a runner that dies between saving one and logging it leaves it out.
 - A verdict in the log is `completed`, `has to roll back` or `never began`, which a rejected capsule

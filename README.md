@@ -78,6 +78,12 @@ In the run's folder, flash/DEVICE/ has the two banks, the staging area and the s
 reported/DEVICE/ has a file for each result. The runner keeps one copy of each capsule in memory,
 and a simulator needs up to twice the size of its own.
 
+A status record and a saved result each say which plan, capsules and device they were made for, and
+count for no other. Any other result stops the run before it starts, with exit code 2. With any
+other flash, the run sends that device nothing, finishes the others and exits with 1. Either way,
+use a new folder. Files from a build that didn't save this count as another rehearsal's. A whole
+folder that's moved or copied can still be finished.
+
 In src/, capsule/ is the file format, protocol/ the status record and messages, device/ the
 simulator, and runner/ the plan runner.
 
@@ -123,6 +129,8 @@ The runner checks each status record that it's told of, and each result that it 
 the plan. It gives up on a device whose record fails, and doesn't start if a result does. It's
 proved that nothing gets past these checks that breaks one of these rules:
 
+- No result is taken from a record or a file that names another hash of the plan and capsules,
+  another device, or none. A device with such a record gets no request.
 - A device gets a request only if its record has the plan's `allow_downgrade`, and no result shows a
   fall in version that the plan doesn't allow.
 - A new result is `applied` only if the device has just booted, and its active image has the
@@ -143,4 +151,6 @@ On every launch, a simulator also checks its active bank against its status reco
   a model.
 - Finding each capsule's file and the run's own files, carrying messages between the processes, how
   much is on the flash at each cut, the timeout, and the log.
+- That the hash covers the plan and every capsule, and the exit codes and messages for another
+  rehearsal's files.
 - That a run writes nothing in a folder that has replaced its own.

@@ -1,5 +1,6 @@
-// Runs that find, in their folder, a device's files from a rehearsal of some other plan.
-import server/scenarios { read_file_bytes, remove_file, run_command, write_file }
+// Runs that find, in their folder, a device's files from a rehearsal of some other plan, which have
+// been edited to say that they're this one's.
+import server/scenarios { read_file, read_file_bytes, remove_file, run_command, write_file }
 import ./lab { device, rehearse, results, send, story, with_plan }
 
 with scenarios
@@ -22,9 +23,17 @@ fn start_run() {
   }
 }
 
+fn fingerprint(folder: Str) -> Text {
+  copy (read_file("{folder}/inputs.sha256") else panic("a run has started there")).trim()
+}
+
+fn forged(file: Str) -> List<u8>? {
+  (try read_file_bytes("other/{file}")).replace(fingerprint("other"), fingerprint("out"))
+}
+
 fn copy_from_other(files: [Str]) {
   for file in files {
-    if read_file_bytes("other/{file}") is some(bytes) { write_file("out/{file}", bytes) }
+    if forged(file) is some(bytes) { write_file("out/{file}", bytes) }
   }
 }
 
@@ -59,9 +68,7 @@ test "a flash that this plan couldn't have left gives no result, and isn't touch
     expect run.exit_code == 1 and run.stderr.contains("its flash doesn't agree with the plan")
     expect story(run.stderr, "a") == "launch, gave up"
     expect results() == "b 1 v2.cap applied active=2\n"
-    expect flash_files.all(file => {
-      read_file_bytes("out/{file}") == read_file_bytes("other/{file}")
-    })
+    expect flash_files.all(file => read_file_bytes("out/{file}") == forged(file))
   })
 }
 

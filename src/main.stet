@@ -6,6 +6,7 @@ import io
 import logging
 import device/simulator
 import protocol/messages { Factory }
+import protocol/owner { Owner }
 import runner/rehearsal { Jobs, Rehearsal }
 
 // Rehearses firmware updates, and power failures during them, on simulated devices.
@@ -27,12 +28,19 @@ data DeviceOptions {
   version: u32 = 0,       // the version that a new device starts with
   allow_downgrade: Bool,  // let a new device take lower versions
   folder_id: Text?,       // stop unless FOLDER is still the one that `run` has open
-}
+  inputs: Text?,          // stop unless the flash was made for the plan and capsules with this hash
+  name: Text?,            // and for the device with this name
+} where (inputs is none) == (name is none), "--inputs and --name go together"
 
 Command is cli.Cli
 RunOptions is cli.Cli { jobs as "-j --jobs N" }
 PackOptions is cli.Cli { version as "--version N" }
-DeviceOptions is cli.Cli { version as "--version N", folder_id as "--folder-id ID" }
+
+DeviceOptions is cli.Cli {
+  version as "--version N", folder_id as "--folder-id ID", inputs as "--inputs HASH"
+}
+
+fn DeviceOptions.owner(self) -> Owner? { Owner { inputs: try @inputs, device: try @name } }
 
 fn run(plan: cli.File, folder: Path, options: RunOptions) -> u8 {
   // So exit code 0 means that each capsule has its line in the results file.
@@ -73,7 +81,12 @@ fn main() -> u8 {
       return io.report(2, "capsim: {e}")
     }
     :device(folder, flash, options) => {
-      factory = Factory { version: options.version, allows_downgrade: options.allow_downgrade }
+      factory = Factory {
+        version: options.version,
+        allows_downgrade: options.allow_downgrade,
+        owner: options.owner(),
+      }
+
       simulator.run(folder.path(), options.folder_id, flash, factory) catch e {
         return io.report(1, "{e}")
       }

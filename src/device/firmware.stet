@@ -6,23 +6,30 @@ import capsule { Header }
 import error
 import protocol/cuts { Cut, Progress, progress_of }
 import protocol/messages { Factory }
+import protocol/owner { ForeignFiles }
 import protocol/status { OutOfOrder, Status }
 import ./flash { Area, Flash }
 
 internal data Halted {}
 
 // Reads the status record, and checks the image that it names. A blank flash gets a factory image.
+// Given an owner, it boots from no flash that was made for another.
 internal fn boot(flash: Flash, factory: Factory) -> Status {
   claim if succeeds { was_read_back(:bank(result.active_bank), result.active) }
+  claim if succeeds and factory.owner is not none { result.owner == factory.owner }
 
   status = flash.load_status() else provision(flash, factory)
+  if factory.owner is some(owner) and status.owner != owner {
+    fail ForeignFiles { device: owner.device }
+  }
+
   _ = read_verified(flash, :bank(status.active_bank), status.active)
   status
 }
 
 fn provision(flash: Flash, factory: Factory) -> Status {
   (image, bytes) = factory.image()
-  status = Status.from_factory(image, factory.allows_downgrade)
+  status = Status.from_factory(image, factory.allows_downgrade, factory.owner)
   flash.erase(:bank(status.active_bank))
   flash.write(:bank(status.active_bank), bytes)
   flash.save_status(status)

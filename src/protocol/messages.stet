@@ -9,10 +9,11 @@ import capsule { Header }
 import json { Json }
 import system { Stat }
 import ./cuts { Cut, Progress }
+import ./owner { Owner }
 import ./status { Status }
 
 // What a new device is made with. A simulator gets this on its command line.
-pub data Factory { version: u32, allows_downgrade: Bool }
+pub data Factory { version: u32, allows_downgrade: Bool, owner: Owner? = none }
 
 // The capsule that a new device runs, which has an empty payload.
 pub fn Factory.image(self) -> (Header, List<u8>) {

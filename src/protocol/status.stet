@@ -9,6 +9,7 @@ pub module
 
 import capsule { Defect, Header }
 import json { Json }
+import ./owner { Owner }
 
 pub type Bank = a | b
 pub type Rejection = malformed(Defect) | downgrade
@@ -32,6 +33,7 @@ pub type Status {
   pub readonly active_bank: Bank,
   pub readonly number: Size,  // the latest capsule's position in the plan, counting from 1
   pub readonly phase: Phase,
+  pub readonly owner: Owner? = none,  // none if no run made it, or one from before this was saved
 }
   claim if @phase is :staged(image) | :applying(image) {
     @allows_downgrade or image.version >= @active.version
@@ -40,6 +42,8 @@ pub type Status {
   // The version never falls without leave, and nothing grants that after the factory.
   claim every method { @allows_downgrade or @active.version >= old @active.version }
   claim every method { @allows_downgrade == old @allows_downgrade }
+
+  claim every method { @owner == old @owner }
 
   // The active image changes only in the step that records `applied`.
   claim every method {
@@ -58,8 +62,8 @@ pub type Status {
 
 pub Status is Json { is_saved = true }
 
-pub fn Status.from_factory(image: Header, allows_downgrade: Bool) -> Status {
-  Status { allows_downgrade, active: image, active_bank: :a, number: 0, phase: :factory }
+pub fn Status.from_factory(image: Header, allows_downgrade: Bool, owner: Owner?) -> Status {
+  Status { allows_downgrade, active: image, active_bank: :a, number: 0, phase: :factory, owner }
 }
 
 pub fn Status.is_idle(self) -> Bool { @phase is :factory | :finished(_) }

@@ -1,7 +1,7 @@
 fn firmware(version: u32) -> List<u8> { capsule.pack(version, "fw") else panic("it's small") }
 
 fn running(version: u32, allows_downgrade: Bool = false) -> Status {
-  Status.from_factory(capsule.parse(firmware(version)), allows_downgrade)
+  Status.from_factory(capsule.parse(firmware(version)), allows_downgrade, none)
 }
 
 test "a commit switches banks, and a rollback doesn't" {

@@ -1,8 +1,9 @@
 // One device's part of the plan, and its results so far.
 //
-// A run believes what's in its folder only if this plan could have left it there. Otherwise a file
-// from another rehearsal could pass for a result of this one.
+// A run believes what's in its folder only if it was made for this rehearsal and this device, and
+// the plan could have left it there.
 import capsule { Header }
+import protocol/owner { Owner }
 import protocol/status { Outcome, Phase, Status }
 import ./inputs { Capsule }
 import ./plan { Device }
@@ -10,6 +11,7 @@ import ./steps { Report }
 
 internal type History {
   internal readonly device: Device,
+  internal readonly owner: Owner,
   internal readonly capsules: List<Capsule>,  // the file of each of the device's updates
   internal readonly reports: List<Report>,
   internal readonly running: Header,  // the image that those results leave active
@@ -18,6 +20,11 @@ internal type History {
   claim @running.version == version_before(@device, @reports, @reports.size)
   claim every method { @reports.starts_with(old @reports) }
   claim every method { @device == old @device and @capsules == old @capsules }
+  claim every method { @owner == old @owner }
+
+  // No result is from another plan, other capsules or another device.
+  claim @owner.device == @device.name
+  claim every report in @reports { report.owner == @owner }
 
   // The version never falls unless the plan allows it.
   claim every index, report in @reports {
@@ -54,15 +61,19 @@ spec fn version_before(device: Device, reports: [Report], index: Int) -> Int {
   if 1 <= index <= reports.size { reports[index - 1].version } else { device.version }
 }
 
-internal fn History.new(device: Device, take capsules: List<Capsule>) -> History {
+// `inputs` is the hash of the plan and all of its capsules.
+internal fn History.new(inputs: Str, device: Device, take capsules: List<Capsule>) -> History {
   require capsules.size == device.capsules.size
 
-  History { device, capsules, reports: [], running: device.factory().image().0 }
+  owner = Owner { inputs, device: device.name }
+  History { device, owner, capsules, reports: [], running: device.factory(owner).image().0 }
 }
 
 // Whether the plan could lead to this result for the next capsule.
 internal fn History.allows(self, report: Report) -> Bool {
-  @image_after(report.outcome) is some(image) and image.version == report.version
+  report.owner == @owner
+    and @image_after(report.outcome) is some(image)
+    and image.version == report.version
 }
 
 internal fn History.add(edit self, report: Report) {
@@ -82,7 +93,9 @@ internal fn History.is_unplanned_rollback(self, index: Size) -> Bool {
 
 // Whether the plan and these results could have left a device with this status record.
 internal fn History.agrees_with(self, status: Status) -> Bool {
-  claim if result { status.allows_downgrade == @device.allow_downgrade }
+  claim if result {
+    status.owner == @owner and status.allows_downgrade == @device.allow_downgrade
+  }
 
   // If the record is of a capsule that has a result, the two say the same.
   claim if result and 1 <= status.number <= @reports.size {
@@ -101,7 +114,7 @@ internal fn History.agrees_with(self, status: Status) -> Bool {
 
   claim if result and status.phase is :staged(image) | :applying(image) { @is_next(image) }
 
-  if status.allows_downgrade != @device.allow_downgrade { return false }
+  if status.owner != @owner or status.allows_downgrade != @device.allow_downgrade { return false }
   if status.number == @reports.size {
     phase: Phase = if @reports.last() is some(last) { :finished(last.outcome) } else { :factory }
     return status.phase == phase and status.active == @running

@@ -5,10 +5,13 @@ fn firmware(version: u32, payload: Str = "fw") -> List<u8> {
 }
 
 const device = Device { name: "a", version: 1, capsules: [Update { file: "v2.cap" }] }
+const own = Owner { inputs: "abc", device: "a" }
 
-fn planned() -> History { History.new(device, [Capsule.new(firmware(2))]) }
+fn planned() -> History { History.new("abc", device, [Capsule.new(firmware(2))]) }
 
-fn new_record() -> Status { Status.from_factory(device.factory().image().0, false) }
+fn new_record(made_for: Owner? = own) -> Status {
+  Status.from_factory(device.factory(own).image().0, false, made_for)
+}
 
 test "a record agrees only if it holds the plan's own image, and not just its version" {
   payload = each("fw", "other")
@@ -21,13 +24,13 @@ test "a record agrees only if it holds the plan's own image, and not just its ve
   expect history.agrees_with(status) == (payload == "fw")
   status.commit()
   expect history.agrees_with(status) == (payload == "fw")
-  history.add(Report { outcome: :applied, version: 2 })
+  history.add(Report { outcome: :applied, version: 2, owner: own })
   expect history.agrees_with(status) == (payload == "fw")
 }
 
 test "a record that differs from the results doesn't agree" {
   var history = planned(), status = new_record()
-  history.add(Report { outcome: :applied, version: 2 })
+  history.add(Report { outcome: :applied, version: 2, owner: own })
   expect not history.agrees_with(status)
 
   status.receive(1, firmware(2))
@@ -35,4 +38,10 @@ test "a record that differs from the results doesn't agree" {
   expect not history.agrees_with(status)
   status.roll_back()
   expect not history.agrees_with(status)
+}
+
+test "a record or a result counts only for its owner" {
+  owner: Owner? = each(own, Owner { ..own, inputs: "abd" }, Owner { ..own, device: "b" }, none)
+  expect planned().agrees_with(new_record(owner)) == (owner == own)
+  expect planned().allows(Report { outcome: :applied, version: 2, owner }) == (owner == own)
 }

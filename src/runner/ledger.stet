@@ -3,6 +3,7 @@
 import error
 import io
 import json
+import protocol/owner { ForeignFiles, Owner }
 import ./history { History }
 import ./steps { Report }
 
@@ -10,9 +11,23 @@ import ./steps { Report }
 internal type Ledger { folder: Text, internal readonly history: History }
   claim every method { @history.reports.starts_with(old @history.reports) }
 
+// Fails if a result was made for other inputs, or isn't in its own device's folder. `ledgers` has
+// those folders. This reads every result, even one that's past a gap or whose device isn't planned.
+internal fn check_owners(root: io.Folder, ledgers: Str, inputs: Str) {
+  if not root.exists(ledgers) { return }
+  for entry in root.walk(ledgers, _ => true) {
+    (device, some(file)) = entry.name.cut('/') else continue
+    if file.strip_suffix(".json")?.to_u64() is none { continue }
+    report = load(root, "{ledgers}/{entry.name}") else continue
+    if report.owner != Owner { inputs, device } { fail ForeignFiles { device } }
+  }
+}
+
 // Adds the results that are in the folder to a history that has none.
 internal fn Ledger.open(root: io.Folder, folder: Str, take so_far: History) -> Ledger {
-  claim if succeeds { result.history.device == old so_far.device }
+  claim if succeeds {
+    result.history.device == old so_far.device and result.history.owner == old so_far.owner
+  }
 
   // Each result is read from its own capsule's file, and the list ends only at a missing one.
   claim if succeeds {

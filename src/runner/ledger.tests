@@ -6,8 +6,9 @@ import ./results
 
 with Fs, Disk, FileInfo, FileControl = FakeDisk.new()
 
-const applied = Report { outcome: :applied, version: 2 }
-const refused = Report { outcome: :rejected(:malformed(:bad_length)), version: 2 }
+const own = Owner { inputs: "abc", device: "a" }
+const applied = Report { outcome: :applied, version: 2, owner: own }
+const refused = Report { outcome: :rejected(:malformed(:bad_length)), version: 2, owner: own }
 
 fn root() -> io.Folder { io.Folder.open_to_edit(".") }
 
@@ -16,7 +17,7 @@ fn open() -> Ledger {
   sound = capsule.pack(2, "fw") else panic("it's small")
   device = Device { name: "a", capsules: ["x.cap", "y.cap", "z.cap"].map(file => Update { file }) }
   capsules = [sound, copy sound[..17], sound].map(bytes => Capsule.new(bytes))
-  Ledger.open(root(), "a", History.new(device, capsules))
+  Ledger.open(root(), "a", History.new("abc", device, capsules))
 }
 
 test "results outlast a power failure, and each is one line" {
@@ -32,10 +33,11 @@ test "results outlast a power failure, and each is one line" {
 test "a result can't be reported a second time" {
   var first = open(), second = open()
   first.add(root(), applied)
-  expect second.add(root(), Report { outcome: :rolled_back, version: 0 }) fails io.Error {
-    reason: :exists,
-    ..,
-  }
+  expect second.add(root(), Report {
+    outcome: :rolled_back,
+    version: 0,
+    owner: own,
+  }) fails io.Error { reason: :exists, .. }
 
   expect open().history.reports == [applied]
 }

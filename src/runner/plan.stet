@@ -3,6 +3,7 @@ import error
 import json { Json }
 import protocol/cuts { Cut }
 import protocol/messages { Factory }
+import protocol/owner { Owner }
 import ./cut_model { can_reach, chains_happen, cuts_made, is_chain }
 
 internal data Plan is Json { devices: List<Device> }
@@ -70,8 +71,8 @@ spec fn has_distinct_names(devices: [Device]) -> Bool {
   }
 }
 
-internal fn Device.factory(self) -> Factory {
-  Factory { version: @version, allows_downgrade: @allow_downgrade }
+internal fn Device.factory(self, owner: Owner) -> Factory {
+  Factory { version: @version, allows_downgrade: @allow_downgrade, owner }
 }
 
 internal fn Update.interrupts_apply(self) -> Bool { @cuts.any(cut => cut.interrupts_apply()) }

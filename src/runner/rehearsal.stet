@@ -4,6 +4,7 @@ pub module
 import error
 import exec
 import io
+import protocol/owner { Owner }
 import ./bench { Bench }
 import ./history { History }
 import ./inputs { Inputs }
@@ -30,13 +31,23 @@ pub fn Rehearsal.open(plan_path: Path, plan_folder: Path, folder: Path) -> Rehea
     any plan.parse(_) returned parsed { result.devices() == parsed.devices }
   }
 
+  // Each takes only what was made for the plan and capsules that were just read.
+  claim if succeeds {
+    any Inputs.load(_, _) returned loaded {
+      every each in result.sessions { each.history().owner.inputs == loaded.fingerprint }
+    }
+  }
+
   given = Inputs.load(plan_path, plan_folder)
   place = Workspace.open(folder, given.fingerprint)
+  ledger.check_owners(place.folder, workspace.ledger_folder, given.fingerprint)
   var sessions = List<Session>()
   for key, device in given.plan.devices {
     invariant sessions.map(each => each.history().device) == given.plan.devices[..key]
+    invariant every each in sessions { each.history().owner.inputs == given.fingerprint }
 
-    planned = History.new(device, device.capsules.map(update => given.capsule(update)))
+    capsules = device.capsules.map(update => given.capsule(update))
+    planned = History.new(given.fingerprint, device, capsules)
     saved = Ledger.open(place.folder, workspace.ledger_path(device.name), planned)
     sessions.push(Session.new(key, workspace.flash_path(device.name), saved))
   }
@@ -47,7 +58,7 @@ pub fn Rehearsal.open(plan_path: Path, plan_folder: Path, folder: Path) -> Rehea
 // Runs at most `jobs` devices at a time, and writes the results file. A device that fails doesn't
 // stop the others, but this then fails once their results are written.
 pub fn Rehearsal.run(edit self, jobs: Jobs, timeout: Duration) {
-  claim @devices() == (old self).devices()
+  claim @devices() == (old self).devices() and @owners() == (old self).owners()
 
   // It saves only into a folder that it has open, since a path may have come to name another run's.
   claim never uses files except [io.Folder.save, io.Folder.save_new, exec.start]
@@ -108,3 +119,5 @@ spec fn file_for(sessions: [Session]) -> [u8] {
 }
 
 spec fn Rehearsal.devices(self) -> [Device] { @sessions.map(each => each.history().device) }
+
+spec fn Rehearsal.owners(self) -> [Owner] { @sessions.map(each => each.history().owner) }

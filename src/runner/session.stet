@@ -32,6 +32,7 @@ internal type Session {
     @ledger.history.reports.size == @ledger.history.capsules.size
   }
   claim every method { @ledger.history.device == old @ledger.history.device }
+  claim every method { @ledger.history.owner == old @ledger.history.owner }
 
 internal fn Session.new(key: Int, flash: Text, take saved: Ledger) -> Session {
   claim result.cuts_passed == 0 and result.armed_cut is none
@@ -46,7 +47,7 @@ internal fn Session.has_finished(self) -> Bool { @ending == :finished }
 
 internal fn Session.start(edit self, edit simulators: Bench) {
   @log(:info, "launch")
-  simulators.launch(@key, @flash, @device().factory())
+  simulators.launch(@key, @flash, @device().factory(@ledger.history.owner))
 }
 
 // Returns true when the device is done with, and has no process left. `root` is the run's folder.
@@ -113,6 +114,7 @@ fn Session.advance(
     saved.history.reports.size + 1 == status.number
       and status.phase == :finished(report.outcome)
       and report.version == status.active.version
+      and report.owner == status.owner
   }
 
   // A capsule is reported as applied only by a device that has just booted from its image.
@@ -124,6 +126,9 @@ fn Session.advance(
   claim before Bench.send(_, _, _) {
     status.allows_downgrade == old @ledger.history.device.allow_downgrade
   }
+
+  // Nor does it get one unless its flash was made for it.
+  claim before Bench.send(_, _, _) { status.owner == old @ledger.history.owner }
 
   // A device is reset only once it has told of an apply record, or of an apply that's complete.
   claim before Bench.kill(_, _) { status.phase is :staged(_) | :finished(:applied) }
@@ -248,7 +253,7 @@ fn Session.relaunch(edit self, status: exec.ExitStatus, errors: Str, edit simula
   }
 
   @log(:info, "relaunch")
-  simulators.launch(@key, @flash, @device().factory())
+  simulators.launch(@key, @flash, @device().factory(@ledger.history.owner))
 }
 
 fn Session.log_verdict(self, status: Status) {

@@ -5,10 +5,12 @@
 import json { Json }
 import protocol/cuts { Cut, first_due }
 import protocol/messages { Action }
+import protocol/owner { Owner }
 import protocol/status { Outcome, Status }
 
-// A capsule's result, with the version that the device was running afterward.
-internal data Report { outcome: Outcome, version: u32 }
+// A capsule's result, with the version that the device was running afterward. One that was saved
+// before results had owners has none.
+internal data Report { outcome: Outcome, version: u32, owner: Owner? = none }
 Report is Json { is_saved = true }
 
 // What a status record says about the first capsule that has no result yet.
@@ -42,6 +44,7 @@ internal fn next_step(
       and status.number <= planned
       and status.phase == :finished(report.outcome)
       and report.version == status.active.version
+      and report.owner == status.owner
   }
 
   // No result is lost. Staging overwrites the last outcome, so that has to be reported first.
@@ -67,7 +70,8 @@ internal fn next_step(
     :never_began => if has_just_booted { :apply } else { :reset }
     :must_roll_back => :roll_back
     :completed(:applied) if not has_just_booted => :reset
-    :completed(outcome) => :report(Report { outcome, version: status.active.version })
+    :completed(outcome) =>
+      :report(Report { outcome, version: status.active.version, owner: status.owner })
   }
 }
 

@@ -2,7 +2,7 @@ import capsule
 
 fn firmware(version: u32) -> List<u8> { capsule.pack(version, "fw") else panic("it's small") }
 
-fn new_device() -> Status { Status.from_factory(capsule.parse(firmware(1)), false) }
+fn new_device() -> Status { Status.from_factory(capsule.parse(firmware(1)), false, none) }
 
 test "a capsule is staged, applied after a reset, and reported after another" {
   var status = new_device()

@@ -9,7 +9,7 @@ import protocol/messages
 const fingerprint_file = "inputs.sha256"
 const results_file = "results.txt"
 const flash_folder = "flash"
-const ledger_folder = "reported"
+internal const ledger_folder = "reported"
 
 // A run that was killed as it launched a simulator may hold its lock for a moment longer.
 const lock_wait = 1s
