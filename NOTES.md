@@ -22,6 +22,7 @@
 6. A capsule is reported as applied only if the device is running it, whole.
 7. A rollback that the plan didn't ask for is always marked, and no other line is.
 8. No line comes from the files of another plan, other capsules or another device.
+9. `--jobs` never changes the results.
 
 ## Other rules
 - A capsule with the same version as the active one is applied. "Lower" is judged against the image
@@ -37,8 +38,8 @@
   may then not happen. After a restart of the runner, a cut that can repeat may happen again.
 - A run gives up on a device whose simulator fails, times out, or crashes more than 100 times
   unasked during one capsule. Its remaining capsules get no line until a later run finishes them.
-- Each of `--jobs` takes three open files. If the system runs out, the run gives up on the devices
-  that it can't launch, and doesn't wait for room.
+- A run measures its room for open files once, at the start. It allows four for each device and
+  keeps eight spare. If that leaves room for none, or it can't tell, it runs one device at a time.
 - `--timeout` counts only the time that the runner spends waiting for its simulators. So a run can
   be suspended, or its log left unread, for any length of time.
 - A run gives up on a device whose status record its plan and results couldn't have led to, and

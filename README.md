@@ -30,9 +30,10 @@ outcome, and the version that the device was running afterward:
 The other outcomes are `rejected:bad-checksum`, `rejected:bad-magic` and `rejected:short-header`.
 
 `run` logs each stage, reset, power cut, relaunch, verdict and result to standard error, as JSON. It
-runs 64 devices at once (`--jobs`), and waits 5 minutes for a simulator to answer (`--timeout`). It
-exits with 0 if every capsule has a result, whatever that is, with 1 if some device couldn't finish,
-and with 2 if the run couldn't start.
+runs up to 64 devices at once (`--jobs`), or fewer if the limit on open files leaves no room for
+that many, and waits 5 minutes for a simulator to answer (`--timeout`). It exits with 0 if every
+capsule has a result, whatever that is, with 1 if some device couldn't finish, and with 2 if the run
+couldn't start.
 
 **If a run is interrupted, run the same command again,** and it carries on. To start over, or after
 changing the plan or a capsule, use a new folder or delete the old one.
@@ -153,4 +154,5 @@ On every launch, a simulator also checks its active bank against its status reco
   much is on the flash at each cut, the timeout, and the log.
 - That the hash covers the plan and every capsule, and the exit codes and messages for another
   rehearsal's files.
+- That `--jobs` doesn't change the results, under any limit on open files.
 - That a run writes nothing in a folder that has replaced its own.

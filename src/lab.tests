@@ -14,6 +14,7 @@ pub fn firmware(version: u32) -> List<u8> {
 pub fn with_plan(devices: [Text], scene: fn()) {
   scenarios.run(main.main, autostart: false, other_programs: _ => main.main(), () => {
     write_file("lab/plan.json", `{"devices": [` + devices.join(",") + "]}")
+    write_file("/proc/self/fd/0", "")  // Without this folder, devices would run one at a time.
     for version in u32(1)..=4 { write_file("lab/v{version}.cap", firmware(version)) }
 
     var damaged = firmware(9)

@@ -16,7 +16,7 @@ type Command =
   | device(folder: cli.File, flash: Text, DeviceOptions)  // be one simulator, as `run` asks
 
 data RunOptions {
-  jobs: Jobs = 64,         // how many devices to run at once
+  jobs: Jobs = 64,         // the most devices to run at once
   timeout: Duration = 5m,  // how long a simulator may take to answer
 }
 

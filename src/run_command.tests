@@ -1,4 +1,5 @@
 // Whole rehearsals on a simulated machine, where nothing fails but what the plan asks for.
+import unix { Process }
 import server/scenarios { CommandResult, read_file_bytes, remove_file, write_file }
 import ./lab { device, firmware, rehearse, results, send, story, with_plan }
 
@@ -29,6 +30,18 @@ test "each capsule gets one line, in the plan's order" {
 
       """
     expect read_file_bytes("out/flash/zeta/bank-b") == firmware(3)
+  })
+}
+
+test "as many devices start at once as --jobs and the limit on open files both allow" {
+  (jobs, limit, at_once) = each((64, 1024, 3), (2, 1024, 2), (64, 21, 3), (64, 20, 2), (64, 12, 1))
+  names = ["a", "b", "c"]
+  with_plan(names.map(name => device(name, 1, [send("v2.cap")])), () => {
+    Process.resource_limit.answer_next(:ok(limit, limit))
+    run = rehearse("--jobs {jobs}")
+    expect run.stderr.lines().find_where(line => not line.contains(`"msg":"launch"`)) == at_once
+    expect run.exit_code == 0
+    expect results() == names.map(name => "{name} 1 v2.cap applied active=2\n").join("")
   })
 }
 

@@ -9,6 +9,7 @@ import ./bench { Bench }
 import ./history { History }
 import ./inputs { Inputs }
 import ./ledger { Ledger }
+import ./open_files
 import ./plan { Device }
 import ./results
 import ./session { Session }
@@ -22,7 +23,11 @@ claim never uses Bench.send except [Session.request]
 
 pub type Jobs = Int where it >= 1
 
-pub type Rehearsal { workspace: Workspace, sessions: List<Session> }
+pub type Rehearsal {
+  workspace: Workspace,
+  sessions: List<Session>,
+  room: Jobs,  // how many devices the limit on open files lets it run at once
+}
 
 // Reads the plan, its capsules, and whatever an earlier run left in `folder`. No device starts yet.
 pub fn Rehearsal.open(plan_path: Path, plan_folder: Path, folder: Path) -> Rehearsal {
@@ -52,7 +57,7 @@ pub fn Rehearsal.open(plan_path: Path, plan_folder: Path, folder: Path) -> Rehea
     sessions.push(Session.new(key, workspace.flash_path(device.name), saved))
   }
 
-  Rehearsal { workspace: place, sessions }
+  Rehearsal { workspace: place, sessions, room: open_files.room_for_devices() }
 }
 
 // Runs at most `jobs` devices at a time, and writes the results file. A device that fails doesn't
@@ -79,7 +84,9 @@ pub fn Rehearsal.run(edit self, jobs: Jobs, timeout: Duration) {
     }
   }
 
-  var simulators = Bench.new(@workspace.address, timeout), started = min(jobs, @sessions.size)
+  at_once = min(jobs, @room)
+  var simulators = Bench.new(@workspace.address, timeout)
+  var started = min(at_once, @sessions.size)
   for key in 0..started { @sessions[key].start(edit simulators) }
   while simulators.next() is some((key, event)) {
     is_done = @sessions[key].handle(event, @workspace.folder, edit simulators)
