@@ -1,7 +1,7 @@
 // Whole rehearsals on a simulated machine, where nothing fails but what the plan asks for.
 import unix { Process }
 import server/scenarios { CommandResult, read_file_bytes, remove_file, write_file }
-import ./lab { device, firmware, rehearse, results, send, story, with_plan }
+import ./lab { device, firmware, rehearse, results, send, story, warnings, with_plan }
 
 with scenarios
 
@@ -59,6 +59,21 @@ test "the log has each stage, reset, cut, relaunch, verdict and result" {
         "stage, reset, relaunch, verdict (never began)",
         "apply, reset, relaunch, verdict (completed), result",
       ].join(", ")
+  })
+}
+
+test "a rejected capsule's cuts get a warning along with its result" {
+  (capsule, line) = each(
+    (send("v4.cap", `"after_erase", "mid_rollback"`), "a 1 v4.cap rejected:downgrade active=5\n"),
+    (send("short.cap", `"mid_stage"`), "a 1 short.cap rejected:bad-length active=5\n"),
+  )
+
+  with_plan([device("a", 5, [capsule])], () => {
+    run = rehearse()
+    expect run.exit_code == 0 and results() == line
+    expect story(run.stderr, "a") == "launch, stage, result, cuts skipped"
+    expect warnings(run.stderr, "cuts skipped") == ["a 1"]
+    expect story(rehearse().stderr, "a") == "launch"
   })
 }
 
