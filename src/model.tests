@@ -1,7 +1,7 @@
 // Compares whole rehearsals of generated plans with a model that's written from SPEC.md.
 import capsule
 import server/scenarios { write_file }
-import ./lab { active_image, device, rehearse, results, send, story, with_plan }
+import ./lab { active_image, device, rehearse, results, send, story, warnings, with_plan }
 
 with scenarios
 
@@ -78,12 +78,13 @@ fn plain_cut(name: Str) -> (Text, Text) { ("\"{name}\"", name) }
 
 fn file_of(name: Str, index: Int) -> Text { "{name}-{index}.cap" }
 
-// A device's result lines, the power cuts in its log, and the image that it ends up running.
-data Expected { lines: Text, cuts: List<Text>, image: List<u8>? }
+// A device's result lines, the power cuts in its log, the capsules whose cuts it says were skipped,
+// and the image that it ends up running.
+data Expected { lines: Text, cuts: List<Text>, skipped: List<Text>, image: List<u8>? }
 
 fn model(name: Str, board: Board) -> Expected {
   var active = board.version.number
-  var expected = Expected { lines: "", cuts: [], image: capsule.pack(active, []) }
+  var expected = Expected { lines: "", cuts: [], skipped: [], image: capsule.pack(active, []) }
   for index, sent in board.sends {
     file = file_of(name, index)
     outcome = if sent.damage is some(damage) {
@@ -99,6 +100,8 @@ fn model(name: Str, board: Board) -> Expected {
 
     if not outcome.starts_with("rejected") {
       for (_, cut) in cuts_of(sent.trouble) { expected.cuts.push("power cut ({cut})") }
+    } else if not cuts_of(sent.trouble).is_empty() {
+      expected.skipped.push("{name} {index + 1}")
     }
 
     expected.lines.add("{name} {index + 1} {file} {outcome} active={active}\n")
@@ -137,10 +140,13 @@ fn compare_with_model(boards: [Board]) {
       steps = story(run.stderr, name)
       expect steps.split_text(", ").filter(step => step.starts_with("power cut")).join(", ")
         == expected.cuts.join(", ")
+      expect warnings(run.stderr, "cuts skipped").filter(about => about.starts_with("{name} "))
+        == expected.skipped
       expect active_image(name) == expected.image
     }
 
     expect results() == lines
+    expect warnings(run.stderr, "unplanned rollback").is_empty()
   })
 }
 
