@@ -7,9 +7,6 @@
 - **When is an apply no longer "interrupted"?** Here, once the status record names the new bank. A
   power cut after that write and before the report gives `applied`.
 - **Is a rolled-back capsule tried again?** Not here. To rehearse a retry, list the capsule twice.
-- **Should a cut on a capsule that's rejected be a mistake in the plan?** Here it's accepted, and
-  the cut never happens, with no warning. Refusing it would stop one plan from being used with both
-  sound and damaged capsules.
 
 ## Rules that always hold
 1. An interrupted apply leaves the previous image active, and its capsule is reported as rolled
@@ -27,7 +24,8 @@
 ## Other rules
 - A capsule with the same version as the active one is applied. "Lower" is judged against the image
   that's active when the capsule's turn comes.
-- A rejected capsule is never staged, so none of its cuts happen.
+- A rejected capsule is never staged, so none of its cuts happen. `cuts skipped` is logged only by
+  the run that logs its result, and not by a rerun.
 - A capsule that's damaged is rejected for that, even if it also looks like a downgrade.
 - A capsule file that can't be read is a mistake in the plan, and stops the run before it starts.
 - A device's name is ASCII letters, digits, `.`, `_` and `-`, starts with a letter or a digit, and

@@ -58,7 +58,8 @@ it kept its old image. And after an interruption, a cut can still be repeated or
 `version` is what the device starts with, 0 by default. `allow_downgrade` is false by default. A
 `file` is relative to the plan's folder. `cuts` lists where the power fails, in order, and each one
 happens once, if nothing else is killed. A plan whose cuts can't all happen in that order is
-refused. A capsule that's rejected gets none of its cuts.
+refused. A capsule that's rejected gets none of its cuts, and if it has any, the log has the warning
+`cuts skipped` along with its result.
 
 | Cut | The simulator is killed | Then |
 |-|-|-|

@@ -215,6 +215,7 @@ fn Session.request(edit self, name: LogLine, action: Action, edit simulators: Be
 fn Session.report(edit self, root: io.Folder, report: Report) {
   proved require @ledger.history.allows(report)
 
+  has_skipped_cuts = report.outcome is :rejected(_) and not @update().cuts.is_empty()
   @ledger.add(root, report)
   (@cuts_passed, @crashes) = (0, 0)
   logging.log(
@@ -223,6 +224,8 @@ fn Session.report(edit self, root: io.Folder, report: Report) {
     [("device", "{@device().name}"), ("outcome", "{results.outcome_text(report.outcome)}")],
     [("capsule", @reported()), ("active", report.version)],
   )
+
+  if has_skipped_cuts { @warn_of("cuts skipped", @reported()) }
 }
 
 fn Session.cut_power(edit self, edit simulators: Bench) {
