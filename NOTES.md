@@ -1,12 +1,10 @@
 # Notes
 
 ## Open questions
-- **What becomes of an apply that never began?** SPEC.md names that verdict, but no result for it.
-  Here the capsule is still staged, so the apply is tried after the relaunch, and the result is that
-  of the try that does begin. The verdict shows only in the log.
-- **When is an apply no longer "interrupted"?** Here, once the status record names the new bank. A
-  power cut after that write and before the report gives `applied`.
-- **Is a rolled-back capsule tried again?** Not here. To rehearse a retry, list the capsule twice.
+- **Should `--jobs` give way to anything but the limit on open files?** Here it doesn't. If too many
+  devices at once run the machine out of processes, or slow each other past `--timeout`, the run
+  gives up on some, and exits with 1. If it runs out of memory, a simulator that's killed may leave
+  a rollback that's marked `unplanned`. Rule 9 doesn't hold in those cases.
 
 ## Rules that always hold
 1. An interrupted apply leaves the previous image active, and its capsule is reported as rolled
@@ -22,6 +20,11 @@
 9. `--jobs` never changes the results.
 
 ## Other rules
+- An apply that never began is tried again after the relaunch, and the result is that of the try
+  that does begin. The verdict `never began` shows only in the log.
+- An apply is complete once the status record names the new bank. A power cut after that and before
+  the report gives `applied`.
+- A rolled-back capsule isn't retried. To rehearse a retry, list the capsule twice.
 - A capsule with the same version as the active one is applied. "Lower" is judged against the image
   that's active when the capsule's turn comes.
 - A rejected capsule is never staged, so none of its cuts happen. `cuts skipped` is logged only by
