@@ -155,5 +155,5 @@ On every launch, a simulator also checks its active bank against its status reco
   much is on the flash at each cut, the timeout, and the log.
 - That the hash covers the plan and every capsule, and the exit codes and messages for another
   rehearsal's files.
-- That `--jobs` doesn't change the results, under any limit on open files.
+- That `--jobs` doesn't change the results, however low the limit on open files is.
 - That a run writes nothing in a folder that has replaced its own.
