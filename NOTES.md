@@ -1,10 +1,9 @@
 # Notes
 
 ## Open questions
-- **Should `--jobs` give way to anything but the limit on open files?** Here it doesn't. If too many
-  devices at once run the machine out of processes, or slow each other past `--timeout`, the run
-  gives up on some, and exits with 1. If it runs out of memory, a simulator that's killed may leave
-  a rollback that's marked `unplanned`. Rule 9 doesn't hold in those cases.
+- **Is a trial marked if an undisturbed run would have rejected its capsule?** Say that v4 is
+  reverted by accident, so the v3 after it is no longer a downgrade, and gets a trial. Here v3 is
+  judged by its own `boots` and cuts, as a rollback is by its own cuts, so only v4's line is marked.
 
 ## Rules that always hold
 1. An interrupted apply leaves the previous image active, and its capsule is reported as rolled
@@ -12,18 +11,30 @@
 2. Each capsule's result is reported exactly once, however many crashes and relaunches happen.
 3. A capsule whose declared length or checksum disagrees with its bytes is rejected, and the parser
    never reads past its buffer.
-4. A device never goes to a lower version unless the plan allows a downgrade for that device.
+4. A device never goes to a lower version unless the plan allows a downgrade for that device. A
+   revert, which only restores the image from before a trial, isn't a downgrade.
 5. A capsule's apply record is on the flash before the reset that's meant to apply it.
 6. A capsule is reported as applied only if the device is running it, whole.
-7. A rollback that the plan didn't ask for is always marked, and no other line is.
+7. A rollback that the plan didn't ask for is always marked. So is a trial whose outcome or count of
+   boots differs from what the plan gives that capsule undisturbed. No other line is.
 8. No line comes from the files of another plan, other capsules or another device.
-9. `--jobs` never changes the results.
+9. `--jobs` never changes the results, on a machine with enough processes, memory and time.
+10. An unconfirmed image is never booted more than `trial_boots` times, whatever is killed.
+11. A trial ends as `applied` only if a healthy boot confirmed it, and otherwise leaves the previous
+    image active, byte for byte.
+12. A trial is reported exactly once, when it's over.
 
 ## Other rules
 - An apply that never began is tried again after the relaunch, and the result is that of the try
   that does begin. The verdict `never began` shows only in the log.
 - An apply is complete once the status record names the new bank. A power cut after that and before
-  the report gives `applied`.
+  the report gives `applied`, or on a device with trials, leaves the image on trial.
+- A trial boot begins when the device counts it, which it does once the runner has checked its
+  record. A kill before that spends nothing, and nor does launching a device that's given up on.
+- `boots` goes by the count on the flash, so a boot that's killed uses up its entry.
+- An unhealthy boot that's killed before the device has recorded that is only a spent boot.
+- A revert leaves the failed image in the spare bank. If the previous image doesn't read back
+  intact, the run gives up on the device.
 - A rolled-back capsule isn't retried. To rehearse a retry, list the capsule twice.
 - A capsule with the same version as the active one is applied. "Lower" is judged against the image
   that's active when the capsule's turn comes.
@@ -36,7 +47,8 @@
 - A new device runs an empty payload at the plan's `version`.
 - A simulator that's killed from outside, or dies with its runner, has had a power cut like any
   other. So an apply that the plan didn't cut can be rolled back, and a cut that was still to come
-  may then not happen. After a restart of the runner, a cut that can repeat may happen again.
+  may then not happen. After a restart of the runner, a cut that can repeat may happen again, and a
+  `before_confirm` that does spends another boot.
 - A run gives up on a device whose simulator fails, times out, or crashes more than 100 times
   unasked during one capsule. Its remaining capsules get no line until a later run finishes them.
 - A run measures its room for open files once, at the start. It allows four for each device and
@@ -52,7 +64,10 @@
 - results.txt is written whole, at the end of a run, from the files in reported/. The log has a
   result at most once: a runner that dies between saving one and logging it leaves it out.
 - A verdict in the log is `completed`, `has to roll back` or `never began`, which a rejected capsule
-  can get too. It's `rolled back` if a kill came between a rollback and its result.
+  can get too. It's `rolled back` if a kill came between a rollback and its result. An image that's
+  on trial or reverted gets no verdict, so `completed` still means `applied`.
+- `trial boot` and `confirm` are logged once the runner hears that they're on the flash, so a kill
+  can leave a boot out of the log, but none is logged twice. `revert` is logged for each try.
 - A second run in a folder that's in use is refused. So is a first run in a folder that already has
   a results.txt, flash or reported.
 - A run whose folder is deleted or moved gives up on its devices, and writes nothing in a folder
