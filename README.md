@@ -35,6 +35,12 @@ that many, and waits 5 minutes for a simulator to answer (`--timeout`). It exits
 capsule has a result, whatever that is, with 1 if some device couldn't finish, and with 2 if the run
 couldn't start.
 
+`--jobs` doesn't change the results, so long as the machine has enough processes, memory and time
+for that many devices. It gives way only to the limit on open files. If the machine runs out of
+processes, or simulators slow each other past `--timeout`, the run gives up on some devices and
+exits with 1. A simulator that's killed for lack of memory has had a power cut, which can leave a
+line that's marked `unplanned`.
+
 **If a run is interrupted, run the same command again,** and it carries on. To start over, or after
 changing the plan or a capsule, use a new folder or delete the old one.
 
