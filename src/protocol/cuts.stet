@@ -26,7 +26,7 @@ pub fn Cut.interrupts_apply(self) -> Bool {
 }
 
 // How far a device has got with one capsule. The claims of both sides are written in these terms.
-pub spec type Progress = unstaged | staged | applying | finished(Outcome)
+pub spec type Progress = unstaged | staged | applying | on_trial | reverting | finished(Outcome)
 
 // What a status record shows of the capsule with this number.
 pub spec fn progress_of(status: Status, number: Int) -> Progress {
@@ -35,6 +35,8 @@ pub spec fn progress_of(status: Status, number: Int) -> Progress {
     :factory => :unstaged
     :staged(_) => :staged
     :applying(_) => :applying
+    :on_trial(_) => :on_trial
+    :reverting(_, _) => :reverting
     :finished(outcome) => :finished(outcome)
   }
 }

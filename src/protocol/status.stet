@@ -4,6 +4,11 @@
 //                              └──────> finished(rolled_back)
 //     reject ─────────────────────────> finished(rejected)
 //
+// On a device with trials, an apply that completes goes on like this:
+//
+//     applying ──> on_trial ──────────────────> finished(applied)
+//                     └──────> reverting ─────> finished(reverted)
+//
 // One record holds both the active bank and the outcome, so no power cut can part the two.
 pub module
 
@@ -13,10 +18,18 @@ import ./owner { Owner }
 
 pub type Bank = a | b
 pub type Rejection = malformed(Defect) | downgrade
-pub type Outcome = applied | rolled_back | rejected(Rejection)
+pub type Failure = unhealthy | unconfirmed
+pub type Outcome = applied | rolled_back | rejected(Rejection) | reverted(Failure)
 
-// How far the latest capsule has got. `staged` is its apply record.
-pub type Phase = factory | staged(Header) | applying(Header) | finished(Outcome)
+// How far the latest capsule has got. `staged` is its apply record. During a trial, the new image
+// is the active one, and `previous` is in the spare bank.
+pub type Phase =
+  | factory
+  | staged(Header)
+  | applying(Header)
+  | on_trial(previous: Header)
+  | reverting(previous: Header, failure: Failure)
+  | finished(Outcome)
 
 pub Outcome is Json
 
@@ -34,21 +47,50 @@ pub type Status {
   pub readonly number: Size,  // the latest capsule's position in the plan, counting from 1
   pub readonly phase: Phase,
   pub readonly owner: Owner? = none,  // none if no run made it, or one from before this was saved
+  pub readonly trial_boots: u8 = 0,   // how many boots a new image has, or 0 if it gets no trial
+  pub readonly boots: u8 = 0,         // how many of those the latest capsule has spent
 }
   claim if @phase is :staged(image) | :applying(image) {
     @allows_downgrade or image.version >= @active.version
   }
 
-  // The version never falls without leave, and nothing grants that after the factory.
-  claim every method { @allows_downgrade or @active.version >= old @active.version }
+  claim if @phase is :on_trial(previous) | :reverting(previous, _) {
+    @allows_downgrade or @active.version >= previous.version
+  }
+
+  // The version never falls without leave, and nothing grants that after the factory. A revert
+  // isn't a fall, since an image counts only once its trial is over.
+  claim every method {
+    @allows_downgrade or @kept_image().version >= (old self).kept_image().version
+  }
   claim every method { @allows_downgrade == old @allows_downgrade }
 
   claim every method { @owner == old @owner }
 
-  // The active image changes only in the step that records `applied`.
+  // The active image changes only in the steps that complete an apply or a revert.
   claim every method {
     (@active == old @active and @active_bank == old @active_bank)
-      or (old @phase == :applying(@active) and @phase == :finished(:applied))
+      or (old @phase == :applying(@active)
+        and @phase == if @trial_boots == 0 { :finished(:applied) } else { :on_trial(old @active) })
+      or (@phase is :finished(:reverted(failure)) and old @phase == :reverting(@active, failure))
+  }
+
+  // The device lets go of its previous image only in the step that records `applied`.
+  claim every method {
+    (@kept_image() == (old self).kept_image() and @kept_bank() == (old self).kept_bank())
+      or (old @phase is :applying(_) | :on_trial(_) and @phase == :finished(:applied))
+  }
+
+  // An image has only so many boots, and gets none back.
+  claim @boots <= @trial_boots
+  claim every method { @trial_boots == old @trial_boots }
+  claim every method { @number != old @number or @boots >= old @boots }
+
+  // Nothing saves an image that has failed.
+  claim every method {
+    if old @phase is :reverting(_, failure) {
+      self == old self or @phase == :finished(:reverted(failure))
+    }
   }
 
   // A capsule has one outcome: once that's recorded, it stands until the next capsule comes.
@@ -62,8 +104,30 @@ pub type Status {
 
 pub Status is Json { is_saved = true }
 
-pub fn Status.from_factory(image: Header, allows_downgrade: Bool, owner: Owner?) -> Status {
-  Status { allows_downgrade, active: image, active_bank: :a, number: 0, phase: :factory, owner }
+pub fn Status.from_factory(
+  image: Header,
+  allows_downgrade: Bool,
+  owner: Owner?,
+  trial_boots: u8 = 0,
+) -> Status {
+  Status {
+    allows_downgrade,
+    active: image,
+    active_bank: :a,
+    number: 0,
+    phase: :factory,
+    owner,
+    trial_boots,
+  }
+}
+
+// The image that the device is left with unless the latest capsule goes on to be applied.
+pub spec fn Status.kept_image(self) -> Header {
+  if @phase is :on_trial(previous) | :reverting(previous, _) { previous } else { @active }
+}
+
+pub spec fn Status.kept_bank(self) -> Bank {
+  if @phase is :on_trial(_) | :reverting(_, _) { @spare_bank() } else { @active_bank }
 }
 
 pub fn Status.is_idle(self) -> Bool { @phase is :factory | :finished(_) }
@@ -78,7 +142,7 @@ pub fn Status.spare_bank(self) -> Bank {
 pub fn Status.receive(edit self, number: Size, bytes: [u8]) fails OutOfOrder {
   claim succeeds == (old @is_idle() and number == old @number + 1)
   claim if succeeds {
-    @number == number and match @phase {
+    @number == number and @boots == 0 and match @phase {
       :staged(image) => capsule.is_intact(bytes) and capsule.has_header(bytes, image)
       :finished(:rejected(:malformed(_))) => not capsule.is_intact(bytes)
       :finished(:rejected(:downgrade)) => not @allows_downgrade
@@ -90,7 +154,7 @@ pub fn Status.receive(edit self, number: Size, bytes: [u8]) fails OutOfOrder {
 
   if not @is_idle() or number - 1 != @number { fail OutOfOrder {} }
   @phase = @first_phase(bytes)
-  @number = number
+  (@number, @boots) = (number, 0)
 }
 
 fn Status.first_phase(self, bytes: [u8]) -> Phase {
@@ -117,11 +181,14 @@ pub fn Status.begin_apply(edit self) -> Header fails OutOfOrder {
 pub fn Status.commit(edit self) fails OutOfOrder {
   claim succeeds == (old @phase is :applying(_))
   claim if succeeds {
-    @phase == :finished(:applied) and @active_bank != old @active_bank
+    @phase == (if @trial_boots == 0 { :finished(:applied) } else { :on_trial(old @active) })
+      and @active_bank != old @active_bank
+      and @boots == old @boots
   }
 
   :applying(image) = @phase else fail OutOfOrder {}
-  self = Status { ..self, active: image, active_bank: @spare_bank(), phase: :finished(:applied) }
+  phase: Phase = if @trial_boots == 0 { :finished(:applied) } else { :on_trial(@active) }
+  self = Status { ..self, active: image, active_bank: @spare_bank(), phase }
 }
 
 pub fn Status.roll_back(edit self) fails OutOfOrder {
@@ -130,4 +197,45 @@ pub fn Status.roll_back(edit self) fails OutOfOrder {
 
   if @phase is not :applying(_) { fail OutOfOrder {} }
   @phase = :finished(:rolled_back)
+}
+
+// Spends one of the trial's boots. If none is left, the image has failed.
+pub fn Status.count_boot(edit self) fails OutOfOrder {
+  claim succeeds == (old @phase is :on_trial(_))
+  claim if succeeds {
+    if old @boots < @trial_boots {
+      @phase is :on_trial(_) and @boots == old @boots + 1
+    } else {
+      @phase is :reverting(_, :unconfirmed) and @boots == @trial_boots
+    }
+  }
+
+  :on_trial(previous) = @phase else fail OutOfOrder {}
+  if @boots < @trial_boots { @boots += 1 } else { @phase = :reverting(previous, :unconfirmed) }
+}
+
+pub fn Status.confirm(edit self) fails OutOfOrder {
+  claim succeeds == (old @phase is :on_trial(_) and old @boots > 0)
+  claim if succeeds { @phase == :finished(:applied) and @boots == old @boots }
+
+  if @phase is not :on_trial(_) or @boots == 0 { fail OutOfOrder {} }
+  @phase = :finished(:applied)
+}
+
+pub fn Status.mark_unhealthy(edit self) fails OutOfOrder {
+  claim succeeds == (old @phase is :on_trial(_) and old @boots > 0)
+  claim if succeeds { @phase is :reverting(_, :unhealthy) and @boots == old @boots }
+
+  :on_trial(previous) = @phase else fail OutOfOrder {}
+  if @boots == 0 { fail OutOfOrder {} }
+  @phase = :reverting(previous, :unhealthy)
+}
+
+pub fn Status.revert(edit self) fails OutOfOrder {
+  claim succeeds == (old @phase is :reverting(_, _))
+  claim if succeeds { @phase is :finished(:reverted(_)) and @boots == old @boots }
+
+  :reverting(previous, failure) = @phase else fail OutOfOrder {}
+  phase = Phase.finished(:reverted(failure))
+  self = Status { ..self, active: previous, active_bank: @spare_bank(), phase }
 }

@@ -49,3 +49,47 @@ test "a record that was edited to stage a downgrade can't be read" {
   expect json.try_decode<Status>(saved) == status
   expect json.try_decode<Status>(saved.replace("true", "false")) is none
 }
+
+// A device at version 2 that has just applied version 4.
+fn on_trial(trial_boots: u8) -> Status {
+  var status = Status.from_factory(capsule.parse(firmware(2)), false, none, trial_boots)
+  status.receive(1, firmware(4))
+  _ = status.begin_apply()
+  status.commit()
+  status
+}
+
+test "a new image is active during its trial, and can be confirmed in its last boot" {
+  var status = on_trial(2)
+  expect status.phase is :on_trial(_) and status.active.version == 4 and status.boots == 0
+  expect status.confirm() fails OutOfOrder {}
+  expect status.receive(2, firmware(5)) fails OutOfOrder {}
+
+  for _ in 0..2 { status.count_boot() }
+  status.confirm()
+  expect status.phase == :finished(:applied) and status.active.version == 4 and status.boots == 2
+}
+
+test "an image that has spent its boots is reverted" {
+  trial_boots: u8 = each(1, 2, 255)
+  var status = on_trial(trial_boots)
+  for _ in 0..=Int(trial_boots) { status.count_boot() }
+  expect status.confirm() fails OutOfOrder {}
+
+  status.revert()
+  expect status.phase == :finished(:reverted(:unconfirmed)) and status.boots == trial_boots
+  expect status.active.version == 2 and status.active_bank == :a
+}
+
+test "an unhealthy image gets no further boot, and the next is judged against the restored one" {
+  var status = on_trial(3)
+  status.count_boot()
+  expect status.revert() fails OutOfOrder {}
+  status.mark_unhealthy()
+  expect status.count_boot() fails OutOfOrder {}
+  status.revert()
+  expect status.phase == :finished(:reverted(:unhealthy)) and status.boots == 1
+
+  status.receive(2, firmware(3))
+  expect status.phase is :staged(_) and status.boots == 0
+}

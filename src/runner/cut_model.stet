@@ -1,4 +1,5 @@
-// What becomes of one capsule that isn't rejected, given its cuts. This is only for proofs.
+// What becomes of one capsule that isn't rejected, given its cuts. This is only for proofs. It ends
+// where a trial would begin, so `applied` here means that the new bank is active.
 //
 // It joins two sets of claims. The runner's say that each request has the `first_due` of the cuts
 // that it hasn't passed. The firmware's say that it halts at that cut, with the record that the cut
@@ -11,7 +12,7 @@ spec fn after_step(progress: Progress) -> Progress {
     :unstaged => :staged
     :staged => :finished(:applied)
     :applying => :finished(:rolled_back)
-    :finished(_) => progress
+    :on_trial | :reverting | :finished(_) => progress
   }
 }
 
@@ -19,7 +20,7 @@ spec fn steps_left(progress: Progress) -> Int {
   match progress {
     :unstaged => 2
     :staged | :applying => 1
-    :finished(_) => 0
+    :on_trial | :reverting | :finished(_) => 0
   }
 }
 
@@ -28,7 +29,7 @@ internal spec fn cuts_made(progress: Progress, left: [Cut]) -> [Cut] {
   decreases (left.size, steps_left(progress))
   claim result.size <= left.size
 
-  if progress is :finished(_) { return [] }
+  if steps_left(progress) == 0 { return [] }
   at = first_due(left, progress) else return cuts_made(after_step(progress), left)
   [left[at]] + cuts_made(left[at].leaves(), left[at + 1..])
 }
@@ -50,7 +51,7 @@ internal proof fn chains_happen(progress: Progress, cuts: [Cut]) {
 
   if cuts.size > 0 {
     chains_happen(cuts[0].leaves(), cuts[1..])
-    if progress is not :finished(_) { chains_happen(after_step(progress), cuts) }
+    if steps_left(progress) > 0 { chains_happen(after_step(progress), cuts) }
   }
 }
 
@@ -72,7 +73,7 @@ proof fn staging_is_over(cuts: [Cut]) {
 spec fn ending(progress: Progress, left: [Cut]) -> Progress {
   decreases (left.size, steps_left(progress))
 
-  if progress is :finished(_) { return progress }
+  if steps_left(progress) == 0 { return progress }
   at = first_due(left, progress) else return ending(after_step(progress), left)
   ending(left[at].leaves(), left[at + 1..])
 }
@@ -88,7 +89,7 @@ pub proof fn ends_as_planned(cuts: [Cut]) {
 }
 
 proof fn chain_ends(progress: Progress, cuts: [Cut]) {
-  require is_chain(progress, cuts) and progress is not :finished(_)
+  require is_chain(progress, cuts) and steps_left(progress) > 0
   claim ending(progress, cuts) == :finished(
     if progress is :applying or cuts.any(cut => cut.interrupts_apply()) {
       :rolled_back
@@ -151,6 +152,7 @@ spec fn is_doomed(state: State, fatal: Int) -> Bool {
   match state.progress {
     :unstaged | :staged => state.passed <= fatal
     :applying => true
+    :on_trial | :reverting => false
     :finished(outcome) => outcome == :rolled_back
   }
 }

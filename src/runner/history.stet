@@ -122,7 +122,7 @@ internal fn History.agrees_with(self, status: Status) -> Bool {
 
   if status.number - 1 != @reports.size { return false }
   match status.phase {
-    :factory => false
+    :factory | :on_trial(_) | :reverting(_, _) => false
     :staged(image) | :applying(image) => status.active == @running and @image_to_stage() == image
     :finished(outcome) => @image_after(outcome) == status.active
   }
@@ -150,6 +150,7 @@ fn History.image_after(self, outcome: Outcome) -> Header? {
     :rolled_back => @image_to_stage() is not none  // A kill from outside can interrupt any apply.
     :rejected(:downgrade) => content is :intact(_) and @image_to_stage() is none
     :rejected(:malformed(defect)) => content == :damaged(defect)
+    :reverted(_) => false
   }
 
   if not is_possible { return none }

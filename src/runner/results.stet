@@ -16,6 +16,8 @@ spec fn line_for(name: Str, number: Int, update: Update, report: Report) -> [u8]
   word = match report.outcome {
     :applied => "applied"
     :rolled_back => "rolled-back"
+    :reverted(:unhealthy) => "reverted:unhealthy"
+    :reverted(:unconfirmed) => "reverted:unconfirmed"
     :rejected(:downgrade) => "rejected:downgrade"
     :rejected(:malformed(:short_header)) => "rejected:short-header"
     :rejected(:malformed(:bad_magic)) => "rejected:bad-magic"
@@ -53,6 +55,8 @@ internal fn lines(so_far: History) -> Text {
 internal table outcome_text(outcome: Outcome) -> Str {
   :applied                             => "applied"
   :rolled_back                         => "rolled-back"
+  :reverted(:unhealthy)                => "reverted:unhealthy"
+  :reverted(:unconfirmed)              => "reverted:unconfirmed"
   :rejected(:downgrade)                => "rejected:downgrade"
   :rejected(:malformed(:short_header)) => "rejected:short-header"
   :rejected(:malformed(:bad_magic))    => "rejected:bad-magic"

@@ -267,6 +267,7 @@ fn Session.log_verdict(self, status: Status) {
     :must_roll_back => "has to roll back"
     :completed(:rolled_back) => "rolled back"
     :completed(:applied) => "completed"
+    :completed(:reverted(_)) => return
   }
 
   @log(:info, "verdict", [("apply", verdict)])

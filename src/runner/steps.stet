@@ -23,7 +23,7 @@ internal fn verdict(status: Status, reported: Size) -> Verdict? {
   if status.number == reported and status.is_idle() { return :not_staged }
   if status.number - 1 != reported { return none }
   match status.phase {
-    :factory => none
+    :factory | :on_trial(_) | :reverting(_, _) => none
     :staged(_) => :never_began
     :applying(_) => :must_roll_back
     :finished(outcome) => :completed(outcome)
