@@ -1,7 +1,7 @@
 // These tests talk to the real simulator, on a simulated machine.
 import capsule
 import json
-import protocol/messages { Reply, Request }
+import protocol/messages { Action, Reply, Request }
 import protocol/status { Phase, Status }
 import server/scenarios { CommandResult, read_file_bytes, run_command, start_command, write_file }
 import ./main
@@ -72,5 +72,40 @@ test "a damaged status record isn't taken for a new device" {
     write_file("flash/status.json", "")
     result = power_on("")
     expect result.exit_code == 1 and result.stderr.starts_with("the status record is damaged")
+  })
+}
+
+fn requests(actions: [Action]) -> Text { actions.map(action => Request { action }.line()).join("") }
+
+fn with_trial(scene: fn()) {
+  with_machine(() => {
+    _ = run_command("device . flash --version 1 --trial-boots 2", stage_request())
+    _ = power_on(requests([:apply]))
+    scene()
+  })
+}
+
+test "an image that crashes takes its simulator with it, until it has no boots left" {
+  with_trial(() => {
+    for boots in u8(1)..=2 {
+      result = power_on(requests([:count_boot, :run_image(:crash), :run_image(:healthy)]))
+      expect result.exit_code == 3 and result.stderr == "" and replies(result).size == 2
+      expect status_at_boot().boots == boots
+    }
+
+    expect power_on(requests([:count_boot, :run_image(:healthy)])).exit_code == 1
+    expect replies(power_on(requests([:revert]))) is [:booted(_), :done(reverted)]
+      and reverted.phase == :finished(:reverted(:unconfirmed))
+      and reverted.active.version == 1
+  })
+}
+
+test "each trial boot needs its own reset and its own count" {
+  with_trial(() => {
+    expect power_on(requests([:count_boot, :count_boot])).stderr
+      == "a trial boot has to follow a reset\n"
+    expect power_on(requests([:run_image(:healthy)])).stderr
+      == "a trial boot has to be counted first\n"
+    expect status_at_boot().phase is :on_trial(_) and status_at_boot().boots == 1
   })
 }

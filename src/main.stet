@@ -27,6 +27,7 @@ data PackOptions {
 data DeviceOptions {
   version: u32 = 0,       // the version that a new device starts with
   allow_downgrade: Bool,  // let a new device take lower versions
+  trial_boots: u8 = 0,    // how many boots a new device gives each image to be confirmed in
   folder_id: Text?,       // stop unless FOLDER is still the one that `run` has open
   inputs: Text?,          // stop unless the flash was made for the plan and capsules with this hash
   name: Text?,            // and for the device with this name
@@ -37,7 +38,10 @@ RunOptions is cli.Cli { jobs as "-j --jobs N" }
 PackOptions is cli.Cli { version as "--version N" }
 
 DeviceOptions is cli.Cli {
-  version as "--version N", folder_id as "--folder-id ID", inputs as "--inputs HASH"
+  version as "--version N",
+  trial_boots as "--trial-boots N",
+  folder_id as "--folder-id ID",
+  inputs as "--inputs HASH"
 }
 
 fn DeviceOptions.owner(self) -> Owner? { Owner { inputs: try @inputs, device: try @name } }
@@ -85,9 +89,10 @@ fn main() -> u8 {
         version: options.version,
         allows_downgrade: options.allow_downgrade,
         owner: options.owner(),
+        trial_boots: options.trial_boots,
       }
 
-      simulator.run(folder.path(), options.folder_id, flash, factory) catch e {
+      return simulator.run(folder.path(), options.folder_id, flash, factory) catch e {
         return io.report(1, "{e}")
       }
     }

@@ -5,12 +5,13 @@
 import capsule { Header }
 import error
 import protocol/cuts { Cut, Progress, progress_of }
-import protocol/messages { Factory }
+import protocol/messages { Boot, Factory }
 import protocol/owner { ForeignFiles }
 import protocol/status { OutOfOrder, Status }
 import ./flash { Area, Flash }
 
 internal data Halted {}
+internal data Crashed {}
 
 // Reads the status record, and checks the image that it names. A blank flash gets a factory image.
 // Given an owner, it boots from no flash that was made for another.
@@ -29,7 +30,7 @@ internal fn boot(flash: Flash, factory: Factory) -> Status {
 
 fn provision(flash: Flash, factory: Factory) -> Status {
   (image, bytes) = factory.image()
-  status = Status.from_factory(image, factory.allows_downgrade, factory.owner)
+  status = Status.from_factory(image, factory.allows_downgrade, factory.owner, factory.trial_boots)
   flash.erase(:bank(status.active_bank))
   flash.write(:bank(status.active_bank), bytes)
   flash.save_status(status)
@@ -50,7 +51,7 @@ internal fn stage(flash: Flash, status: Status, number: Size, bytes: [u8], cut: 
   }
 
   claim if succeeds { Flash.save_status(_, result) returned _ }
-  claim if fails Halted(_) { has_halted_at(cut, number, :unstaged) }
+  claim if fails Halted(_) { has_halted_at(cut, status, number, :unstaged) }
   claim before Flash.save_status(_, saved) {
     saved.phase is :finished(:rejected(_))
       or (progress_of(saved, number) == :staged and not is_due(cut, :unstaged))
@@ -88,10 +89,15 @@ internal fn apply(flash: Flash, status: Status, cut: Cut?) -> Status {
   }
 
   claim if succeeds {
-    result.phase == :finished(:applied) and Flash.save_status(_, result) returned _
+    result.phase
+        == (if status.trial_boots == 0 { :finished(:applied) } else { :on_trial(status.active) })
+      and Flash.save_status(_, result) returned _
   }
 
-  claim if fails Halted(_) { has_halted_at(cut, status.number, :staged) }
+  // An apply spends no boot, even if it's cut.
+  claim before Flash.save_status(_, saved) { saved.boots == status.boots }
+
+  claim if fails Halted(_) { has_halted_at(cut, status, status.number, :staged) }
   claim if is_due(cut, :staged) { fails }
   claim if cut == :before_apply { Flash.save_status never called }
 
@@ -130,13 +136,99 @@ internal fn roll_back(flash: Flash, status: Status, cut: Cut?) -> Status {
   }
 
   claim if succeeds { Flash.save_status(_, result) returned _ }
-  claim if fails Halted(_) { has_halted_at(cut, status.number, :applying) }
+  claim if fails Halted(_) { has_halted_at(cut, status, status.number, :applying) }
   claim if is_due(cut, :applying) { fails and Flash.save_status never called }
 
   var next = status
   next.roll_back()
   flash.erase(:bank(next.spare_bank()))
   if cut is some(:mid_rollback) { fail Halted {} }
+  flash.save_status(next)
+  next
+}
+
+// Records that a trial boot is spent, or else that there's none left.
+internal fn count_boot(flash: Flash, status: Status) -> Status {
+  claim Flash.erase never called and Flash.write never called
+  claim before Flash.save_status(_, saved) {
+    keeps_image(status, saved)
+      and if status.boots < status.trial_boots {
+        saved.phase is :on_trial(_) and saved.boots == status.boots + 1
+      } else {
+        saved.phase is :reverting(_, :unconfirmed)
+      }
+  }
+
+  claim if succeeds { Flash.save_status(_, result) returned _ }
+  claim if status.phase is not :on_trial(_) {
+    fails OutOfOrder(_) and Flash.save_status never called
+  }
+
+  var next = status
+  next.count_boot()
+  flash.save_status(next)
+  next
+}
+
+// Runs the image that's on trial, in a boot that has just been counted.
+internal fn run_image(flash: Flash, status: Status, behavior: Boot, cut: Cut?) -> Status {
+  claim Flash.erase never called and Flash.write never called
+
+  // Only a healthy boot confirms an image.
+  claim before Flash.save_status(_, saved) {
+    keeps_image(status, saved) and saved.boots == status.boots and match behavior {
+      :healthy => saved.phase == :finished(:applied) and cut != :before_confirm
+      :unhealthy => saved.phase is :reverting(_, :unhealthy)
+      :crash => false
+    }
+  }
+
+  claim if succeeds { Flash.save_status(_, result) returned _ }
+  claim if fails Halted(_) {
+    behavior == :healthy and has_halted_at(cut, status, status.number, :on_trial)
+  }
+
+  claim if behavior == :healthy and is_due(cut, :on_trial) { fails }
+  claim (fails Crashed(_)) == (behavior == :crash)
+
+  var next = status
+  match behavior {
+    :crash => fail Crashed {}
+    :unhealthy => {
+      next.mark_unhealthy()
+      flash.save_status(next)
+    }
+    :healthy => {
+      next.confirm()
+      if cut is some(:before_confirm) { fail Halted {} }
+      flash.save_status(next)
+      if cut is some(:after_confirm) { fail Halted {} }
+    }
+  }
+
+  next
+}
+
+// Makes the previous image active again, in place of one that has failed its trial.
+internal fn revert(flash: Flash, status: Status, cut: Cut?) -> Status {
+  claim Flash.erase never called and Flash.write never called
+
+  // That image becomes active only once it has been read back from its bank.
+  claim before Flash.save_status(_, saved) {
+    saved.phase is :finished(:reverted(failure))
+      and status.phase == :reverting(saved.active, failure)
+      and saved.active_bank != status.active_bank
+      and was_read_back(:bank(saved.active_bank), saved.active)
+  }
+
+  claim if succeeds { Flash.save_status(_, result) returned _ }
+  claim if fails Halted(_) { has_halted_at(cut, status, status.number, :reverting) }
+  claim if is_due(cut, :reverting) { fails and Flash.save_status never called }
+
+  var next = status
+  next.revert()
+  _ = read_verified(flash, :bank(next.active_bank), next.active)
+  if cut is some(:mid_revert) { fail Halted {} }
   flash.save_status(next)
   next
 }
@@ -177,10 +269,10 @@ spec fn was_read_back(area: Area, image: Header) -> Bool {
 spec fn is_due(cut: Cut?, start: Progress) -> Bool { cut is some(point) and point.is_due(start) }
 
 // The step that began at `start` was asked for this cut, and has left the record that it should.
-spec fn has_halted_at(cut: Cut?, number: Int, start: Progress) -> Bool {
+spec fn has_halted_at(cut: Cut?, status: Status, number: Int, start: Progress) -> Bool {
   cut is some(point)
     and point.is_due(start)
-    and ((Flash.save_status never called and point.leaves() == start)
+    and ((Flash.save_status never called and point.leaves_on(status) == start)
       or (last Flash.save_status(_, saved) returned _
-        and progress_of(saved, number) == point.leaves()))
+        and progress_of(saved, number) == point.leaves_on(status)))
 }

@@ -106,3 +106,42 @@ test "a device whose active bank is damaged doesn't boot" {
   io.save("flash/bank-a", update())
   expect boot(flash, factory) fails e and "{e}" == `"bank-a" isn't the image that was recorded`
 }
+
+fn on_trial(flash: Flash, trial_boots: u8) -> Status {
+  status = stage(flash, boot(flash, Factory { ..factory, trial_boots }), 1, update(), none)
+  apply(flash, status, none)
+}
+
+test "a boot is spent whether it crashes or is cut, and a confirmation outlasts a cut" {
+  flash = open_flash()
+  expect run_image(flash, count_boot(flash, on_trial(flash, 3)), :crash, none) fails Crashed {}
+  expect boot(flash, factory).boots == 1
+
+  second = count_boot(flash, boot(flash, factory))
+  expect run_image(flash, second, :healthy, :before_confirm) fails Halted {}
+  expect boot(flash, factory) == second and second.boots == 2
+
+  third = count_boot(flash, boot(flash, factory))
+  expect run_image(flash, third, :healthy, :after_confirm) fails Halted {}
+  status = boot(flash, factory)
+  expect status.phase == :finished(:applied) and status.boots == 3 and status.active.version == 2
+}
+
+test "a revert that's cut is done again, and the failed image gets no further boot" {
+  flash = open_flash()
+  failed = run_image(flash, count_boot(flash, on_trial(flash, 3)), :unhealthy, none)
+  expect revert(flash, failed, :mid_revert) fails Halted {}
+  expect count_boot(flash, boot(flash, factory)) fails OutOfOrder {}
+
+  status = revert(flash, boot(flash, factory), none)
+  expect status.phase == :finished(:reverted(:unhealthy)) and boot(flash, factory) == status
+  expect flash.read(:bank(status.active_bank)) == factory.image().1
+}
+
+test "a previous image that doesn't read back isn't made active again" {
+  flash = open_flash()
+  failed = run_image(flash, count_boot(flash, on_trial(flash, 1)), :unhealthy, none)
+  io.save("flash/bank-a", update())
+  expect revert(flash, failed, none) fails error.Error { .. }
+  expect boot(flash, factory) == failed
+}

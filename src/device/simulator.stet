@@ -7,15 +7,21 @@ import json
 import protocol/cuts { Cut, Progress }
 import protocol/messages { Factory, Reply, Request }
 import protocol/status { Status }
-import ./firmware { Halted }
+import ./firmware { Crashed, Halted }
 import ./flash { Flash }
 
 // Boots from the flash image at `flash_path` in a run's folder, and serves the requests on standard
-// input.
-pub fn run(run_path: Path, folder_id: Text?, flash_path: Str, factory: Factory) {
+// input. Returns the process's exit code.
+pub fn run(run_path: Path, folder_id: Text?, flash_path: Str, factory: Factory) -> u8 {
   var input = io.stdin()
   flash = Flash.open(run_path, folder_id, flash_path)
-  serve(flash, edit input, factory) catch Halted(_) { wait_to_be_killed(edit input) }
+  {
+    serve(flash, edit input, factory) catch Halted(_) { wait_to_be_killed(edit input) }
+  } catch Crashed(_) {
+    return messages.crash_exit_code
+  }
+
+  0
 }
 
 fn serve(flash: Flash, edit input: io.Reader, factory: Factory) {
@@ -32,16 +38,30 @@ fn serve(flash: Flash, edit input: io.Reader, factory: Factory) {
   claim before firmware.stage(_, _, _, _, cut) { was_asked(:unstaged, cut) }
   claim before firmware.apply(_, _, cut) { was_asked(:staged, cut) }
   claim before firmware.roll_back(_, _, cut) { was_asked(:applying, cut) }
+  claim before firmware.run_image(_, _, _, cut) { was_asked(:on_trial, cut) }
+  claim before firmware.revert(_, _, cut) { was_asked(:reverting, cut) }
 
   // Each step starts from the record that was sent last, so it knows which bank is active.
   claim before firmware.stage(_, from, _, _, _) { was_last_told(from) }
   claim before firmware.apply(_, from, _) { was_last_told(from) }
   claim before firmware.roll_back(_, from, _) { was_last_told(from) }
+  claim before firmware.count_boot(_, from) { was_last_told(from) }
+  claim before firmware.run_image(_, from, _, _) { was_last_told(from) }
+  claim before firmware.revert(_, from, _) { was_last_told(from) }
+
+  // An image that's on trial runs only in a boot that's counted on the flash, and once in each.
+  claim before firmware.run_image(_, from, _, _) {
+    last firmware.count_boot returned counted and counted == from and from.phase is :on_trial(_)
+  }
+
+  claim before firmware.run_image {
+    firmware.run_image.calls.size < firmware.count_boot.calls.size
+  }
 
   at_boot = firmware.boot(flash, factory)
   send(:booted(at_boot))
 
-  var status = at_boot
+  var status = at_boot, may_run_image = false
   while input.read_line() is some(line) {
     request = json.decode_strict<Request>(line)
     match request.action {
@@ -55,8 +75,18 @@ fn serve(flash: Flash, edit input: io.Reader, factory: Factory) {
         status = firmware.apply(flash, status, request.cut)
       }
       :roll_back => status = firmware.roll_back(flash, status, request.cut)
+      :count_boot => {
+        if status != at_boot { fail error.other("a trial boot has to follow a reset") }
+        status = firmware.count_boot(flash, status)
+      }
+      :run_image(behavior) => {
+        if not may_run_image { fail error.other("a trial boot has to be counted first") }
+        status = firmware.run_image(flash, status, behavior, request.cut)
+      }
+      :revert => status = firmware.revert(flash, status, request.cut)
     }
 
+    may_run_image = request.action is :count_boot and status.phase is :on_trial(_)
     send(:done(status))
   }
 }

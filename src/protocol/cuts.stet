@@ -15,6 +15,9 @@ pub type Cut =
   | before_commit       // the spare bank is written and verified, and isn't active
   | after_commit        // the new bank is active, and nobody has been told
   | mid_rollback        // the spare bank is blank again, and the rollback isn't recorded
+  | before_confirm      // a trial boot is healthy, and the confirmation isn't recorded
+  | after_confirm       // the confirmation is recorded, and nobody has been told
+  | mid_revert          // the previous image is verified, and isn't active again
 
 pub Cut is Json
 
@@ -23,6 +26,12 @@ pub fn Cut.interrupts_apply(self) -> Bool {
   claim result == (@is_due(:staged) and @leaves() is :applying)
 
   self is :after_erase | :mid_write(_) | :before_commit
+}
+
+pub fn Cut.is_in_trial(self) -> Bool {
+  claim result == (@is_due(:on_trial) or @is_due(:reverting))
+
+  self is :before_confirm | :after_confirm | :mid_revert
 }
 
 // How far a device has got with one capsule. The claims of both sides are written in these terms.
@@ -48,16 +57,26 @@ pub spec fn Cut.is_due(self, progress: Progress) -> Bool {
     :before_apply | :after_erase | :mid_write(_) | :before_commit | :after_commit =>
       progress is :staged
     :mid_rollback => progress is :applying
+    :before_confirm | :after_confirm => progress is :on_trial  // if that step is a healthy boot
+    :mid_revert => progress is :reverting
   }
 }
 
-// What the device's record shows after the cut.
+// What the record of a device with this status shows after the cut.
+pub spec fn Cut.leaves_on(self, status: Status) -> Progress {
+  if self == :after_commit and status.trial_boots > 0 { :on_trial } else { @leaves() }
+}
+
+// The same, but as if an apply led to no trial.
 pub spec fn Cut.leaves(self) -> Progress {
   match self {
     :mid_stage => :unstaged
     :before_apply => :staged
     :after_erase | :mid_write(_) | :before_commit | :mid_rollback => :applying
     :after_commit => :finished(:applied)
+    :before_confirm => :on_trial
+    :after_confirm => :finished(:applied)
+    :mid_revert => :reverting
   }
 }
 

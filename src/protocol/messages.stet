@@ -2,7 +2,7 @@
 //
 // A simulator begins with `booted`, and then replies once to each request. It exits at the end of
 // its input. If it fails, it says why on standard error. A reset or a power cut is a signal and not
-// a request, so that the device gets no chance to tidy up.
+// a request, so that the device gets no chance to tidy up. An image that crashes doesn't reply.
 pub module
 
 import capsule { Header }
@@ -12,8 +12,11 @@ import ./cuts { Cut, Progress }
 import ./owner { Owner }
 import ./status { Status }
 
+// What a simulator exits with when its image crashes, and at no other time.
+pub const crash_exit_code: u8 = 3
+
 // What a new device is made with. A simulator gets this on its command line.
-pub data Factory { version: u32, allows_downgrade: Bool, owner: Owner? = none }
+pub data Factory { version: u32, allows_downgrade: Bool, owner: Owner? = none, trial_boots: u8 = 0 }
 
 // The capsule that a new device runs, which has an empty payload.
 pub fn Factory.image(self) -> (Header, List<u8>) {
@@ -30,16 +33,25 @@ pub fn folder_id(folder: Stat) -> Text { "{folder.device}:{folder.inode}" }
 // `cut` tells the simulator to halt at that point of the action, so that it can be killed there.
 pub data Request is Json { action: Action, cut: Cut? = none }
 
+// What an image that's on trial does when it's run.
+pub type Boot = healthy | crash | unhealthy
+pub Boot is Json
+
 pub type Action =
   | stage(number: Size, size: Size)  // The line is followed by that many bytes, the capsule's.
   | apply
   | roll_back
+  | count_boot
+  | run_image(Boot)
+  | revert
 
 pub spec fn Action.starts_from(self) -> Progress {
   match self {
     :stage(_, _) => :unstaged
     :apply => :staged
     :roll_back => :applying
+    :count_boot | :run_image(_) => :on_trial
+    :revert => :reverting
   }
 }
 

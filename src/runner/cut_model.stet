@@ -36,7 +36,7 @@ internal spec fn cuts_made(progress: Progress, left: [Cut]) -> [Cut] {
 
 // Whether a device can get to the cut from there, with no other cut on the way.
 internal spec fn can_reach(progress: Progress, cut: Cut) -> Bool {
-  cut.is_due(progress) or cut.is_due(after_step(progress))
+  steps_left(progress) > 0 and (cut.is_due(progress) or cut.is_due(after_step(progress)))
 }
 
 internal spec fn is_chain(progress: Progress, cuts: [Cut]) -> Bool {

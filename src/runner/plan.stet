@@ -102,10 +102,11 @@ fn can_all_happen(cuts: [Cut]) -> Bool {
 fn can_follow(previous: Cut, next: Cut) -> Bool {
   claim result == can_reach(previous.leaves(), next)
 
+  if next.is_in_trial() { return false }
   match previous {
     :mid_stage => next is not :mid_rollback
     :before_apply => next is not :mid_stage | :mid_rollback
     :after_erase | :mid_write(_) | :before_commit | :mid_rollback => next is :mid_rollback
-    :after_commit => false
+    :after_commit | :before_confirm | :after_confirm | :mid_revert => false
   }
 }

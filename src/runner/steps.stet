@@ -84,5 +84,7 @@ internal fn find_cut(action: Action, cuts: [Cut]) -> Size? {
     :before_apply | :after_erase | :mid_write(_) | :before_commit | :after_commit =>
       action is :apply
     :mid_rollback => action is :roll_back
+    :before_confirm | :after_confirm => action is :count_boot | :run_image(_)
+    :mid_revert => action is :revert
   })
 }
