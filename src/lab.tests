@@ -30,6 +30,12 @@ pub fn device(name: Str, version: Int, capsules: [Text], allow_downgrade: Bool =
     + "\"capsules\": [{capsules.join(",")}]}"
 }
 
+// A device at version 2 that has trials.
+pub fn trial_device(name: Str, trial_boots: Int, capsules: [Text]) -> Text {
+  "\{\"name\": \"{name}\", \"version\": 2, \"trial_boots\": {trial_boots}, "
+    + "\"capsules\": [{capsules.join(",")}]}"
+}
+
 pub fn send(file: Str, cuts: Str = "") -> Text { "\{\"file\": \"{file}\", \"cuts\": [{cuts}]}" }
 
 pub fn rehearse(options: Str = "") -> CommandResult {
@@ -44,13 +50,14 @@ pub fn active_image(name: Str) -> List<u8>? {
   read_file_bytes("out/flash/{name}/bank-{status.active_bank.name}")
 }
 
-// The messages that a run logged about one device, each with its verdict or its cut.
+// The messages that a run logged about one device, each with its verdict, its cut or its boot.
 pub fn story(log: Str, name: Str) -> Text {
   log.lines()
     .filter_map(line => {
       record = json.parse(line)
       if record.at("device").opt_text() != name { return none }
       message = record.at("msg").text()
+      if record.at("boot").opt_int() is some(boot) { return "{message} {boot}" }
       detail = record.at("apply").opt_text() else record.at("at").opt_text()
       if detail is some(text) { "{message} ({text})" } else { copy message }
     })

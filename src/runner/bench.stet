@@ -61,13 +61,13 @@ fn simulator_command(folder: Address, flash: Str, factory: Factory) -> Command {
   id = exec.any_argument(folder.id)
   path = exec.any_argument(folder.path)
   place = exec.any_argument(flash)
-  version = factory.version
+  (version, boots) = (factory.version, factory.trial_boots)
   inputs = exec.any_argument(factory.owner?.inputs)
   name = exec.any_argument(factory.owner?.device)
   if factory.allows_downgrade {
-    "/proc/self/exe device --version {version} --allow-downgrade --inputs={inputs} --name={name} --folder-id {id} -- {path} {place}"
+    "/proc/self/exe device --version {version} --trial-boots {boots} --allow-downgrade --inputs={inputs} --name={name} --folder-id {id} -- {path} {place}"
   } else {
-    "/proc/self/exe device --version {version} --inputs={inputs} --name={name} --folder-id {id} -- {path} {place}"
+    "/proc/self/exe device --version {version} --trial-boots {boots} --inputs={inputs} --name={name} --folder-id {id} -- {path} {place}"
   }
 }
 

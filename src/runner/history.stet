@@ -49,10 +49,19 @@ internal type History {
       :damaged(defect) => report.outcome == :rejected(:malformed(defect))
       :intact(image) => if @device.allow_downgrade
           or image.version >= version_before(@device, @reports, index) {
-        report.outcome is :applied | :rolled_back
+        report.outcome is :applied | :rolled_back | :reverted(_)
       } else {
         report.outcome == :rejected(:downgrade)
       }
+    }
+  }
+
+  // On a device with trials, each image that became active has had one, within its limit.
+  claim every report in @reports {
+    if @device.trial_boots > 0 and report.outcome is :applied | :reverted(_) {
+      1 <= report.boots <= @device.trial_boots
+    } else {
+      report.boots == 0 and report.outcome is not :reverted(_)
     }
   }
 
@@ -72,7 +81,7 @@ internal fn History.new(inputs: Str, device: Device, take capsules: List<Capsule
 // Whether the plan could lead to this result for the next capsule.
 internal fn History.allows(self, report: Report) -> Bool {
   report.owner == @owner
-    and @image_after(report.outcome) is some(image)
+    and @image_after(report.outcome, report.boots) is some(image)
     and image.version == report.version
 }
 
@@ -80,7 +89,7 @@ internal fn History.add(edit self, report: Report) {
   require @allows(report)
   claim @reports == old @reports + [report]
 
-  @running = @image_after(report.outcome) else panic("the result is allowed")
+  @running = @image_after(report.outcome, report.boots) else panic("the result is allowed")
   @reports.push(report)
 }
 
@@ -94,13 +103,16 @@ internal fn History.is_unplanned_rollback(self, index: Size) -> Bool {
 // Whether the plan and these results could have left a device with this status record.
 internal fn History.agrees_with(self, status: Status) -> Bool {
   claim if result {
-    status.owner == @owner and status.allows_downgrade == @device.allow_downgrade
+    status.owner == @owner
+      and status.allows_downgrade == @device.allow_downgrade
+      and status.trial_boots == @device.trial_boots
   }
 
   // If the record is of a capsule that has a result, the two say the same.
   claim if result and 1 <= status.number <= @reports.size {
     status.phase == :finished(@reports[status.number - 1].outcome)
       and status.active.version == @reports[status.number - 1].version
+      and status.boots == @reports[status.number - 1].boots
   }
 
   // The device has taken on no image but the plan's.
@@ -108,23 +120,30 @@ internal fn History.agrees_with(self, status: Status) -> Bool {
     if status.number > @reports.size and status.phase == :finished(:applied) {
       @is_next(status.active)
     } else {
-      status.active == @running
+      status.kept_image() == @running
     }
   }
 
   claim if result and status.phase is :staged(image) | :applying(image) { @is_next(image) }
+  claim if result and status.phase is :on_trial(_) | :reverting(_, _) { @is_next(status.active) }
 
   if status.owner != @owner or status.allows_downgrade != @device.allow_downgrade { return false }
+  if status.trial_boots != @device.trial_boots { return false }
   if status.number == @reports.size {
     phase: Phase = if @reports.last() is some(last) { :finished(last.outcome) } else { :factory }
-    return status.phase == phase and status.active == @running
+    boots = @reports.last()?.boots else 0
+    return status.phase == phase and status.active == @running and status.boots == boots
   }
 
   if status.number - 1 != @reports.size { return false }
   match status.phase {
-    :factory | :on_trial(_) | :reverting(_, _) => false
-    :staged(image) | :applying(image) => status.active == @running and @image_to_stage() == image
-    :finished(outcome) => @image_after(outcome) == status.active
+    :factory => false
+    :staged(image) | :applying(image) =>
+      status.active == @running and @image_to_stage() == image and status.boots == 0
+    :on_trial(previous) => previous == @running and @image_to_try() == status.active
+    :reverting(previous, failure) => @image_after(:reverted(failure), status.boots) == previous
+      and @image_to_try() == status.active
+    :finished(outcome) => @image_after(outcome, status.boots) == status.active
   }
 }
 
@@ -142,17 +161,39 @@ fn History.image_to_stage(self) -> Header? {
   image
 }
 
-// The image that's active if the next capsule has this outcome. Returns none if it can't have it.
-fn History.image_after(self, outcome: Outcome) -> Header? {
+// Returns none unless the next capsule gets as far as a trial.
+fn History.image_to_try(self) -> Header? {
+  if @device.trial_boots == 0 or (try @device.capsules.get(@reports.size)).interrupts_apply() {
+    return none
+  }
+
+  @image_to_stage()
+}
+
+// The image that's active if the next capsule has this outcome, after this many trial boots.
+// Returns none if it can't end so.
+fn History.image_after(self, outcome: Outcome, boots: u8) -> Header? {
   content = (try @capsules.get(@reports.size)).content
-  is_possible = match outcome {
-    :applied => not @device.capsules[@reports.size].interrupts_apply()
-    :rolled_back => @image_to_stage() is not none  // A kill from outside can interrupt any apply.
-    :rejected(:downgrade) => content is :intact(_) and @image_to_stage() is none
-    :rejected(:malformed(defect)) => content == :damaged(defect)
-    :reverted(_) => false
+  is_possible = if boots > 0 {
+    @can_end_trial(outcome, boots)
+  } else {
+    match outcome {
+      :applied =>
+        @device.trial_boots == 0 and not @device.capsules[@reports.size].interrupts_apply()
+      :rolled_back => @image_to_stage() is not none  // A kill from outside can interrupt any apply.
+      :rejected(:downgrade) => content is :intact(_) and @image_to_stage() is none
+      :rejected(:malformed(defect)) => content == :damaged(defect)
+      :reverted(_) => false
+    }
   }
 
   if not is_possible { return none }
   if outcome == :applied { @image_to_stage() } else { @running }
+}
+
+fn History.can_end_trial(self, outcome: Outcome, boots: u8) -> Bool {
+  if @image_to_try() is none or boots > @device.trial_boots { return false }
+
+  // Kills from outside can spend any number of boots.
+  outcome == :applied or (outcome == :reverted(:unconfirmed) and boots == @device.trial_boots)
 }

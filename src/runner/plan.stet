@@ -12,6 +12,7 @@ internal data Device is Json {
   name: DeviceName,
   version: u32 = 0,
   allow_downgrade: Bool = false,
+  trial_boots: u8 = 0,
   capsules: List<Update>,
 }
 
@@ -72,7 +73,12 @@ spec fn has_distinct_names(devices: [Device]) -> Bool {
 }
 
 internal fn Device.factory(self, owner: Owner) -> Factory {
-  Factory { version: @version, allows_downgrade: @allow_downgrade, owner }
+  Factory {
+    version: @version,
+    allows_downgrade: @allow_downgrade,
+    owner,
+    trial_boots: @trial_boots,
+  }
 }
 
 internal fn Update.interrupts_apply(self) -> Bool { @cuts.any(cut => cut.interrupts_apply()) }

@@ -28,7 +28,8 @@ spec fn line_for(name: Str, number: Int, update: Update, report: Report) -> [u8]
   // A rollback is marked unless the plan cuts that apply, and no other line is.
   is_asked_for = any cut in update.cuts { cut is :after_erase | :mid_write(_) | :before_commit }
   mark = if report.outcome == :rolled_back and not is_asked_for { " unplanned" } else { "" }
-  "{name} {number} {update.file} {word} active={report.version}{mark}\n".bytes
+  boots = if report.boots > 0 { " boots={report.boots}" } else { "" }
+  "{name} {number} {update.file} {word} active={report.version}{boots}{mark}\n".bytes
 }
 
 internal fn lines(so_far: History) -> Text {
@@ -45,8 +46,9 @@ internal fn lines(so_far: History) -> Text {
 
     file = device.capsules[index].file
     outcome = outcome_text(report.outcome)
+    boots = if report.boots > 0 { " boots={report.boots}" } else { "" }
     mark = if so_far.is_unplanned_rollback(index) { " unplanned" } else { "" }
-    text.add("{device.name} {index + 1} {file} {outcome} active={report.version}{mark}\n")
+    text.add("{device.name} {index + 1} {file} {outcome} active={report.version}{boots}{mark}\n")
   }
 
   text

@@ -25,8 +25,9 @@ internal type Session {
   ledger: Ledger,
   ending: Ending? = none,
   armed_cut: Size? = none,  // the position of the cut that went with the latest request
-  cuts_passed: Size = 0,    // how far through its cuts the current capsule is
-  crashes: Size = 0,        // the deaths that the plan didn't ask for, during the current capsule
+  cuts_passed: Size = 0,  // how far through its cuts the current capsule is
+  crashes: Size = 0,  // the deaths that the plan didn't ask for, during the current capsule
+  has_confirmed: Bool = false,  // whether the log has the current capsule's `confirm`
 }
   claim if @ending == :finished {
     @ledger.history.reports.size == @ledger.history.capsules.size
@@ -115,6 +116,7 @@ fn Session.advance(
       and status.phase == :finished(report.outcome)
       and report.version == status.active.version
       and report.owner == status.owner
+      and report.boots == status.boots
   }
 
   // A capsule is reported as applied only by a device that has just booted from its image.
@@ -127,14 +129,18 @@ fn Session.advance(
     status.allows_downgrade == old @ledger.history.device.allow_downgrade
   }
 
-  // Nor does it get one unless its flash was made for it.
+  // Nor does it get one unless its flash was made for it, and gives an image the plan's boots.
+  claim before Bench.send(_, _, _) { status.trial_boots == old @ledger.history.device.trial_boots }
   claim before Bench.send(_, _, _) { status.owner == old @ledger.history.owner }
 
   // A device is reset only once it has told of an apply record, or of an apply that's complete.
-  claim before Bench.kill(_, _) { status.phase is :staged(_) | :finished(:applied) }
+  claim before Bench.kill(_, _) {
+    status.phase is :staged(_) | :finished(:applied)
+      or (status.phase is :on_trial(_) and status.boots == 0)
+  }
 
   // A device is asked for the step that comes next for its first capsule that has no result.
-  claim before Session.request(session, _, action, _) {
+  claim before Session.request(session, action, _) {
     action.starts_from() == progress_of(status, session.reported() + 1)
   }
 
@@ -152,6 +158,7 @@ fn Session.advance(
     }
 
     if has_just_booted { @log_verdict(status) }
+    @log_confirmation(status)
     match step {
       :report(report) => {
         @report(root, report)
@@ -159,11 +166,27 @@ fn Session.advance(
       }
       :stage => {
         bytes = @ledger.history.capsules[reported].bytes
-        @request("stage", :stage(reported + 1, bytes.size), edit simulators)
+        @log(:info, "stage")
+        @request(:stage(reported + 1, bytes.size), edit simulators)
         simulators.upload(@key, bytes)
       }
-      :apply => @request("apply", :apply, edit simulators)
-      :roll_back => @request("roll back", :roll_back, edit simulators)
+      :apply => {
+        @log(:info, "apply")
+        @request(:apply, edit simulators)
+      }
+      :roll_back => {
+        @log(:info, "roll back")
+        @request(:roll_back, edit simulators)
+      }
+      :count_boot => @request(:count_boot, edit simulators)
+      :run_image => {
+        @log(:info, "trial boot", counts: [("boot", status.boots)])
+        @request(:run_image(:healthy), edit simulators)
+      }
+      :revert => {
+        @log(:info, "revert")
+        @request(:revert, edit simulators)
+      }
       :reset => {
         @log(:info, "reset")
         @restart(edit simulators)
@@ -191,7 +214,7 @@ fn Session.update(self) -> read Update {
   @device().capsules[@reported()]
 }
 
-fn Session.request(edit self, name: LogLine, action: Action, edit simulators: Bench) {
+fn Session.request(edit self, action: Action, edit simulators: Bench) {
   // The cut that's sent is the plan's next one for this action, and is the one that's armed.
   claim match first_due((old self).update().cuts[old @cuts_passed..], action.starts_from()) {
     some(at) => @armed_cut == old @cuts_passed + at
@@ -208,7 +231,6 @@ fn Session.request(edit self, name: LogLine, action: Action, edit simulators: Be
 
   cuts = @update().cuts
   @armed_cut = steps.find_cut(action, cuts[@cuts_passed..]).map(at => @cuts_passed + at)
-  @log(:info, name)
   simulators.send(@key, Request { action, cut: @armed_cut.map(at => cuts[at]) })
 }
 
@@ -217,7 +239,7 @@ fn Session.report(edit self, root: io.Folder, report: Report) {
 
   has_skipped_cuts = report.outcome is :rejected(_) and not @update().cuts.is_empty()
   @ledger.add(root, report)
-  (@cuts_passed, @crashes) = (0, 0)
+  (@cuts_passed, @crashes, @has_confirmed) = (0, 0, false)
   logging.log(
     :info,
     "result",
@@ -267,17 +289,32 @@ fn Session.log_verdict(self, status: Status) {
     :must_roll_back => "has to roll back"
     :completed(:rolled_back) => "rolled back"
     :completed(:applied) => "completed"
-    :completed(:reverted(_)) => return
+    :on_trial | :must_revert | :completed(:reverted(_)) => return
   }
 
   @log(:info, "verdict", [("apply", verdict)])
 }
 
-fn Session.log(self, level: logging.Level, message: LogLine, fields: [(LogLine, LogLine)] = []) {
+// This goes by the record, since a healthy boot may be killed before or after it confirms.
+fn Session.log_confirmation(edit self, status: Status) {
+  is_confirmed = status.phase == :finished(:applied) and status.boots > 0
+  if is_confirmed and status.number > @reported() and not @has_confirmed {
+    @has_confirmed = true
+    @log(:info, "confirm")
+  }
+}
+
+fn Session.log(
+  self,
+  level: logging.Level,
+  message: LogLine,
+  fields: [(LogLine, LogLine)] = [],
+  counts: [(LogLine, Int)] = [],
+) {
   var numbers = List<(LogLine, Int)>()
   if @reported() < @device().capsules.size { numbers.push(("capsule", @reported() + 1)) }
 
-  logging.log(level, message, [("device", "{@device().name}")] + fields, numbers)
+  logging.log(level, message, [("device", "{@device().name}")] + fields, numbers + counts)
 }
 
 // Logs a warning about a capsule that has its result.

@@ -9,23 +9,40 @@ import protocol/owner { Owner }
 import protocol/status { Outcome, Status }
 
 // A capsule's result, with the version that the device was running afterward. One that was saved
-// before results had owners has none.
-internal data Report { outcome: Outcome, version: u32, owner: Owner? = none }
+// before results had owners has none. `boots` is what its trial spent, or 0 if it had no trial.
+internal data Report { outcome: Outcome, version: u32, owner: Owner? = none, boots: u8 = 0 }
 Report is Json { is_saved = true }
 
 // What a status record says about the first capsule that has no result yet.
-internal type Verdict = not_staged | never_began | must_roll_back | completed(Outcome)
+internal type Verdict =
+  | not_staged
+  | never_began
+  | must_roll_back
+  | on_trial
+  | must_revert
+  | completed(Outcome)
 
-internal type Step = stage | reset | apply | roll_back | report(Report) | finish
+internal type Step =
+  | stage
+  | reset
+  | apply
+  | roll_back
+  | count_boot
+  | run_image
+  | revert
+  | report(Report)
+  | finish
 
 // Returns none if the record is about some other capsule, which no crash can cause.
 internal fn verdict(status: Status, reported: Size) -> Verdict? {
   if status.number == reported and status.is_idle() { return :not_staged }
   if status.number - 1 != reported { return none }
   match status.phase {
-    :factory | :on_trial(_) | :reverting(_, _) => none
+    :factory => none
     :staged(_) => :never_began
     :applying(_) => :must_roll_back
+    :on_trial(_) => :on_trial
+    :reverting(_, _) => :must_revert
     :finished(outcome) => :completed(outcome)
   }
 }
@@ -45,6 +62,7 @@ internal fn next_step(
       and status.phase == :finished(report.outcome)
       and report.version == status.active.version
       and report.owner == status.owner
+      and report.boots == status.boots
   }
 
   // No result is lost. Staging overwrites the last outcome, so that has to be reported first.
@@ -59,8 +77,22 @@ internal fn next_step(
     result == :roll_back
   }
 
+  // An image that has failed is reverted, and gets no further boot.
+  claim if status.number == reported + 1 <= planned and status.phase is :reverting(_, _) {
+    result == :revert
+  }
+
+  // Each launch of an image that's on trial begins with a count.
+  claim if status.number == reported + 1 <= planned and status.phase is :on_trial(_) {
+    (result == :count_boot) == has_just_booted
+  }
+
   // There's no reset without an apply record, and no apply or `applied` without a reset.
-  claim if result == :reset { status.phase is :staged(_) | :finished(:applied) }
+  claim if result == :reset {
+    status.phase is :staged(_) | :finished(:applied)
+      or (status.phase is :on_trial(_) and status.boots == 0)
+  }
+
   claim if result == :apply { has_just_booted and status.phase is :staged(_) }
   claim if result is some(:report(report)) and report.outcome == :applied { has_just_booted }
 
@@ -69,9 +101,18 @@ internal fn next_step(
     :not_staged => if reported == planned { :finish } else { :stage }
     :never_began => if has_just_booted { :apply } else { :reset }
     :must_roll_back => :roll_back
+    :on_trial if has_just_booted => :count_boot
+
+    // It has just completed its apply, or else counted a boot.
+    :on_trial => if status.boots == 0 { :reset } else { :run_image }
+    :must_revert => :revert
     :completed(:applied) if not has_just_booted => :reset
-    :completed(outcome) =>
-      :report(Report { outcome, version: status.active.version, owner: status.owner })
+    :completed(outcome) => :report(Report {
+      outcome,
+      version: status.active.version,
+      owner: status.owner,
+      boots: status.boots,
+    })
   }
 }
 

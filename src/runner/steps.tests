@@ -49,3 +49,22 @@ test "each action gets its own first cut" {
   expect find_cut(:roll_back, cuts) == 3
   expect find_cut(:roll_back, cuts[..3]) is none
 }
+
+test "a trial has no result until it's over" {
+  var status = Status.from_factory(capsule.parse(firmware(1)), false, none, trial_boots: 1)
+  status.receive(1, firmware(2))
+  _ = status.begin_apply()
+  status.commit()
+  expect next_step(status, 0, 1, false) == :reset
+  expect next_step(status, 0, 1, true) == :count_boot
+
+  status.count_boot()
+  expect next_step(status, 0, 1, false) == :run_image
+  expect next_step(status, 0, 1, true) == :count_boot
+
+  status.count_boot()
+  expect next_step(status, 0, 1, each(false, true)) == :revert
+  status.revert()
+  expect next_step(status, 0, 1, false)
+    == :report(Report { outcome: :reverted(:unconfirmed), version: 1, boots: 1 })
+}
