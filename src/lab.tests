@@ -38,6 +38,10 @@ pub fn trial_device(name: Str, trial_boots: Int, capsules: [Text]) -> Text {
 
 pub fn send(file: Str, cuts: Str = "") -> Text { "\{\"file\": \"{file}\", \"cuts\": [{cuts}]}" }
 
+pub fn try_out(file: Str, boots: Str, cuts: Str = "") -> Text {
+  "\{\"file\": \"{file}\", \"boots\": [{boots}], \"cuts\": [{cuts}]}"
+}
+
 pub fn rehearse(options: Str = "") -> CommandResult {
   run_command("run lab/plan.json out {options}")
 }

@@ -8,6 +8,7 @@ import protocol/status { Outcome, Phase, Status }
 import ./inputs { Capsule }
 import ./plan { Device }
 import ./steps { Report }
+import ./trial
 
 internal type History {
   internal readonly device: Device,
@@ -62,6 +63,18 @@ internal type History {
       1 <= report.boots <= @device.trial_boots
     } else {
       report.boots == 0 and report.outcome is not :reverted(_)
+    }
+  }
+
+  // A trial ends only as its last boot calls for, or with no boots left.
+  claim every index, report in @reports {
+    if report.boots > 0 {
+      last = trial.scripted(@device.capsules[index].script(), report.boots)
+      match report.outcome {
+        :applied => last == :healthy
+        :reverted(:unhealthy) => last == :unhealthy
+        else => report.boots == @device.trial_boots
+      }
     }
   }
 
@@ -192,8 +205,11 @@ fn History.image_after(self, outcome: Outcome, boots: u8) -> Header? {
 }
 
 fn History.can_end_trial(self, outcome: Outcome, boots: u8) -> Bool {
-  if @image_to_try() is none or boots > @device.trial_boots { return false }
+  limit = @device.trial_boots
+  if @image_to_try() is none or boots > limit { return false }
 
-  // Kills from outside can spend any number of boots.
-  outcome == :applied or (outcome == :reverted(:unconfirmed) and boots == @device.trial_boots)
+  // Kills from outside can only spend more boots, and may spend them all.
+  planned = @device.capsules[@reports.size].planned_trial(limit)
+  (outcome == planned.outcome and boots >= planned.boots)
+    or (outcome == :reverted(:unconfirmed) and boots == limit)
 }

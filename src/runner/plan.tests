@@ -77,3 +77,44 @@ test "a cut that can't be reached is refused" {
 
   expect cuts_problem(cuts).contains("can't all happen")
 }
+
+fn trial_problem(trial_boots: Int, fields: Str) -> Text {
+  device_problem(
+    `"name": "a", "capsules": [{"file": "f", ` + fields + "}], \"trial_boots\": {trial_boots}"
+  )
+}
+
+test "a trial may use every boot, and go on past a healthy one that's cut" {
+  (trial_boots, fields) = each(
+    (1, `"boots": ["healthy"], "cuts": ["mid_stage", "after_commit", "after_confirm"]`),
+    (1, `"cuts": ["before_confirm", "mid_revert", "mid_revert"]`),
+    (2, `"boots": ["healthy", "unhealthy"], "cuts": ["before_confirm", "mid_revert"]`),
+    (3, `"boots": ["crash", "crash"]`),
+    (3, `"cuts": ["after_erase", "mid_rollback"]`),
+  )
+
+  expect trial_problem(trial_boots, fields) == "none"
+}
+
+test "a boot or a cut that a trial can't reach is refused, and located" {
+  (trial_boots, fields, field) = each(
+    (3, `"boots": []`, "boots"),
+    (3, `"boots": null`, "boots"),
+    (3, `"boots": ["sick"]`, "boots"),
+    (3, `"boots": ["healthy", "healthy"]`, "boots"),
+    (3, `"boots": ["unhealthy", "crash"]`, "boots"),
+    (1, `"boots": ["crash", "crash"]`, "boots"),
+    (3, `"boots": ["healthy"], "cuts": ["before_commit"]`, "boots"),
+    (3, `"cuts": ["after_erase", "mid_revert"]`, "cuts"),
+    (0, `"cuts": ["after_confirm"]`, "cuts"),
+    (3, `"cuts": ["mid_revert"]`, "cuts"),
+    (3, `"cuts": ["before_confirm", "after_commit"]`, "cuts"),
+    (3, `"cuts": ["after_confirm", "after_confirm"]`, "cuts"),
+    (1, `"cuts": ["before_confirm", "before_confirm"]`, "cuts"),
+    (1, `"cuts": ["before_confirm", "after_confirm"]`, "cuts"),
+    (1, `"cuts": ["mid_revert", "before_confirm"]`, "cuts"),
+    (3, `"boots": ["crash"], "cuts": ["before_confirm"]`, "cuts"),
+  )
+
+  expect trial_problem(trial_boots, fields).contains("devices[0].capsules[0].{field}")
+}

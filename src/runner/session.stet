@@ -12,12 +12,13 @@ import ./ledger { Ledger }
 import ./plan { Device, Update }
 import ./results
 import ./steps { Report }
+import ./trial
 
 // A simulator that dies at every launch mustn't keep a run going forever. The next run tries again.
 const max_crashes_per_capsule = 100
 
 // Why the simulator is expected to end, if it is.
-type Ending = restarting | finished | given_up
+type Ending = restarting | crashing | finished | given_up
 
 internal type Session {
   key: Int,
@@ -144,6 +145,13 @@ fn Session.advance(
     action.starts_from() == progress_of(status, session.reported() + 1)
   }
 
+  // An image does what the plan says for the boot that the device has just counted.
+  claim before Session.request(session, action, _) {
+    if action is :run_image(behavior) {
+      not has_just_booted and behavior == trial.scripted(session.update().script(), status.boots)
+    }
+  }
+
   claim @reported() >= (old self).reported()
   claim @cuts_passed == if @reported() == (old self).reported() { old @cuts_passed } else { 0 }
 
@@ -181,7 +189,9 @@ fn Session.advance(
       :count_boot => @request(:count_boot, edit simulators)
       :run_image => {
         @log(:info, "trial boot", counts: [("boot", status.boots)])
-        @request(:run_image(:healthy), edit simulators)
+        behavior = trial.behavior_at(@update().script(), status.boots)
+        @request(:run_image(behavior), edit simulators)
+        if behavior is :crash { @ending = :crashing }
       }
       :revert => {
         @log(:info, "revert")
@@ -201,7 +211,7 @@ fn Session.advance(
   }
 }
 
-fn Session.is_active(self) -> Bool { @ending is none | some(:restarting) }
+fn Session.is_active(self) -> Bool { @ending is none | some(:restarting | :crashing) }
 
 fn Session.device(self) -> read Device { @ledger.history.device }
 
@@ -237,7 +247,8 @@ fn Session.request(edit self, action: Action, edit simulators: Bench) {
 fn Session.report(edit self, root: io.Folder, report: Report) {
   proved require @ledger.history.allows(report)
 
-  has_skipped_cuts = report.outcome is :rejected(_) and not @update().cuts.is_empty()
+  has_trouble = not @update().cuts.is_empty() or @update().boots is not none
+  has_skipped_cuts = report.outcome is :rejected(_) and has_trouble
   @ledger.add(root, report)
   (@cuts_passed, @crashes, @has_confirmed) = (0, 0, false)
   logging.log(
@@ -267,6 +278,7 @@ fn Session.restart(edit self, edit simulators: Bench) {
 fn Session.relaunch(edit self, status: exec.ExitStatus, errors: Str, edit simulators: Bench) {
   match (@ending.take(), status) {
     (some(:restarting), :canceled) => {}
+    (some(:crashing), :exited(code)) if code == messages.crash_exit_code => {}
     (_, :killed(signal)) => {
       @log(:warn, "unplanned crash", [("signal", "{signal}")])
       @crashes += 1

@@ -1,0 +1,80 @@
+// How an image's trial goes if nothing is killed but what the plan asks for.
+//
+// In this module, `limit` is the device's `trial_boots`, `script` is the capsule's `boots`, and
+// `cuts` are those that are still to come when its trial begins.
+import protocol/cuts { Cut, first_due }
+import protocol/messages { Boot }
+import protocol/status { Failure, Outcome }
+
+internal data Trial { outcome: Outcome, boots: u8, makes_every_cut: Bool }
+
+// What the boot with this number does. The first is 1.
+internal fn behavior_at(script: [Boot], boot: u8) -> Boot {
+  require not script.is_empty() and boot >= 1
+  claim result == scripted(script, boot)
+
+  script[min(Int(boot), script.size) - 1]
+}
+
+internal fn undisturbed(limit: u8, script: [Boot], cuts: [Cut]) -> Trial {
+  require not script.is_empty()
+  claim result.makes_every_cut == (course(limit, script, 0, cuts).cuts == cuts)
+  claim if result.makes_every_cut {
+    result.outcome == course(limit, script, 0, cuts).outcome
+      and result.boots == course(limit, script, 0, cuts).boots
+  }
+
+  var left = cuts
+  for spent in 0..limit {
+    boots = spent + 1
+    match behavior_at(script, boots) {
+      :crash => {}
+      :unhealthy => return reverted(:unhealthy, boots, left)
+      :healthy if left.first() == :before_confirm => left = left[1..]
+      :healthy => return Trial {
+        outcome: :applied,
+        boots,
+        makes_every_cut: left is [] | [:after_confirm],
+      }
+    }
+  }
+
+  reverted(:unconfirmed, limit, left)
+}
+
+fn reverted(failure: Failure, boots: u8, cuts: [Cut]) -> Trial {
+  Trial { outcome: :reverted(failure), boots, makes_every_cut: cuts.all(cut => cut is :mid_revert) }
+}
+
+// The rest is for the claims. Like cut_model.stet, it takes the turns that runner and device do.
+
+internal spec fn scripted(script: [Boot], boot: Int) -> Boot {
+  script.get(boot - 1) else script.last() else :healthy
+}
+
+// How a trial ends, and the cuts that happen on the way.
+internal spec data Course { outcome: Outcome, boots: Int, cuts: [Cut] }
+
+internal spec fn course(limit: Int, script: [Boot], spent: Int, left: [Cut]) -> Course {
+  decreases max(limit - spent, 0)
+
+  reverts = left.filter(cut => cut.is_due(:reverting))
+  if spent >= limit {
+    return Course { outcome: :reverted(:unconfirmed), boots: spent, cuts: reverts }
+  }
+
+  boots = spent + 1
+  match scripted(script, boots) {
+    :crash => course(limit, script, boots, left)
+    :unhealthy => Course { outcome: :reverted(:unhealthy), boots, cuts: reverts }
+    :healthy => {
+      at = first_due(left, :on_trial) else return Course { outcome: :applied, boots, cuts: [] }
+      if left[at].leaves() is :finished(outcome) {
+        return Course { outcome, boots, cuts: [left[at]] }
+      }
+
+      rest = course(limit, script, boots, left[at + 1..])
+      Course { ..rest, cuts: [left[at]] + rest.cuts }
+    }
+  }
+}
