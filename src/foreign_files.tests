@@ -1,7 +1,7 @@
 // Runs that find, in their folder, a device's files from a rehearsal of some other plan, which have
 // been edited to say that they're this one's.
 import server/scenarios { read_file, read_file_bytes, remove_file, run_command, write_file }
-import ./lab { device, rehearse, results, send, story, with_plan }
+import ./lab { device, rehearse, results, send, story, trial_device, try_out, with_plan }
 
 with scenarios
 
@@ -57,6 +57,14 @@ test "a flash that this plan couldn't have left gives no result, and isn't touch
     // It rejected a capsule, where this plan's is sound or has another defect.
     (device("a", 2, [send("v3.cap")]), device("a", 2, [send("v1.cap")])),
     (device("a", 1, [send("flipped.cap")]), device("a", 1, [send("short.cap")])),
+    // It gives an image more boots than the plan does.
+    (trial_device("a", 1, [send("v3.cap")]), trial_device("a", 2, [])),
+    // It confirmed an image that this plan crashes, or in a boot that this plan cuts.
+    (trial_device("a", 2, [try_out("v3.cap", `"crash"`)]), trial_device("a", 2, [send("v3.cap")])),
+    (
+      trial_device("a", 2, [send("v3.cap", `"before_confirm"`)]),
+      trial_device("a", 2, [send("v3.cap")]),
+    ),
   )
 
   with_plan([planned, device("b", 1, [send("v2.cap")])], () => {
@@ -79,6 +87,19 @@ test "a result that this plan couldn't have had stops the run before it starts" 
     (device("a", 1, [send("v2.cap", `"after_erase"`)]), device("a", 1, [send("v2.cap")])),
     (device("a", 1, [send("flipped.cap")]), device("a", 1, [send("v2.cap")])),
     (device("a", 1, []), device("a", 1, [send("v2.cap")])),
+    // It had a trial and this plan has none, or the reverse.
+    (device("a", 2, [send("v3.cap")]), trial_device("a", 1, [send("v3.cap")])),
+    (trial_device("a", 1, [send("v3.cap")]), device("a", 2, [send("v3.cap")])),
+    // It was unhealthy, or was given up with a boot left, or had a boot too many.
+    (
+      trial_device("a", 1, [send("v3.cap")]),
+      trial_device("a", 1, [try_out("v3.cap", `"unhealthy"`)]),
+    ),
+    (trial_device("a", 2, [send("v3.cap")]), trial_device("a", 1, [try_out("v3.cap", `"crash"`)])),
+    (
+      trial_device("a", 1, [send("v3.cap")]),
+      trial_device("a", 2, [send("v3.cap", `"before_confirm"`)]),
+    ),
   )
 
   with_plan([planned], () => {

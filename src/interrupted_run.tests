@@ -1,23 +1,26 @@
 // Runs that are stopped with Ctrl-C, and then finished.
 import server/scenarios { read_file, set_disk_fault, start_command, wait_for }
-import ./lab { device, rehearse, results, send, warnings, with_plan }
+import ./lab { device, rehearse, results, send, story, trial_device, try_out, warnings, with_plan }
 
 with scenarios
 
-fn is_applying(name: Str, number: Int) -> Bool {
-  record = read_file("out/flash/{name}/status.json") else return false
-  record.contains("\"number\":{number},") and record.contains("applying")
+// Starts a run, and stops it as soon as the device's status record has all of these parts.
+fn interrupt_at(name: Str, parts: [Str]) {
+  set_disk_fault(:slow(1s))
+  first = start_command("run lab/plan.json out")
+  wait_for(10m, () => {
+    read_file("out/flash/{name}/status.json") is some(record)
+      and parts.all(part => record.contains(part))
+  })
+
+  first.signal(:int)
+  expect first.wait_for_exit(1m) == 130
+  set_disk_fault(:ok)
 }
 
 test "a rollback that Ctrl-C caused is marked, and each run that writes its line warns of it" {
   with_plan([device("d5", 0, [send("v1.cap"), send("v3.cap"), send("v2.cap")])], () => {
-    set_disk_fault(:slow(1s))
-    first = start_command("run lab/plan.json out")
-    wait_for(10m, () => is_applying("d5", 2))
-    first.signal(:int)
-    expect first.wait_for_exit(1m) == 130
-    set_disk_fault(:ok)
-
+    interrupt_at("d5", [`"number":2,`, "applying"])
     for _ in 0..2 {
       run = rehearse()
       expect run.exit_code == 0
@@ -29,5 +32,48 @@ test "a rollback that Ctrl-C caused is marked, and each run that writes its line
         """
       expect warnings(run.stderr, "unplanned rollback") == ["d5 2"]
     }
+  })
+}
+
+test "Ctrl-C spends the boot that it interrupts, and the line is marked if that changes it" {
+  (trial_boots, boots, line) = each(
+    (2, `"healthy"`, "applied active=3 boots=2 unplanned"),
+    (1, `"healthy"`, "reverted:unconfirmed active=2 boots=1 unplanned"),
+    (2, `"unhealthy"`, "reverted:unhealthy active=2 boots=2 unplanned"),
+    (1, `"unhealthy"`, "reverted:unconfirmed active=2 boots=1 unplanned"),
+    (2, `"crash", "healthy"`, "applied active=3 boots=2"),
+    (2, `"crash"`, "reverted:unconfirmed active=2 boots=2"),
+  )
+
+  with_plan([trial_device("a", trial_boots, [send("v1.cap"), try_out("v3.cap", boots)])], () => {
+    interrupt_at("a", ["on_trial", `"boots":1`])
+    marked: List<Text> = if line.ends_with("unplanned") { ["a 2"] } else { [] }
+    for _ in 0..2 {
+      run = rehearse()
+      expect run.exit_code == 0 and not story(run.stderr, "a").contains("trial boot 1")
+      expect results() == "a 1 v1.cap rejected:downgrade active=2\na 2 v3.cap {line}\n"
+      expect warnings(run.stderr, "unplanned trial") == marked
+      expect warnings(run.stderr, "unplanned rollback").is_empty()
+    }
+  })
+}
+
+test "Ctrl-C before a trial's first boot, or during its revert, changes nothing" {
+  with_plan([trial_device("a", 2, [try_out("v3.cap", `"unhealthy"`)])], () => {
+    interrupt_at("a", [each("on_trial", "reverting")])
+    expect rehearse().exit_code == 0
+    expect results() == "a 1 v3.cap reverted:unhealthy active=2 boots=1\n"
+  })
+}
+
+test "a trial is judged by its own boots, even if its capsule was meant to be rejected" {
+  with_plan([trial_device("a", 1, [send("v4.cap"), send("v3.cap")])], () => {
+    interrupt_at("a", ["on_trial", `"boots":1`])
+    expect rehearse().exit_code == 0
+    expect results() == """
+      a 1 v4.cap reverted:unconfirmed active=2 boots=1 unplanned
+      a 2 v3.cap applied active=3 boots=1
+
+      """
   })
 }

@@ -18,6 +18,7 @@ internal type History {
   internal readonly running: Header,  // the image that those results leave active
 }
   claim @reports.size <= @capsules.size == @device.capsules.size
+  claim plan.has_sound_capsules(@device)
   claim @running.version == version_before(@device, @reports, @reports.size)
   claim every method { @reports.starts_with(old @reports) }
   claim every method { @device == old @device and @capsules == old @capsules }
@@ -86,6 +87,7 @@ spec fn version_before(device: Device, reports: [Report], index: Int) -> Int {
 // `inputs` is the hash of the plan and all of its capsules.
 internal fn History.new(inputs: Str, device: Device, take capsules: List<Capsule>) -> History {
   require capsules.size == device.capsules.size
+  proved require plan.has_sound_capsules(device)
 
   owner = Owner { inputs, device: device.name }
   History { device, owner, capsules, reports: [], running: device.factory(owner).image().0 }
@@ -111,6 +113,16 @@ internal fn History.is_unplanned_rollback(self, index: Size) -> Bool {
   require index < @reports.size
 
   @reports[index].outcome == :rolled_back and not @device.capsules[index].interrupts_apply()
+}
+
+// Whether the result at `index` is a trial that didn't end as it would have if left undisturbed.
+internal fn History.is_unplanned_trial(self, index: Size) -> Bool {
+  require index < @reports.size
+
+  report = @reports[index]
+  if report.boots == 0 { return false }
+  planned = @device.capsules[index].planned_trial(@device.trial_boots)
+  report.outcome != planned.outcome or report.boots != planned.boots
 }
 
 // Whether the plan and these results could have left a device with this status record.

@@ -30,6 +30,7 @@ internal type Inputs {
   internal readonly fingerprint: Text,  // a hash of the plan and all of its capsules
   capsules: Map<Text, Capsule>,
 }
+  claim plan.is_sound(@plan)
 
 internal fn Inputs.load(plan_path: Path, plan_folder: Path) -> Inputs {
   plan_bytes = io.read(plan_path)

@@ -101,11 +101,11 @@ fn Update.trial_mistake(self, trial_boots: u8) -> TrialMistake? {
   if planned.boots < @script().size { :unreached_boots } else { none }
 }
 
-spec fn is_sound(plan: Plan) -> Bool {
+internal spec fn is_sound(plan: Plan) -> Bool {
   has_distinct_names(plan.devices) and every device in plan.devices { has_sound_capsules(device) }
 }
 
-spec fn has_sound_capsules(device: Device) -> Bool {
+internal spec fn has_sound_capsules(device: Device) -> Bool {
   every update in device.capsules { update.is_sound(device.trial_boots) }
 }
 

@@ -97,7 +97,7 @@ pub fn Rehearsal.run(edit self, jobs: Jobs, timeout: Duration) {
   }
 
   // These come first, so that a run that's killed leaves no marked line without its warning.
-  for each in @sessions { each.warn_of_unplanned_rollbacks() }
+  for each in @sessions { each.warn_of_marked_lines() }
 
   // The file is made afresh from the ledgers, so no run can repeat a line that another wrote.
   @workspace.save_results(results_text(@sessions))

@@ -9,10 +9,10 @@ internal spec fn lines_for(device: Device, reports: [Report]) -> [u8] {
   report = reports.last() else return []
   if reports.size > device.capsules.size { return [] }
   lines_for(device, reports[..reports.size - 1])
-    + line_for(device.name, reports.size, device.capsules[reports.size - 1], report)
+    + line_for(device, reports.size, device.capsules[reports.size - 1], report)
 }
 
-spec fn line_for(name: Str, number: Int, update: Update, report: Report) -> [u8] {
+spec fn line_for(device: Device, number: Int, update: Update, report: Report) -> [u8] {
   word = match report.outcome {
     :applied => "applied"
     :rolled_back => "rolled-back"
@@ -25,11 +25,15 @@ spec fn line_for(name: Str, number: Int, update: Update, report: Report) -> [u8]
     :rejected(:malformed(:bad_checksum)) => "rejected:bad-checksum"
   }
 
-  // A rollback is marked unless the plan cuts that apply, and no other line is.
+  // A rollback is marked unless the plan cuts that apply, a trial unless it took the plan's course,
+  // and no other line is.
   is_asked_for = any cut in update.cuts { cut is :after_erase | :mid_write(_) | :before_commit }
-  mark = if report.outcome == :rolled_back and not is_asked_for { " unplanned" } else { "" }
+  planned = update.course(device.trial_boots)
+  is_marked = (report.outcome == :rolled_back and not is_asked_for)
+    or (report.boots > 0 and (report.outcome != planned.outcome or report.boots != planned.boots))
+  mark = if is_marked { " unplanned" } else { "" }
   boots = if report.boots > 0 { " boots={report.boots}" } else { "" }
-  "{name} {number} {update.file} {word} active={report.version}{boots}{mark}\n".bytes
+  "{device.name} {number} {update.file} {word} active={report.version}{boots}{mark}\n".bytes
 }
 
 internal fn lines(so_far: History) -> Text {
@@ -47,7 +51,8 @@ internal fn lines(so_far: History) -> Text {
     file = device.capsules[index].file
     outcome = outcome_text(report.outcome)
     boots = if report.boots > 0 { " boots={report.boots}" } else { "" }
-    mark = if so_far.is_unplanned_rollback(index) { " unplanned" } else { "" }
+    is_unplanned = so_far.is_unplanned_rollback(index) or so_far.is_unplanned_trial(index)
+    mark = if is_unplanned { " unplanned" } else { "" }
     text.add("{device.name} {index + 1} {file} {outcome} active={report.version}{boots}{mark}\n")
   }
 

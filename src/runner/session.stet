@@ -97,9 +97,10 @@ internal fn Session.handle(
   false
 }
 
-internal fn Session.warn_of_unplanned_rollbacks(self) {
+internal fn Session.warn_of_marked_lines(self) {
   for index in 0..@reported() {
     if @ledger.history.is_unplanned_rollback(index) { @warn_of("unplanned rollback", index + 1) }
+    if @ledger.history.is_unplanned_trial(index) { @warn_of("unplanned trial", index + 1) }
   }
 }
 
