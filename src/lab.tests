@@ -25,15 +25,20 @@ pub fn with_plan(devices: [Text], scene: fn()) {
   })
 }
 
-pub fn device(name: Str, version: Int, capsules: [Text], allow_downgrade: Bool = false) -> Text {
+pub fn device(
+  name: Str,
+  version: Int,
+  capsules: [Text],
+  allow_downgrade: Bool = false,
+  trial_boots: Int = 0,
+) -> Text {
   "\{\"name\": \"{name}\", \"version\": {version}, \"allow_downgrade\": {allow_downgrade}, "
-    + "\"capsules\": [{capsules.join(",")}]}"
+    + "\"trial_boots\": {trial_boots}, \"capsules\": [{capsules.join(",")}]}"
 }
 
 // A device at version 2 that has trials.
 pub fn trial_device(name: Str, trial_boots: Int, capsules: [Text]) -> Text {
-  "\{\"name\": \"{name}\", \"version\": 2, \"trial_boots\": {trial_boots}, "
-    + "\"capsules\": [{capsules.join(",")}]}"
+  device(name, 2, capsules, trial_boots: trial_boots)
 }
 
 pub fn send(file: Str, cuts: Str = "") -> Text { "\{\"file\": \"{file}\", \"cuts\": [{cuts}]}" }

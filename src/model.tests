@@ -1,7 +1,8 @@
-// Compares whole rehearsals of generated plans with a model that's written from SPEC.md.
+// Compares whole rehearsals of generated plans with a model that's written from SPEC.md, and for
+// trials from README.md.
 import capsule
 import server/scenarios { write_file }
-import ./lab { active_image, device, rehearse, results, send, story, warnings, with_plan }
+import ./lab { active_image, device, rehearse, results, send, story, try_out, warnings, with_plan }
 
 with scenarios
 
@@ -32,9 +33,30 @@ type Ending = calm | late | interrupted(Point, rollbacks: Times)
 // Any list of cuts that can all happen, with each at most twice.
 data Trouble { stagings: Times = 0, resets: Times = 0, ending: Ending = :calm }
 
-data Send { version: Version, damage: Damage? = none, trouble: Trouble = Trouble {} }
+// Any short trial that can happen: boots that are lost, and then one that settles it, as far as the
+// device allows. `is_terse` leaves out of the plan whatever goes without saying.
+type Loss = crash | cut
+type Losses = List<Loss> where it.size <= 3
+type LastBoot = healthy | cut_late | unhealthy
+
+data Trial {
+  losses: Losses = [],
+  last: LastBoot = :healthy,
+  reverts: Times = 0,
+  is_terse: Bool = true,
+}
+
+type TrialBoots = Int where 0 <= it <= 3
+
+data Send {
+  version: Version,
+  damage: Damage? = none,
+  trouble: Trouble = Trouble {},
+  trial: Trial = Trial {},
+}
+
 type Sends = List<Send> where it.size <= 4
-data Board { version: Version, allow_downgrade: Bool, sends: Sends }
+data Board { version: Version, allow_downgrade: Bool, sends: Sends, trial_boots: TrialBoots = 0 }
 type Boards = List<Board> where it.size <= 3
 
 // Each capsule has its own payload, so one can't pass for another of the same version.
@@ -76,35 +98,93 @@ fn cuts_of(trouble: Trouble) -> List<(Text, Text)> {
 
 fn plain_cut(name: Str) -> (Text, Text) { ("\"{name}\"", name) }
 
+// What each boot of a capsule does if it isn't rejected, its cuts in those, and how it ends.
+data Course { boots: List<Text> = [], cuts: List<Text> = [], outcome: Text }
+
+fn course_of(sent: Send, trial_boots: Int) -> Course {
+  if sent.trouble.ending is :interrupted(_, _) { return Course { outcome: "rolled-back" } }
+  var course = Course { outcome: "applied" }
+  if trial_boots == 0 { return course }
+
+  for loss in sent.trial.losses.first_items(trial_boots) {
+    course.boots.push(if loss is :crash { "crash" } else { "healthy" })
+    if loss is :cut { course.cuts.push("before_confirm") }
+  }
+
+  if course.boots.size == trial_boots {
+    course.outcome = "reverted:unconfirmed"
+  } else if sent.trial.last is :unhealthy {
+    course.boots.push("unhealthy")
+    course.outcome = "reverted:unhealthy"
+  } else {
+    course.boots.push("healthy")
+    if sent.trial.last is :cut_late { course.cuts.push("after_confirm") }
+  }
+
+  if course.outcome != "applied" { course.cuts.grow_by(sent.trial.reverts, "mid_revert") }
+  course
+}
+
+fn all_cuts(sent: Send, trial_boots: Int) -> List<(Text, Text)> {
+  cuts_of(sent.trouble) + course_of(sent, trial_boots).cuts.map(name => plain_cut(name))
+}
+
+// The plan's `boots`, which is empty if there's none.
+fn listed_boots(sent: Send, trial_boots: Int) -> List<Text> {
+  var boots = course_of(sent, trial_boots).boots
+  if not sent.trial.is_terse { return boots }
+  while boots.size > 1 and boots.last() == boots[boots.size - 2] { _ = boots.pop() }
+  if boots == ["healthy"] { [] } else { boots }
+}
+
 fn file_of(name: Str, index: Int) -> Text { "{name}-{index}.cap" }
 
-// A device's result lines, the power cuts in its log, the capsules whose cuts it says were skipped,
-// and the image that it ends up running.
-data Expected { lines: Text, cuts: List<Text>, skipped: List<Text>, image: List<u8>? }
+// A device's result lines, the power cuts and trial boots in its log, the capsules whose cuts it
+// says were skipped, and the image that it ends up running.
+data Expected {
+  lines: Text,
+  cuts: List<Text>,
+  boots: List<Text>,
+  skipped: List<Text>,
+  image: List<u8>?,
+}
 
 fn model(name: Str, board: Board) -> Expected {
   var active = board.version.number
-  var expected = Expected { lines: "", cuts: [], skipped: [], image: capsule.pack(active, []) }
+  var expected = Expected {
+    lines: "",
+    cuts: [],
+    boots: [],
+    skipped: [],
+    image: capsule.pack(active, []),
+  }
+
   for index, sent in board.sends {
     file = file_of(name, index)
+    course = course_of(sent, board.trial_boots)
     outcome = if sent.damage is some(damage) {
       "rejected:{damage.defect}"
     } else if sent.version.number < active and not board.allow_downgrade {
       "rejected:downgrade"
-    } else if sent.trouble.ending is :interrupted(_, _) {
-      "rolled-back"
     } else {
-      (active, expected.image) = (sent.version.number, capsule_bytes(file, sent))
-      "applied"
+      course.outcome
     }
 
+    if outcome == "applied" {
+      (active, expected.image) = (sent.version.number, capsule_bytes(file, sent))
+    }
+
+    var count = ""
+    cuts = all_cuts(sent, board.trial_boots)
     if not outcome.starts_with("rejected") {
-      for (_, cut) in cuts_of(sent.trouble) { expected.cuts.push("power cut ({cut})") }
-    } else if not cuts_of(sent.trouble).is_empty() {
+      for (_, cut) in cuts { expected.cuts.push("power cut ({cut})") }
+      for boot in 1..=course.boots.size { expected.boots.push("trial boot {boot}") }
+      if not course.boots.is_empty() { count = " boots={course.boots.size}" }
+    } else if not cuts.is_empty() or not listed_boots(sent, board.trial_boots).is_empty() {
       expected.skipped.push("{name} {index + 1}")
     }
 
-    expected.lines.add("{name} {index + 1} {file} {outcome} active={active}\n")
+    expected.lines.add("{name} {index + 1} {file} {outcome} active={active}{count}\n")
   }
 
   expected
@@ -113,10 +193,13 @@ fn model(name: Str, board: Board) -> Expected {
 fn plan_entry(name: Str, board: Board) -> Text {
   var capsules = List<Text>()
   for index, sent in board.sends {
-    capsules.push(send(file_of(name, index), cuts_of(sent.trouble).map(cut => cut.0).join(",")))
+    file = file_of(name, index)
+    cuts = all_cuts(sent, board.trial_boots).map(cut => cut.0).join(",")
+    boots = listed_boots(sent, board.trial_boots).map(boot => "\"{boot}\"").join(",")
+    capsules.push(if boots.is_empty() { send(file, cuts) } else { try_out(file, boots, cuts) })
   }
 
-  device(name, board.version.number, capsules, board.allow_downgrade)
+  device(name, board.version.number, capsules, board.allow_downgrade, board.trial_boots)
 }
 
 fn compare_with_model(boards: [Board]) {
@@ -140,6 +223,9 @@ fn compare_with_model(boards: [Board]) {
       steps = story(run.stderr, name)
       expect steps.split_text(", ").filter(step => step.starts_with("power cut")).join(", ")
         == expected.cuts.join(", ")
+      expect steps.split_text(", ").filter(step => step.starts_with("trial boot")).join(", ")
+        == expected.boots.join(", ")
+      expect not steps.contains("unplanned")
       expect warnings(run.stderr, "cuts skipped").filter(about => about.starts_with("{name} "))
         == expected.skipped
       expect active_image(name) == expected.image
@@ -153,6 +239,12 @@ fn compare_with_model(boards: [Board]) {
 test "a rehearsal matches the model" (boards: Boards) {
   set_time_limit(120s)
   compare_with_model(boards)
+}
+
+test "a trial matches the model" (trial: Trial, trouble: Trouble, trial_boots: TrialBoots) {
+  set_time_limit(120s)
+  sends = [Send { version: :middle, trouble, trial }, Send { version: :two, trial }]
+  compare_with_model([Board { version: :one, allow_downgrade: false, sends, trial_boots }])
 }
 
 test "each version is judged rightly by a device at each version" {
