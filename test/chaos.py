@@ -1,5 +1,5 @@
 #!/usr/bin/env python3
-"""Rehearses 60 devices with the built program, while killing its simulators and the runner itself."""
+"""Rehearses 80 devices with the built program, while killing its simulators and the runner itself."""
 import json
 import os
 import random
@@ -9,8 +9,9 @@ import time
 from pathlib import Path
 
 PROGRAM = os.environ["PROGRAM"]
-DEVICES = [f"d{n}" for n in range(60)]
+DEVICES = [f"d{n}" for n in range(80)]
 MAY_DOWNGRADE = DEVICES[::2]
+WITH_TRIALS = DEVICES[::8] + DEVICES[1::8]
 VERSIONS = [2, 3, 4, 5, 6, 7, 8, 1]
 INTERRUPTED = {
     3: ["after_erase", "mid_rollback"],
@@ -18,8 +19,28 @@ INTERRUPTED = {
     8: ["before_apply", "before_commit"],
 }
 CUTS = {**INTERRUPTED, 6: ["before_apply", "after_commit"]}
+TRIAL_BOOTS = 3
+# For each version that isn't interrupted: its boots, its cuts in those, and how it's meant to end.
+TRIALS = {
+    2: (["crash", "healthy"], [], "applied", 2),
+    4: (["unhealthy"], ["mid_revert"], "reverted:unhealthy", 1),
+    6: (["healthy"], ["before_confirm", "after_confirm"], "applied", 2),
+    7: (["crash"], ["mid_revert"], "reverted:unconfirmed", 3),
+    1: (["healthy"], [], "applied", 1),
+}
 RUNNER_KILLS = 8
 SIMULATOR_KILLS_PER_RUN = 90  # A run gives up on a capsule after 100.
+
+
+def plan_device(name):
+    capsules = [{"file": f"v{v}.cap", "cuts": CUTS.get(v, [])} for v in VERSIONS]
+    device = {"name": name, "allow_downgrade": name in MAY_DOWNGRADE, "capsules": capsules}
+    if name in WITH_TRIALS:
+        device["trial_boots"] = TRIAL_BOOTS
+        for version, (boots, cuts, _, _) in TRIALS.items():
+            capsule = capsules[VERSIONS.index(version)]
+            capsule.update(boots=boots, cuts=capsule["cuts"] + cuts)
+    return device
 
 
 def write_inputs():
@@ -27,11 +48,7 @@ def write_inputs():
         Path("fw.bin").write_bytes(os.urandom(600_000))
         pack = [PROGRAM, "pack", "fw.bin", f"v{version}.cap", "--version", str(version)]
         subprocess.run(pack, check=True)
-    capsules = [{"file": f"v{v}.cap", "cuts": CUTS.get(v, [])} for v in VERSIONS]
-    devices = [
-        {"name": name, "allow_downgrade": name in MAY_DOWNGRADE, "capsules": capsules}
-        for name in DEVICES
-    ]
+    devices = [plan_device(name) for name in DEVICES]
     Path("plan.json").write_text(json.dumps({"devices": devices}))
 
 
@@ -67,15 +84,33 @@ def rehearse(log):
     return start
 
 
+def check_trial(version, line):
+    """Returns the line's outcome and boots, and whether those are the planned ones."""
+    _, _, planned, planned_boots = TRIALS[version]
+    outcome, _, count = line.split()[3:6]
+    boots = int(count.removeprefix("boots="))
+
+    # A kill can only spend more boots.
+    assert (outcome == planned and planned_boots <= boots <= TRIAL_BOOTS) or (
+        (outcome, boots) == ("reverted:unconfirmed", TRIAL_BOOTS)
+    ), line
+    return outcome, boots, (outcome, boots) == (planned, planned_boots)
+
+
 def check(last_run_start):
     lines = iter(Path("out/results.txt").read_text().splitlines())
     unplanned = []
+    spent = {}
     for name in DEVICES:
         active = 0
         for number, version in enumerate(VERSIONS, 1):
             line = next(lines)
+            boots, is_as_planned = 0, True
             if version < active and name not in MAY_DOWNGRADE:
                 outcome = "rejected:downgrade"
+            elif name in WITH_TRIALS and version in TRIALS and " rolled-back " not in line:
+                outcome, boots, is_as_planned = check_trial(version, line)
+                active = version if outcome == "applied" else active
             elif " applied " in line and version not in INTERRUPTED:
                 outcome, active = "applied", version
             else:
@@ -83,7 +118,13 @@ def check(last_run_start):
             expected = f"{name} {number} v{version}.cap {outcome} active={active}"
             if outcome == "rolled-back" and version not in INTERRUPTED:
                 expected += " unplanned"
-                unplanned.append((name, number))
+                unplanned.append(("unplanned rollback", name, number))
+            if boots:
+                expected += f" boots={boots}"
+                spent[name, number] = boots
+            if not is_as_planned:
+                expected += " unplanned"
+                unplanned.append(("unplanned trial", name, number))
             assert line == expected, line
 
         flash = Path("out/flash") / name
@@ -97,9 +138,13 @@ def check(last_run_start):
     logged = [(r["device"], r["capsule"]) for r in records if r["msg"] == "result"]
     assert len(logged) == len(set(logged))
     assert any(r["msg"] == "unplanned crash" for r in records)
+    booted = [(r["device"], r["capsule"], r["boot"]) for r in records if r["msg"] == "trial boot"]
+    assert booted and len(booted) == len(set(booted))
+    assert all(1 <= boot <= spent[name, number] for name, number, boot in booted)
 
     last_run = [json.loads(line) for line in Path("log").read_bytes()[last_run_start:].splitlines()]
-    warned = [(r["device"], r["capsule"]) for r in last_run if r["msg"] == "unplanned rollback"]
+    marks = ("unplanned rollback", "unplanned trial")
+    warned = [(r["msg"], r["device"], r["capsule"]) for r in last_run if r["msg"] in marks]
     assert warned == unplanned
 
 
