@@ -101,6 +101,11 @@ internal fn apply(flash: Flash, status: Status, cut: Cut?) -> Status {
   claim if is_due(cut, :staged) { fails }
   claim if cut == :before_apply { Flash.save_status never called }
 
+  // During a trial, the spare bank has the previous image.
+  claim if status.kept_bank() != status.active_bank {
+    Flash.erase never called and Flash.write never called
+  }
+
   // An apply that was interrupted is never resumed.
   claim if status.phase is not :staged(_) { fails OutOfOrder(_) and Flash.save_status never called }
 
@@ -129,7 +134,10 @@ internal fn apply(flash: Flash, status: Status, cut: Cut?) -> Status {
 
 // Discards an apply that was interrupted, even if all of its image was written.
 internal fn roll_back(flash: Flash, status: Status, cut: Cut?) -> Status {
-  claim before Flash.erase(_, area) { area != :bank(status.active_bank) }
+  claim before Flash.erase(_, area) {
+    area != :bank(status.active_bank) and area != :bank(status.kept_bank())
+  }
+
   claim Flash.write never called
   claim before Flash.save_status(_, saved) {
     keeps_image(status, saved) and saved.phase == :finished(:rolled_back)

@@ -41,6 +41,11 @@ fn serve(flash: Flash, edit input: io.Reader, factory: Factory) {
   claim before firmware.run_image(_, _, _, cut) { was_asked(:on_trial, cut) }
   claim before firmware.revert(_, _, cut) { was_asked(:reverting, cut) }
 
+  // And an image does what its request says.
+  claim before firmware.run_image(_, _, behavior, _) {
+    last json.decode_strict<Request> returned request and request.action == :run_image(behavior)
+  }
+
   // Each step starts from the record that was sent last, so it knows which bank is active.
   claim before firmware.stage(_, from, _, _, _) { was_last_told(from) }
   claim before firmware.apply(_, from, _) { was_last_told(from) }
@@ -63,6 +68,15 @@ fn serve(flash: Flash, edit input: io.Reader, factory: Factory) {
 
   var status = at_boot, may_run_image = false
   while input.read_line() is some(line) {
+    invariant if may_run_image {
+      last firmware.count_boot returned counted
+        and counted == status
+        and status.phase is :on_trial(_)
+    }
+
+    invariant firmware.run_image.calls.size + (if may_run_image { 1 } else { 0 })
+      <= firmware.count_boot.calls.size
+
     request = json.decode_strict<Request>(line)
     match request.action {
       :stage(number, size) => {

@@ -24,8 +24,22 @@ internal fn undisturbed(limit: u8, script: [Boot], cuts: [Cut]) -> Trial {
       and result.boots == course(limit, script, 0, cuts).boots
   }
 
+  // It's applied only by a healthy boot, and given up unconfirmed only with no boots left.
+  claim result.boots <= limit and match result.outcome {
+    :applied => result.boots >= 1 and scripted(script, result.boots) == :healthy
+    :reverted(:unhealthy) => result.boots >= 1 and scripted(script, result.boots) == :unhealthy
+    :reverted(:unconfirmed) => result.boots == limit
+    else => false
+  }
+
   var left = cuts
   for spent in 0..limit {
+    invariant left.size <= cuts.size and left == cuts[cuts.size - left.size..]
+    invariant course(limit, script, 0, cuts) == Course {
+      ..course(limit, script, spent, left),
+      cuts: cuts[..cuts.size - left.size] + course(limit, script, spent, left).cuts,
+    }
+
     boots = spent + 1
     match behavior_at(script, boots) {
       :crash => {}
