@@ -53,6 +53,7 @@ internal fn lines(so_far: History) -> Text {
     boots = if report.boots > 0 { " boots={report.boots}" } else { "" }
     is_unplanned = so_far.is_unplanned_rollback(index) or so_far.is_unplanned_trial(index)
     mark = if is_unplanned { " unplanned" } else { "" }
+    prove not boots.bytes.has('\n') and not mark.bytes.has('\n') and not outcome.bytes.has('\n')
     text.add("{device.name} {index + 1} {file} {outcome} active={report.version}{boots}{mark}\n")
   }
 
