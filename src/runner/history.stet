@@ -101,7 +101,7 @@ internal fn History.allows(self, report: Report) -> Bool {
 }
 
 internal fn History.add(edit self, report: Report) {
-  require @allows(report)
+  proved require @allows(report)
   claim @reports == old @reports + [report]
 
   @running = @image_after(report.outcome, report.boots) else panic("the result is allowed")
