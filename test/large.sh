@@ -1,5 +1,6 @@
 #!/bin/sh
-# Runs 500 devices, and then two dozen that take a 16 MB capsule at once.
+# Runs 500 devices, and then two dozen that take a 16 MB capsule at once, and then the longest
+# trials.
 set -e
 
 # rehearse FOLDER DEVICES PAYLOAD_SIZE
@@ -21,3 +22,19 @@ rehearse() {
 
 rehearse many 500 1000
 rehearse big 24 16M
+
+# Each device reverts a 16 MB image, and then loses 254 boots of a small one before it confirms it.
+head -c 1000 /dev/urandom > small.bin
+"$PROGRAM" pack small.bin small.cap --version 2
+cuts=$(yes '"before_confirm"' | head -n 254 | paste -s -d ,)
+capsules="[{\"file\": \"fw.cap\", \"boots\": [\"crash\", \"unhealthy\"]},
+  {\"file\": \"small.cap\", \"cuts\": [$cuts]}, {\"file\": \"small.cap\", \"boots\": [\"crash\"]}]"
+devices=$(seq -s , -f "{\"name\": \"d%g\", \"trial_boots\": 255, \"capsules\": $capsules}" 8)
+echo "{\"devices\": [$devices]}" > plan.json
+
+"$PROGRAM" run plan.json trials 2> log || { tail log; exit 1; }
+for n in $(seq 8); do
+  echo "d$n 1 fw.cap reverted:unhealthy active=0 boots=2"
+  echo "d$n 2 small.cap applied active=2 boots=255"
+  echo "d$n 3 small.cap reverted:unconfirmed active=2 boots=255"
+done | diff - trials/results.txt
