@@ -27,7 +27,8 @@ outcome, and the version that the device was running afterward:
     kiosk 4 torn.cap rejected:bad-length active=3
     devkit 1 v1.cap applied active=1
 
-The other outcomes are `rejected:bad-checksum`, `rejected:bad-magic` and `rejected:short-header`.
+The other outcomes are `rejected:bad-checksum`, `rejected:bad-magic` and `rejected:short-header`,
+and on a device with [trials](#trials), `reverted:unhealthy` and `reverted:unconfirmed`.
 
 `run` logs each stage, reset, power cut, relaunch, verdict and result to standard error, as JSON. It
 runs up to 64 devices at once (`--jobs`), or fewer if the limit on open files leaves no room for
@@ -50,8 +51,9 @@ marked, and every run that writes that line logs the warning `unplanned rollback
 
     d5 2 v3.cap rolled-back active=1 unplanned
 
-Only that line is marked. The device's later lines can differ from an undisturbed run's too, since
-it kept its old image. And after an interruption, a cut can still be repeated or missed.
+A [trial](#trials) that the interruption changed is marked too, and no other line is. The device's
+later lines can differ from an undisturbed run's as well, since it kept its old image. And after an
+interruption, a cut can still be repeated or missed.
 
 ## The plan
 
@@ -74,8 +76,48 @@ refused. A capsule that's rejected gets none of its cuts, and if it has any, the
 | `"after_erase"` | once the spare bank is erased | `rolled-back` |
 | `{"mid_write": 50}` | with that percentage, 0 to 100, in the spare bank | `rolled-back` |
 | `"before_commit"` | once the spare bank is written and verified | `rolled-back` |
-| `"after_commit"` | once the new bank is active, before anyone is told | `applied` |
+| `"after_commit"` | once the new bank is active, before anyone is told | `applied`, or its trial |
 | `"mid_rollback"` | during the rollback that follows an earlier cut | it's rolled back again |
+| `"before_confirm"` | in the next healthy trial boot, before it confirms | that boot is spent |
+| `"after_confirm"` | once the confirmation is recorded, before anyone is told | `applied` |
+| `"mid_revert"` | during a revert | it's reverted again, with no further boot |
+
+## Trials
+
+    {"name": "kiosk", "version": 2, "trial_boots": 3, "capsules": [
+      {"file": "v4.cap", "boots": ["unhealthy"], "cuts": ["mid_revert"]},
+      {"file": "v3.cap", "boots": ["crash", "healthy"]}
+    ]}
+
+`trial_boots` is from 0 to 255. With 0, the default, there are no trials. Otherwise each new image
+is on trial once its bank is active, and has that many boots in which to be confirmed. `boots` says
+what the first does, the second, and so on. Its last entry repeats, and without it every boot is
+healthy.
+
+| Boot | What happens | Then |
+|-|-|-|
+| `"healthy"` | the device confirms the image | `applied` |
+| `"crash"` | the simulator dies, and is relaunched | the next boot |
+| `"unhealthy"` | the device reverts at once | `reverted:unhealthy` |
+
+A boot is counted on the flash before the image runs, so any kill during it spends it, even Ctrl-C.
+An `after_commit` cut spends none. With no boots left, the device reverts, which gives
+`reverted:unconfirmed`. A revert makes the previous image active again, and needs no
+`allow_downgrade`. The capsule isn't retried, and the next is judged against the restored image.
+
+A plan is refused unless every entry of `boots` can happen, as well as the cuts. So `boots` and the
+last three cuts need a device with trials, and a capsule with no cut inside its apply. A rejected
+capsule that has `boots` gets the warning `cuts skipped`.
+
+A trial's line has the boots that it spent, and the log has each `trial boot`, `confirm` and
+`revert`:
+
+    kiosk 1 v4.cap reverted:unhealthy active=2 boots=1
+    kiosk 2 v3.cap applied active=3 boots=2
+
+The line ends in ` unplanned` if its outcome or count isn't what that capsule's `boots` and cuts
+give when nothing else is killed. Every run that writes such a line logs the warning
+`unplanned trial`. One interruption can cost several boots, if `before_confirm` cuts are repeated.
 
 ## Files
 
@@ -104,32 +146,41 @@ result or a status record counts as written once Stet's library says so.
   its bytes, gives the first of those that's wrong as its reason, and never reads past its buffer.
   What `pack` makes of a payload is such a capsule.
 - **Downgrades.** No step of a device's status record lowers its version unless the record allows
-  downgrades, and none grants that.
+  downgrades, and none grants that. An image that's on trial doesn't count until it's confirmed, so
+  a revert goes back only to the image from before that trial.
 - **The flash.** Staging, applying and rolling back never erase or write the active bank. An apply
-  records that it has begun before it touches the spare bank, and is never resumed. Only the record
-  that says `applied` changes the active image, and only to the staged capsule, once that has been
-  read back intact from its bank.
+  records that it has begun before it touches the spare bank, and is never resumed. It changes the
+  active image only to the staged capsule, once that has been read back intact from its bank. Only a
+  revert changes it otherwise.
+- **Trials.** An image that's on trial is run only after its boot is counted on the flash, and once
+  for each count. The count never passes `trial_boots`, and no step lowers it until the next
+  capsule. The image does what the plan says for that boot, and only a healthy boot confirms it. One
+  that's recorded as unhealthy, or is launched with no boots left, can only be reverted. No step of
+  a trial erases or writes a bank, and nor does an apply or a rollback that's asked for during one.
+  A revert makes the previous image active, once that has been read back with its version, length
+  and checksum.
 - **Resets.** A device saves an apply record only after the whole capsule, and tells the runner only
   of a record that it has saved or booted from. The runner's next step is a reset only if the record
-  that it was just told of shows a staged or applied capsule.
+  that it was just told of shows a capsule that's staged, applied, or yet to have its first trial
+  boot.
 - **Cuts.** A well-formed plan is accepted exactly when its devices' names differ and each capsule's
-  cuts can all happen, in order, supposing that it isn't rejected. Each request carries the plan's
-  next cut for that step, and a cut is passed only when the device halts at it. A step that's given
-  its cut never completes, unless it rejects the capsule, and if it halts, it leaves the record that
-  the table above calls for.
+  cuts and `boots` can all happen, in order, supposing that it isn't rejected. Each request carries
+  the plan's next cut for that step, and a cut is passed only when the device halts at it. A step
+  that's given its cut never completes, unless it rejects the capsule or the cut is waiting for a
+  healthy boot. If it halts, it leaves the record that the table above calls for.
 - **Rollbacks.** If the record shows that the current capsule's apply is unfinished, the runner's
   next step is a rollback, which records `rolled-back` and keeps the previous image. A capsule that
   isn't rejected, and has a cut inside its apply, can end only as `rolled-back`, whatever else is
-  killed. With no other failure, it does end so, and any other is applied. Those two, and "can all
-  happen", are proved of a model of the turns that runner and device take, in
-  src/runner/cut_model.stet. That the processes take those turns is only tested.
-- **Results.** Each result is saved in its own capsule's file, as the device recorded it, before it
-  counts, and the next step is to stage another capsule only once that's done. A later run reads
-  each back from that file.
+  killed. With no other failure, it does end so, and any other completes its apply. Those two, and
+  "can all happen", are proved of a model of the turns that runner and device take, in
+  src/runner/cut_model.stet and trial.stet. That the processes take those turns is only tested.
+- **Results.** Each result is saved in its own capsule's file, as the device recorded it once it was
+  over, before it counts, and the next step is to stage another capsule only once that's done. A
+  later run reads each back from that file.
 - **The results file.** It has one line for each result, worded as above and in the plan's order,
   and nothing else. A line is marked `unplanned` exactly when it's a rollback and its capsule has no
-  cut inside the apply. `run` exits with 0 only if it has saved a line for every capsule of the
-  plan.
+  cut inside the apply, or a trial whose outcome or count isn't that model's. `run` exits with 0
+  only if it has saved a line for every capsule of the plan.
 
 ## What's checked on every run
 
@@ -139,11 +190,15 @@ proved that nothing gets past these checks that breaks one of these rules:
 
 - No result is taken from a record or a file that names another hash of the plan and capsules,
   another device, or none. A device with such a record gets no request.
-- A device gets a request only if its record has the plan's `allow_downgrade`, and no result shows a
-  fall in version that the plan doesn't allow.
+- A device gets a request only if its record has the plan's `allow_downgrade` and `trial_boots`, and
+  no result shows a fall in version that the plan doesn't allow.
 - A new result is `applied` only if the device has just booted, and its active image has the
   version, length and checksum of the plan's capsule. No result is `applied` if the plan cuts that
   apply, and no other outcome changes the version.
+- A result has a count of boots, from 1 to `trial_boots`, exactly when it's applied or reverted on a
+  device with trials. Such a result is `applied` only if the plan makes its last boot healthy,
+  `reverted:unhealthy` only if it makes it unhealthy, and `reverted:unconfirmed` only with no boots
+  left.
 - A capsule's result is a rejection exactly when it's damaged or a forbidden downgrade, and has the
   right reason.
 - A device's record of a capsule that already has a result says the same as that result.
@@ -157,6 +212,10 @@ On every launch, a simulator also checks its active bank against its status reco
   whole program on a simulated machine whose processes are killed, whose power fails and whose disk
   fails, and a script kills real simulators and runners at random. Generated plans are compared with
   a model.
+- That a trial keeps to its limit across launches, and that a revert leaves the previous image byte
+  for byte. The same tests cover those.
+- That a planned crash isn't taken for an unplanned one, and that a folder from before there were
+  trials can be finished.
 - Finding each capsule's file and the run's own files, carrying messages between the processes, how
   much is on the flash at each cut, the timeout, and the log.
 - That the hash covers the plan and every capsule, and the exit codes and messages for another
