@@ -1,9 +1,11 @@
 # Notes
 
 ## Open questions
-- **Is a trial marked if an undisturbed run would have rejected its capsule?** Say that v4 is
-  reverted by accident, so the v3 after it is no longer a downgrade, and gets a trial. Here v3 is
-  judged by its own `boots` and cuts, as a rollback is by its own cuts, so only v4's line is marked.
+- **Should `skip_installed` skip a different image that has the active version?** The ticket goes
+  by the version alone, but that would report as applied a capsule that the device isn't running,
+  against rule 6. So here a capsule is skipped only if it's the active image, byte for byte. A
+  rebuild with the same version is installed as usual, and so is a capsule with a payload at a new
+  device's own `version`. To skip those too, rule 6 has to change, or they need another outcome.
 
 ## Rules that always hold
 1. An interrupted apply leaves the previous image active, and its capsule is reported as rolled
@@ -16,13 +18,16 @@
 5. A capsule's apply record is on the flash before the reset that's meant to apply it.
 6. A capsule is reported as applied only if the device is running it, whole.
 7. A rollback that the plan didn't ask for is always marked. So is a trial whose outcome or count of
-   boots differs from what the plan gives that capsule undisturbed. No other line is.
+   boots differs from what its own `boots` and cuts give undisturbed, even if an undisturbed run
+   would have rejected or skipped that capsule. No other line is.
 8. No line comes from the files of another plan, other capsules or another device.
 9. `--jobs` never changes the results, on a machine with enough processes, memory and time.
 10. An unconfirmed image is never booted more than `trial_boots` times, whatever is killed.
 11. A trial ends as `applied` only if a healthy boot confirmed it, and otherwise leaves the previous
     image active, byte for byte.
 12. A trial is reported exactly once, when it's over.
+13. A skipped capsule changes neither bank, and spends no boot.
+14. Only a device with `skip_installed` skips a capsule. The option changes no other's results.
 
 ## Other rules
 - An apply that never began is tried again after the relaunch, and the result is that of the try
@@ -36,11 +41,16 @@
 - A revert leaves the failed image in the spare bank. If the previous image doesn't read back
   intact, the run gives up on the device.
 - A rolled-back capsule isn't retried. To rehearse a retry, list the capsule twice.
-- A capsule with the same version as the active one is applied. "Lower" is judged against the image
-  that's active when the capsule's turn comes.
-- A rejected capsule is never staged, so none of its cuts happen. `cuts skipped` is logged only by
-  the run that logs its result, and not by a rerun.
-- A capsule that's damaged is rejected for that, even if it also looks like a downgrade.
+- A capsule with the same version as the active one is applied, unless it's skipped. "Lower" is
+  judged against the image that's active when the capsule's turn comes.
+- With `skip_installed`, a capsule is skipped if it's the active image when its turn comes, whatever
+  its file is called. After a rollback or a revert, that's the previous image. The line says
+  `applied` and ends in ` already`, with no `boots=` and no `unplanned`. The device isn't reset.
+- A plan is checked as though no capsule were skipped.
+- A rejected or skipped capsule is never staged, so none of its cuts or `boots` happen. Only the run
+  that logs its result logs `cuts skipped` or `already installed`, and a rerun doesn't.
+- A capsule that's damaged is rejected for that, even if it also looks like a downgrade, or has the
+  active version on a device with `skip_installed`.
 - A capsule file that can't be read is a mistake in the plan, and stops the run before it starts.
 - A device's name is ASCII letters, digits, `.`, `_` and `-`, starts with a letter or a digit, and
   is unique in its plan. A plan with an unknown field is refused.
@@ -63,9 +73,9 @@
 - A device that's given up on for its flash keeps the lines of its own saved results.
 - results.txt is written whole, at the end of a run, from the files in reported/. The log has a
   result at most once: a runner that dies between saving one and logging it leaves it out.
-- A verdict in the log is `completed`, `has to roll back` or `never began`, which a rejected capsule
-  can get too. It's `rolled back` if a kill came between a rollback and its result. An image that's
-  on trial or reverted gets no verdict, so `completed` still means `applied`.
+- A verdict in the log is `completed`, `has to roll back` or `never began`, which a rejected or
+  skipped capsule can get too. It's `rolled back` if a kill came between a rollback and its result.
+  An image that's on trial or reverted gets no verdict, so `completed` still means `applied`.
 - `trial boot` and `confirm` are logged once the runner hears that they're on the flash, so a kill
   can leave a boot out of the log, but none is logged twice. `revert` is logged for each try.
 - A second run in a folder that's in use is refused. So is a first run in a folder that already has
