@@ -109,3 +109,15 @@ test "each trial boot needs its own reset and its own count" {
     expect status_at_boot().phase is :on_trial(_) and status_at_boot().boots == 1
   })
 }
+
+test "a device skips the capsule that it's running only if it was made to" {
+  (option, phase): (Str, Phase) =
+    each(("--if-installed skip", :finished(:skipped)), ("", :staged(capsule.parse(update()))))
+
+  with_machine(() => {
+    _ = run_command("device . flash {option}", stage_request())
+    _ = power_on(requests([:apply]))
+    again = concat([requests([:stage(2, update().size)]), update()])
+    expect replies(power_on(again)) is [:booted(_), :done(status)] and status.phase == phase
+  })
+}

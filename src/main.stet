@@ -25,13 +25,16 @@ data PackOptions {
 }
 
 data DeviceOptions {
-  version: u32 = 0,       // the version that a new device starts with
+  version: u32 = 0,  // the version that a new device starts with
   allow_downgrade: Bool,  // let a new device take lower versions
-  trial_boots: u8 = 0,    // how many boots a new device gives each image to be confirmed in
-  folder_id: Text?,       // stop unless FOLDER is still the one that `run` has open
-  inputs: Text?,          // stop unless the flash was made for the plan and capsules with this hash
-  name: Text?,            // and for the device with this name
+  trial_boots: u8 = 0,  // how many boots a new device gives each image to be confirmed in
+  if_installed: IfInstalled = :reinstall,  // what a new device does with a capsule that it runs
+  folder_id: Text?,  // stop unless FOLDER is still the one that `run` has open
+  inputs: Text?,  // stop unless the flash was made for the plan and capsules with this hash
+  name: Text?,  // and for the device with this name
 } where (inputs is none) == (name is none), "--inputs and --name go together"
+
+type IfInstalled = reinstall | skip
 
 Command is cli.Cli
 RunOptions is cli.Cli { jobs as "-j --jobs N" }
@@ -40,6 +43,7 @@ PackOptions is cli.Cli { version as "--version N" }
 DeviceOptions is cli.Cli {
   version as "--version N",
   trial_boots as "--trial-boots N",
+  if_installed as "--if-installed",
   folder_id as "--folder-id ID",
   inputs as "--inputs HASH"
 }
@@ -90,6 +94,7 @@ fn main() -> u8 {
         allows_downgrade: options.allow_downgrade,
         owner: options.owner(),
         trial_boots: options.trial_boots,
+        skips_installed: options.if_installed is :skip,
       }
 
       return simulator.run(folder.path(), options.folder_id, flash, factory) catch e {

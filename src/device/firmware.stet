@@ -30,14 +30,16 @@ internal fn boot(flash: Flash, factory: Factory) -> Status {
 
 fn provision(flash: Flash, factory: Factory) -> Status {
   (image, bytes) = factory.image()
-  status = Status.from_factory(image, factory.allows_downgrade, factory.owner, factory.trial_boots)
+  status = Status.from_factory(
+    image, factory.allows_downgrade, factory.owner, factory.trial_boots, factory.skips_installed,
+  )
   flash.erase(:bank(status.active_bank))
   flash.write(:bank(status.active_bank), bytes)
   flash.save_status(status)
   status
 }
 
-// Stores the capsule and then its apply record, or else records why it's rejected.
+// Stores the capsule and then its apply record, or else records that it's rejected or skipped.
 internal fn stage(flash: Flash, status: Status, number: Size, bytes: [u8], cut: Cut?) -> Status {
   claim before Flash.erase(_, area) { area == :staging }
   claim before Flash.write(_, area, _) { area == :staging }
@@ -53,12 +55,30 @@ internal fn stage(flash: Flash, status: Status, number: Size, bytes: [u8], cut: 
   claim if succeeds { Flash.save_status(_, result) returned _ }
   claim if fails Halted(_) { has_halted_at(cut, status, number, :unstaged) }
   claim before Flash.save_status(_, saved) {
-    saved.phase is :finished(:rejected(_))
+    saved.phase is :finished(:rejected(_) | :skipped)
       or (progress_of(saved, number) == :staged and not is_due(cut, :unstaged))
+  }
+
+  // A capsule is skipped only if the active bank holds it, whole. It isn't stored, and spends no
+  // boot.
+  claim before Flash.save_status(_, saved) {
+    if saved.phase == :finished(:skipped) {
+      status.skips_installed
+        and (last Flash.read(_, from) returned held
+          and from == :bank(status.active_bank)
+          and held == bytes)
+        and Flash.erase never called
+        and Flash.write never called
+        and saved.boots == 0
+    }
   }
 
   var next = status
   next.receive(number, bytes)
+  if next.may_skip() and read_verified(flash, :bank(next.active_bank), next.active) == bytes {
+    next.skip()
+  }
+
   if next.phase is :staged(_) {
     flash.erase(:staging)
     if cut is some(:mid_stage) { halt_in_write(flash, :staging, bytes[..bytes.size / 2]) }

@@ -1,3 +1,4 @@
+import crc
 import io
 import system { FakeDisk }
 
@@ -144,4 +145,43 @@ test "a previous image that doesn't read back isn't made active again" {
   io.save("flash/bank-a", update())
   expect revert(flash, failed, none) fails error.Error { .. }
   expect boot(flash, factory) == failed
+}
+
+// Gives a device that skips what's installed its first capsule.
+fn install(flash: Flash, bytes: [u8]) -> Status {
+  new_device = boot(flash, Factory { ..factory, skips_installed: true })
+  apply(flash, stage(flash, new_device, 1, bytes, none), none)
+}
+
+test "a capsule that's skipped isn't stored, and changes neither bank" {
+  flash = open_flash()
+  installed = install(flash, update())
+  flash.erase(:staging)
+
+  status = stage(flash, installed, 2, update(), :mid_stage)
+  expect status.phase == :finished(:skipped) and boot(flash, factory) == status
+  expect status.active_bank == :b and flash.read(:staging).is_empty()
+  expect flash.read(:bank(:a)) == factory.image().1 and flash.read(:bank(:b)) == update()
+}
+
+// Firmware often ends in its own CRC-32, which gives all builds of one size the same checksum.
+fn self_checked(build: Str) -> List<u8> {
+  capsule.pack(2, concat([build, crc.crc32(0, build).le_bytes()])) else panic("it's small")
+}
+
+test "another image isn't skipped, even if it has the active one's header" {
+  (first, second) = (self_checked("build 1"), self_checked("build 2"))
+  expect capsule.parse(first) == capsule.parse(second)
+
+  flash = open_flash()
+  status = stage(flash, install(flash, first), 2, second, none)
+  expect status.phase is :staged(_) and flash.read(:staging) == second
+}
+
+test "a capsule isn't skipped if the active bank no longer holds it" {
+  flash = open_flash()
+  installed = install(flash, update())
+  io.save("flash/bank-b", update()[..99])
+  expect stage(flash, installed, 2, update(), none) fails error.Error { .. }
+  expect flash.load_status() == installed
 }

@@ -16,7 +16,13 @@ import ./status { Status }
 pub const crash_exit_code: u8 = 3
 
 // What a new device is made with. A simulator gets this on its command line.
-pub data Factory { version: u32, allows_downgrade: Bool, owner: Owner? = none, trial_boots: u8 = 0 }
+pub data Factory {
+  version: u32,
+  allows_downgrade: Bool,
+  owner: Owner? = none,
+  trial_boots: u8 = 0,
+  skips_installed: Bool = false,
+}
 
 // The capsule that a new device runs, which has an empty payload.
 pub fn Factory.image(self) -> (Header, List<u8>) {

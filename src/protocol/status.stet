@@ -4,6 +4,10 @@
 //                              └──────> finished(rolled_back)
 //     reject ─────────────────────────> finished(rejected)
 //
+// A device that skips what's installed takes this one for a capsule that it's already running:
+//
+//     skip ───────────────────────────> finished(skipped)
+//
 // On a device with trials, an apply that completes goes on like this:
 //
 //     applying ──> on_trial ──────────────────> finished(applied)
@@ -19,7 +23,7 @@ import ./owner { Owner }
 pub type Bank = a | b
 pub type Rejection = malformed(Defect) | downgrade
 pub type Failure = unhealthy | unconfirmed
-pub type Outcome = applied | rolled_back | rejected(Rejection) | reverted(Failure)
+pub type Outcome = applied | rolled_back | rejected(Rejection) | reverted(Failure) | skipped
 
 // How far the latest capsule has got. `staged` is its apply record. During a trial, the new image
 // is the active one, and `previous` is in the spare bank.
@@ -49,6 +53,7 @@ pub type Status {
   pub readonly owner: Owner? = none,  // none if no run made it, or one from before this was saved
   pub readonly trial_boots: u8 = 0,   // how many boots a new image has, or 0 if it gets no trial
   pub readonly boots: u8 = 0,         // how many of those the latest capsule has spent
+  pub readonly skips_installed: Bool = false,
 }
   claim if @phase is :staged(image) | :applying(image) {
     @allows_downgrade or image.version >= @active.version
@@ -66,6 +71,9 @@ pub type Status {
   claim every method { @allows_downgrade == old @allows_downgrade }
 
   claim every method { @owner == old @owner }
+
+  claim @skips_installed or @phase != :finished(:skipped)
+  claim every method { @skips_installed == old @skips_installed }
 
   // The active image changes only in the steps that complete an apply or a revert.
   claim every method {
@@ -109,6 +117,7 @@ pub fn Status.from_factory(
   allows_downgrade: Bool,
   owner: Owner?,
   trial_boots: u8 = 0,
+  skips_installed: Bool = false,
 ) -> Status {
   Status {
     allows_downgrade,
@@ -118,6 +127,7 @@ pub fn Status.from_factory(
     phase: :factory,
     owner,
     trial_boots,
+    skips_installed,
   }
 }
 
@@ -164,6 +174,18 @@ fn Status.first_phase(self, bytes: [u8]) -> Phase {
   }
 
   :staged(image)
+}
+
+// Whether the capsule that was just received has the active image's header, on a device that skips
+// what's installed. Only their bytes can tell whether the two are the same.
+pub fn Status.may_skip(self) -> Bool { @skips_installed and @phase == :staged(@active) }
+
+pub fn Status.skip(edit self) fails OutOfOrder {
+  claim succeeds == (old self).may_skip()
+  claim if succeeds { @phase == :finished(:skipped) and @boots == old @boots }
+
+  if not @may_skip() { fail OutOfOrder {} }
+  @phase = :finished(:skipped)
 }
 
 // Returns the image that's to be written.

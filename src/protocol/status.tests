@@ -93,3 +93,19 @@ test "an unhealthy image gets no further boot, and the next is judged against th
   status.receive(2, firmware(3))
   expect status.phase is :staged(_) and status.boots == 0
 }
+
+test "only a device that skips what's installed can skip, and only its active image" {
+  skips_installed = each(false, true)
+  version: u32 = each(4, 5, 6)
+  var status = Status.from_factory(capsule.parse(firmware(5)), true, none, 0, skips_installed)
+  expect status.skip() fails OutOfOrder {}
+
+  status.receive(1, firmware(version))
+  if skips_installed and version == 5 {
+    status.skip()
+    expect status.phase == :finished(:skipped) and status.active_bank == :a
+    expect status.begin_apply() fails OutOfOrder {}
+  } else {
+    expect status.skip() fails OutOfOrder {}
+  }
+}

@@ -208,7 +208,7 @@ fn History.image_after(self, outcome: Outcome, boots: u8) -> Header? {
       :rolled_back => @image_to_stage() is not none  // A kill from outside can interrupt any apply.
       :rejected(:downgrade) => content is :intact(_) and @image_to_stage() is none
       :rejected(:malformed(defect)) => content == :damaged(defect)
-      :reverted(_) => false
+      :reverted(_) | :skipped => false
     }
   }
 

@@ -14,7 +14,7 @@ internal spec fn lines_for(device: Device, reports: [Report]) -> [u8] {
 
 spec fn line_for(device: Device, number: Int, update: Update, report: Report) -> [u8] {
   word = match report.outcome {
-    :applied => "applied"
+    :applied | :skipped => "applied"
     :rolled_back => "rolled-back"
     :reverted(:unhealthy) => "reverted:unhealthy"
     :reverted(:unconfirmed) => "reverted:unconfirmed"
@@ -62,6 +62,7 @@ internal fn lines(so_far: History) -> Text {
 
 internal table outcome_text(outcome: Outcome) -> Str {
   :applied                             => "applied"
+  :skipped                             => "applied"
   :rolled_back                         => "rolled-back"
   :reverted(:unhealthy)                => "reverted:unhealthy"
   :reverted(:unconfirmed)              => "reverted:unconfirmed"

@@ -298,7 +298,7 @@ fn Session.log_verdict(self, status: Status) {
   is_under_way = status.number > @reported() or @cuts_passed > 0
   if not is_under_way { return }
   verdict: LogLine = match steps.verdict(status, @reported()) else return {
-    :not_staged | :never_began | :completed(:rejected(_)) => "never began"
+    :not_staged | :never_began | :completed(:rejected(_) | :skipped) => "never began"
     :must_roll_back => "has to roll back"
     :completed(:rolled_back) => "rolled back"
     :completed(:applied) => "completed"
