@@ -45,7 +45,8 @@
   judged against the image that's active when the capsule's turn comes.
 - With `skip_installed`, a capsule is skipped if it's the active image when its turn comes, whatever
   its file is called. After a rollback or a revert, that's the previous image. The line says
-  `applied` and ends in ` already`, with no `boots=` and no `unplanned`. The device isn't reset.
+  `applied` and ends in ` already`, with no `boots=` and no `unplanned`. The device isn't reset,
+  and the log has no `stage` for it.
 - A plan is checked as though no capsule were skipped.
 - A rejected or skipped capsule is never staged, so none of its cuts or `boots` happen. Only the run
   that logs its result logs `cuts skipped` or `already installed`, and a rerun doesn't.

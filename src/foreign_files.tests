@@ -1,7 +1,9 @@
 // Runs that find, in their folder, a device's files from a rehearsal of some other plan, which have
 // been edited to say that they're this one's.
 import server/scenarios { read_file, read_file_bytes, remove_file, run_command, write_file }
-import ./lab { device, rehearse, results, send, story, trial_device, try_out, with_plan }
+import ./lab {
+  device, rehearse, results, send, skipping_device, story, trial_device, try_out, with_plan,
+}
 
 with scenarios
 
@@ -57,6 +59,9 @@ test "a flash that this plan couldn't have left gives no result, and isn't touch
     // It rejected a capsule, where this plan's is sound or has another defect.
     (device("a", 2, [send("v3.cap")]), device("a", 2, [send("v1.cap")])),
     (device("a", 1, [send("flipped.cap")]), device("a", 1, [send("short.cap")])),
+    // It skips what's installed and the plan doesn't, or the reverse.
+    (device("a", 2, [send("v3.cap")]), skipping_device("a", [])),
+    (skipping_device("a", [send("v3.cap")]), device("a", 2, [])),
     // It gives an image more boots than the plan does.
     (trial_device("a", 1, [send("v3.cap")]), trial_device("a", 2, [])),
     // It confirmed an image that this plan crashes, or in a boot that this plan cuts.

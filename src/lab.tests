@@ -31,14 +31,21 @@ pub fn device(
   capsules: [Text],
   allow_downgrade: Bool = false,
   trial_boots: Int = 0,
+  skip_installed: Bool = false,
 ) -> Text {
   "\{\"name\": \"{name}\", \"version\": {version}, \"allow_downgrade\": {allow_downgrade}, "
-    + "\"trial_boots\": {trial_boots}, \"capsules\": [{capsules.join(",")}]}"
+    + "\"trial_boots\": {trial_boots}, \"skip_installed\": {skip_installed}, "
+    + "\"capsules\": [{capsules.join(",")}]}"
 }
 
 // A device at version 2 that has trials.
 pub fn trial_device(name: Str, trial_boots: Int, capsules: [Text]) -> Text {
   device(name, 2, capsules, trial_boots: trial_boots)
+}
+
+// A device at version 2 that skips what's installed.
+pub fn skipping_device(name: Str, capsules: [Text], trial_boots: Int = 0) -> Text {
+  device(name, 2, capsules, trial_boots: trial_boots, skip_installed: true)
 }
 
 pub fn send(file: Str, cuts: Str = "") -> Text { "\{\"file\": \"{file}\", \"cuts\": [{cuts}]}" }

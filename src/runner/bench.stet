@@ -62,12 +62,13 @@ fn simulator_command(folder: Address, flash: Str, factory: Factory) -> Command {
   path = exec.any_argument(folder.path)
   place = exec.any_argument(flash)
   (version, boots) = (factory.version, factory.trial_boots)
+  if_installed = exec.any_argument(if factory.skips_installed { "skip" } else { "reinstall" })
   inputs = exec.any_argument(factory.owner?.inputs)
   name = exec.any_argument(factory.owner?.device)
   if factory.allows_downgrade {
-    "/proc/self/exe device --version {version} --trial-boots {boots} --allow-downgrade --inputs={inputs} --name={name} --folder-id {id} -- {path} {place}"
+    "/proc/self/exe device --version {version} --trial-boots {boots} --if-installed={if_installed} --allow-downgrade --inputs={inputs} --name={name} --folder-id {id} -- {path} {place}"
   } else {
-    "/proc/self/exe device --version {version} --trial-boots {boots} --inputs={inputs} --name={name} --folder-id {id} -- {path} {place}"
+    "/proc/self/exe device --version {version} --trial-boots {boots} --if-installed={if_installed} --inputs={inputs} --name={name} --folder-id {id} -- {path} {place}"
   }
 }
 

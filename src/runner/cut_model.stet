@@ -1,5 +1,5 @@
-// What becomes of one capsule that isn't rejected, given its cuts. This is only for proofs. It ends
-// where a trial would begin, so `applied` here means that the new bank is active.
+// What becomes of one capsule that isn't rejected or skipped, given its cuts. This is only for
+// proofs. It ends where a trial would begin, so `applied` here means that the new bank is active.
 //
 // It joins two sets of claims. The runner's say that each request has the `first_due` of the cuts
 // that it hasn't passed. The firmware's say that it halts at that cut, with the record that the cut

@@ -16,10 +16,14 @@ internal type History {
   internal readonly capsules: List<Capsule>,  // the file of each of the device's updates
   internal readonly reports: List<Report>,
   internal readonly running: Header,  // the image that those results leave active
+  running_bytes: Frozen<List<u8>>,
 }
   claim @reports.size <= @capsules.size == @device.capsules.size
   claim plan.has_sound_capsules(@device)
   claim @running.version == version_before(@device, @reports, @reports.size)
+  claim capsule.is_intact(@running_bytes.value)
+    and capsule.has_header(@running_bytes.value, @running)
+  claim @running_bytes.value == bytes_after(@device, @capsules, @reports)
   claim every method { @reports.starts_with(old @reports) }
   claim every method { @device == old @device and @capsules == old @capsules }
   claim every method { @owner == old @owner }
@@ -51,11 +55,18 @@ internal type History {
       :damaged(defect) => report.outcome == :rejected(:malformed(defect))
       :intact(image) => if @device.allow_downgrade
           or image.version >= version_before(@device, @reports, index) {
-        report.outcome is :applied | :rolled_back | :reverted(_)
+        report.outcome is :applied | :rolled_back | :reverted(_) | :skipped
       } else {
         report.outcome == :rejected(:downgrade)
       }
     }
+  }
+
+  // A capsule is skipped exactly when the plan allows that and the device is running it, whole.
+  claim every index, report in @reports {
+    (report.outcome == :skipped)
+      == (@device.skip_installed
+        and @capsules[index].bytes.value == bytes_after(@device, @capsules, @reports[..index]))
   }
 
   // On a device with trials, each image that became active has had one, within its limit.
@@ -84,13 +95,24 @@ spec fn version_before(device: Device, reports: [Report], index: Int) -> Int {
   if 1 <= index <= reports.size { reports[index - 1].version } else { device.version }
 }
 
+// The image that a device runs after these results: the last to be applied, or else the factory's.
+spec fn bytes_after(device: Device, capsules: [Capsule], reports: [Report]) -> [u8] {
+  report = reports.last() else return capsule.pack(device.version, []) else []
+  if report.outcome == :applied and capsules.get(reports.size - 1) is some(applied) {
+    return applied.bytes.value
+  }
+
+  bytes_after(device, capsules, reports[..reports.size - 1])
+}
+
 // `inputs` is the hash of the plan and all of its capsules.
 internal fn History.new(inputs: Str, device: Device, take capsules: List<Capsule>) -> History {
   require capsules.size == device.capsules.size
   proved require plan.has_sound_capsules(device)
 
   owner = Owner { inputs, device: device.name }
-  History { device, owner, capsules, reports: [], running: device.factory(owner).image().0 }
+  (running, bytes) = device.factory(owner).image()
+  History { device, owner, capsules, reports: [], running, running_bytes: Frozen.of(bytes) }
 }
 
 // Whether the plan could lead to this result for the next capsule.
@@ -105,6 +127,7 @@ internal fn History.add(edit self, report: Report) {
   claim @reports == old @reports + [report]
 
   @running = @image_after(report.outcome, report.boots) else panic("the result is allowed")
+  if report.outcome == :applied { @running_bytes = @capsules[@reports.size].bytes }
   @reports.push(report)
 }
 
@@ -131,6 +154,7 @@ internal fn History.agrees_with(self, status: Status) -> Bool {
     status.owner == @owner
       and status.allows_downgrade == @device.allow_downgrade
       and status.trial_boots == @device.trial_boots
+      and status.skips_installed == @device.skip_installed
   }
 
   // If the record is of a capsule that has a result, the two say the same.
@@ -154,6 +178,7 @@ internal fn History.agrees_with(self, status: Status) -> Bool {
 
   if status.owner != @owner or status.allows_downgrade != @device.allow_downgrade { return false }
   if status.trial_boots != @device.trial_boots { return false }
+  if status.skips_installed != @device.skip_installed { return false }
   if status.number == @reports.size {
     phase: Phase = if @reports.last() is some(last) { :finished(last.outcome) } else { :factory }
     boots = @reports.last()?.boots else 0
@@ -179,11 +204,19 @@ internal spec fn History.is_next(self, image: Header) -> Bool {
     and capsule.has_header(next.bytes.value, image)
 }
 
-// Returns none if there's no next capsule, or if it has to be rejected.
+// Whether the device is to skip the next capsule. That counts as applied, so the same version isn't
+// enough.
+internal fn History.must_skip(self) -> Bool {
+  @device.skip_installed
+    and @capsules.get(@reports.size) is some(next)
+    and next.bytes == @running_bytes
+}
+
+// Returns none if there's no next capsule, or if it has to be rejected or skipped.
 fn History.image_to_stage(self) -> Header? {
   :intact(image) = (try @capsules.get(@reports.size)).content else return none
   if image.version < @running.version and not @device.allow_downgrade { return none }
-  image
+  if @must_skip() { none } else { image }
 }
 
 // Returns none unless the next capsule gets as far as a trial.
@@ -199,7 +232,9 @@ fn History.image_to_try(self) -> Header? {
 // Returns none if it can't end so.
 fn History.image_after(self, outcome: Outcome, boots: u8) -> Header? {
   content = (try @capsules.get(@reports.size)).content
-  is_possible = if boots > 0 {
+  is_possible = if @must_skip() {
+    outcome == :skipped and boots == 0
+  } else if boots > 0 {
     @can_end_trial(outcome, boots)
   } else {
     match outcome {

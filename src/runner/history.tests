@@ -45,3 +45,18 @@ test "a record or a result counts only for its owner" {
   expect planned().agrees_with(new_record(owner)) == (owner == own)
   expect planned().allows(Report { outcome: :applied, version: 2, owner }) == (owner == own)
 }
+
+test "a capsule has to be skipped if it's the running image and the plan says so, or else can't be" {
+  (skip_installed, payload) = (each(false, true), each("fw", "other"))
+  twice = Device { ..device, skip_installed, capsules: device.capsules + device.capsules }
+  var history =
+    History.new("abc", twice, [Capsule.new(firmware(2)), Capsule.new(firmware(2, payload))])
+  report = Report { outcome: :applied, version: 2, owner: own }
+  history.add(report)
+
+  must_skip = skip_installed and payload == "fw"
+  expect history.allows(Report { ..report, outcome: :skipped }) == must_skip
+  expect history.allows(Report { ..report, outcome: each(:applied, :rolled_back) }) == not must_skip
+  expect not history.allows(Report { ..report, outcome: :rejected(:downgrade) })
+  expect not history.allows(Report { ..report, outcome: :skipped, boots: 1 })
+}

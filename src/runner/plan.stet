@@ -14,6 +14,7 @@ internal data Device is Json {
   version: u32 = 0,
   allow_downgrade: Bool = false,
   trial_boots: u8 = 0,
+  skip_installed: Bool = false,
   capsules: List<Update>,
 }
 
@@ -109,7 +110,8 @@ internal spec fn has_sound_capsules(device: Device) -> Bool {
   every update in device.capsules { update.is_sound(device.trial_boots) }
 }
 
-// Whether its cuts and each entry of its boots all happen, in order, if it isn't rejected.
+// Whether its cuts and each entry of its boots all happen, in order, if it isn't rejected or
+// skipped.
 spec fn Update.is_sound(self, trial_boots: Int) -> Bool {
   start = trial_start(@cuts)
   cuts_made(:unstaged, @cuts[..start]) == @cuts[..start]
@@ -136,6 +138,7 @@ internal fn Device.factory(self, owner: Owner) -> Factory {
     allows_downgrade: @allow_downgrade,
     owner,
     trial_boots: @trial_boots,
+    skips_installed: @skip_installed,
   }
 }
 

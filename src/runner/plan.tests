@@ -39,6 +39,7 @@ test "a mistake in a device is refused, and located" {
     (`"name": "a", "version": -1, "capsules": []`, "devices[0].version"),
     (`"name": "a", "trial_boots": -1, "capsules": []`, "devices[0].trial_boots"),
     (`"name": "a", "trial_boots": 256, "capsules": []`, "devices[0].trial_boots"),
+    (`"name": "a", "skip_installed": "yes", "capsules": []`, "devices[0].skip_installed"),
     (`"name": "a", "allow_downgrades": true, "capsules": []`, "allow_downgrades"),
     (
       `"name": "a", "allow_downgrade": false, "allow_downgrade": true, "capsules": []`,

@@ -33,7 +33,8 @@ spec fn line_for(device: Device, number: Int, update: Update, report: Report) ->
     or (report.boots > 0 and (report.outcome != planned.outcome or report.boots != planned.boots))
   mark = if is_marked { " unplanned" } else { "" }
   boots = if report.boots > 0 { " boots={report.boots}" } else { "" }
-  "{device.name} {number} {update.file} {word} active={report.version}{boots}{mark}\n".bytes
+  ending = if report.outcome == :skipped { " already" } else { "{boots}{mark}" }
+  "{device.name} {number} {update.file} {word} active={report.version}{ending}\n".bytes
 }
 
 internal fn lines(so_far: History) -> Text {
@@ -53,8 +54,9 @@ internal fn lines(so_far: History) -> Text {
     boots = if report.boots > 0 { " boots={report.boots}" } else { "" }
     is_unplanned = so_far.is_unplanned_rollback(index) or so_far.is_unplanned_trial(index)
     mark = if is_unplanned { " unplanned" } else { "" }
-    prove not boots.bytes.has('\n') and not mark.bytes.has('\n') and not outcome.bytes.has('\n')
-    text.add("{device.name} {index + 1} {file} {outcome} active={report.version}{boots}{mark}\n")
+    ending = if report.outcome == :skipped { " already" } else { "{boots}{mark}" }
+    prove not ending.bytes.has('\n') and not outcome.bytes.has('\n')
+    text.add("{device.name} {index + 1} {file} {outcome} active={report.version}{ending}\n")
   }
 
   text

@@ -99,8 +99,11 @@ internal fn Session.handle(
 
 internal fn Session.warn_of_marked_lines(self) {
   for index in 0..@reported() {
-    if @ledger.history.is_unplanned_rollback(index) { @warn_of("unplanned rollback", index + 1) }
-    if @ledger.history.is_unplanned_trial(index) { @warn_of("unplanned trial", index + 1) }
+    if @history().is_unplanned_rollback(index) {
+      @log_about(index + 1, :warn, "unplanned rollback")
+    }
+
+    if @history().is_unplanned_trial(index) { @log_about(index + 1, :warn, "unplanned trial") }
   }
 }
 
@@ -126,6 +129,11 @@ fn Session.advance(
     if report.outcome == :applied { has_just_booted and saved.history.is_next(status.active) }
   }
 
+  // Or by one that has skipped it, and is running it too.
+  claim before Ledger.add(saved, _, report) {
+    if report.outcome == :skipped { saved.history.is_next(status.active) }
+  }
+
   // A device gets no request unless its record has the plan's rule about downgrades.
   claim before Bench.send(_, _, _) {
     status.allows_downgrade == old @ledger.history.device.allow_downgrade
@@ -134,6 +142,11 @@ fn Session.advance(
   // Nor does it get one unless its flash was made for it, and gives an image the plan's boots.
   claim before Bench.send(_, _, _) { status.trial_boots == old @ledger.history.device.trial_boots }
   claim before Bench.send(_, _, _) { status.owner == old @ledger.history.owner }
+
+  // Or unless it skips what's installed just as the plan says.
+  claim before Bench.send(_, _, _) {
+    status.skips_installed == old @ledger.history.device.skip_installed
+  }
 
   // A device is reset only once it has told of an apply record, or of an apply that's complete.
   claim before Bench.kill(_, _) {
@@ -175,7 +188,7 @@ fn Session.advance(
       }
       :stage => {
         bytes = @ledger.history.capsules[reported].bytes
-        @log(:info, "stage")
+        if not @history().must_skip() { @log(:info, "stage") }
         @request(:stage(reported + 1, bytes.size), edit simulators)
         simulators.upload(@key, bytes)
       }
@@ -249,7 +262,7 @@ fn Session.report(edit self, root: io.Folder, report: Report) {
   proved require @ledger.history.allows(report)
 
   has_trouble = not @update().cuts.is_empty() or @update().boots is not none
-  has_skipped_cuts = report.outcome is :rejected(_) and has_trouble
+  has_skipped_cuts = report.outcome is :rejected(_) | :skipped and has_trouble
   @ledger.add(root, report)
   (@cuts_passed, @crashes, @has_confirmed) = (0, 0, false)
   logging.log(
@@ -259,7 +272,8 @@ fn Session.report(edit self, root: io.Folder, report: Report) {
     [("capsule", @reported()), ("active", report.version)],
   )
 
-  if has_skipped_cuts { @warn_of("cuts skipped", @reported()) }
+  if report.outcome == :skipped { @log_about(@reported(), :info, "already installed") }
+  if has_skipped_cuts { @log_about(@reported(), :warn, "cuts skipped") }
 }
 
 fn Session.cut_power(edit self, edit simulators: Bench) {
@@ -330,7 +344,7 @@ fn Session.log(
   logging.log(level, message, [("device", "{@device().name}")] + fields, numbers + counts)
 }
 
-// Logs a warning about a capsule that has its result.
-fn Session.warn_of(self, message: LogLine, number: Int) {
-  logging.log(:warn, message, [("device", "{@device().name}")], [("capsule", number)])
+// Logs something about a capsule that has its result.
+fn Session.log_about(self, number: Int, level: logging.Level, message: LogLine) {
+  logging.log(level, message, [("device", "{@device().name}")], [("capsule", number)])
 }
