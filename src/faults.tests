@@ -4,9 +4,13 @@ import exec { Script }
 import json
 import protocol/status { Status }
 import server/scenarios {
-  Checkpoint, check_concurrent, checkpoint, power_loss, read_file, remove_file, write_file,
+  Checkpoint, check_concurrent, checkpoint, power_loss, read_file, read_file_bytes, remove_file,
+  write_file,
 }
-import ./lab { active_image, device, firmware, rehearse, results, send, story, warnings, with_plan }
+import ./lab {
+  active_image, device, firmware, rehearse, results, send, skipping_device, story, warnings,
+  with_plan,
+}
 import ./main
 
 with scenarios
@@ -175,6 +179,35 @@ test "whatever is killed, the log calls an apply completed exactly when it was" 
     _ = simulate(only: [:process_crash], () => rehearse())
     expect rehearse().exit_code == 0
     expect since.was_logged(`"apply":"completed"`) == results().contains(" applied ")
+  })
+}
+
+test "whatever is killed or fails, a retry is skipped exactly when the first try worked" {
+  set_time_limit(300s)
+  with_plan([skipping_device("a", [send("v3.cap"), send("v3.cap", `"mid_stage"`)])], () => {
+    since = checkpoint()
+    first = simulate(() => rehearse())
+    expect rehearse().exit_code == 0
+    power_loss()
+
+    // A fault may interrupt either apply.
+    lost = "rolled-back active=2 unplanned"
+    is_running = active_image("a") == firmware(3)
+    (one, two) = if not since.was_logged("has to roll back") {
+      ("applied active=3", "applied active=3 already")
+    } else {
+      (lost, if is_running { "applied active=3" } else { lost })
+    }
+
+    expect results() == "a 1 v3.cap {one}\na 2 v3.cap {two}\n"
+    expect is_running == (two != lost)
+
+    times = times_logged(since.log_lines(), "a", 2)
+    expect times == 1 or (times == 0 and first.exit_code != 0)
+    if two.ends_with("already") {
+      expect read_file_bytes("out/flash/a/bank-a") == capsule.pack(2, [])
+      expect not since.was_logged(`"msg":"power cut"`)
+    }
   })
 }
 

@@ -1,6 +1,9 @@
 // Runs that are stopped with Ctrl-C, and then finished.
 import server/scenarios { read_file, set_disk_fault, start_command, wait_for }
-import ./lab { device, rehearse, results, send, story, trial_device, try_out, warnings, with_plan }
+import ./lab {
+  device, rehearse, results, send, skipping_device, story, trial_device, try_out, warnings,
+  with_plan,
+}
 
 with scenarios
 
@@ -75,5 +78,29 @@ test "a trial is judged by its own boots, even if its capsule was meant to be re
       a 2 v3.cap applied active=3 boots=1
 
       """
+  })
+}
+
+test "a trial is judged by its own boots, even if its capsule was meant to be skipped" {
+  with_plan([skipping_device("a", [send("v3.cap"), send("v3.cap")], trial_boots: 1)], () => {
+    interrupt_at("a", ["on_trial", `"boots":1`])
+    expect rehearse().exit_code == 0
+    expect results() == """
+      a 1 v3.cap reverted:unconfirmed active=2 boots=1 unplanned
+      a 2 v3.cap applied active=3 boots=1
+
+      """
+  })
+}
+
+test "Ctrl-C between a skip and its result changes nothing" {
+  capsules = [send("v3.cap"), try_out("v3.cap", `"crash"`)]
+  with_plan([skipping_device("a", capsules, trial_boots: 1)], () => {
+    interrupt_at("a", ["skipped"])
+    run = rehearse()
+    expect run.exit_code == 0
+    expect results() == "a 1 v3.cap applied active=3 boots=1\na 2 v3.cap applied active=3 already\n"
+    expect story(run.stderr, "a")
+      == "launch, verdict (never began), result, already installed, cuts skipped"
   })
 }

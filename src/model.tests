@@ -1,5 +1,5 @@
 // Compares whole rehearsals of generated plans with a model that's written from SPEC.md, and for
-// trials from README.md.
+// trials and skipped capsules from README.md.
 import capsule
 import server/scenarios { write_file }
 import ./lab { active_image, device, rehearse, results, send, story, try_out, warnings, with_plan }
@@ -53,15 +53,25 @@ data Send {
   damage: Damage? = none,
   trouble: Trouble = Trouble {},
   trial: Trial = Trial {},
+  is_rebuilt: Bool = true,
 }
 
 type Sends = List<Send> where it.size <= 4
-data Board { version: Version, allow_downgrade: Bool, sends: Sends, trial_boots: TrialBoots = 0 }
+
+data Board {
+  version: Version,
+  allow_downgrade: Bool,
+  sends: Sends,
+  trial_boots: TrialBoots = 0,
+  skip_installed: Bool = false,
+}
+
 type Boards = List<Board> where it.size <= 3
 
-// Each capsule has its own payload, so one can't pass for another of the same version.
+// A capsule that's rebuilt has its own payload, so it can't pass for another of the same version.
 fn capsule_bytes(file: Str, sent: Send) -> List<u8> {
-  var bytes = capsule.pack(sent.version.number, "firmware in {file}") else panic("it's small")
+  payload = if sent.is_rebuilt { "firmware in {file}" } else { "the usual firmware" }
+  var bytes = capsule.pack(sent.version.number, payload) else panic("it's small")
   match sent.damage else return bytes {
     :empty => bytes.clear()
     :stub => bytes.truncate(15)
@@ -162,7 +172,10 @@ fn model(name: Str, board: Board) -> Expected {
   for index, sent in board.sends {
     file = file_of(name, index)
     course = course_of(sent, board.trial_boots)
-    outcome = if sent.damage is some(damage) {
+    is_skipped = board.skip_installed and expected.image == capsule_bytes(file, sent)
+    outcome = if is_skipped {
+      "applied"
+    } else if sent.damage is some(damage) {
       "rejected:{damage.defect}"
     } else if sent.version.number < active and not board.allow_downgrade {
       "rejected:downgrade"
@@ -174,17 +187,17 @@ fn model(name: Str, board: Board) -> Expected {
       (active, expected.image) = (sent.version.number, capsule_bytes(file, sent))
     }
 
-    var count = ""
+    var ending = if is_skipped { " already" } else { "" }
     cuts = all_cuts(sent, board.trial_boots)
-    if not outcome.starts_with("rejected") {
+    if not outcome.starts_with("rejected") and not is_skipped {
       for (_, cut) in cuts { expected.cuts.push("power cut ({cut})") }
       for boot in 1..=course.boots.size { expected.boots.push("trial boot {boot}") }
-      if not course.boots.is_empty() { count = " boots={course.boots.size}" }
+      if not course.boots.is_empty() { ending = " boots={course.boots.size}" }
     } else if not cuts.is_empty() or not listed_boots(sent, board.trial_boots).is_empty() {
       expected.skipped.push("{name} {index + 1}")
     }
 
-    expected.lines.add("{name} {index + 1} {file} {outcome} active={active}{count}\n")
+    expected.lines.add("{name} {index + 1} {file} {outcome} active={active}{ending}\n")
   }
 
   expected
@@ -199,7 +212,10 @@ fn plan_entry(name: Str, board: Board) -> Text {
     capsules.push(if boots.is_empty() { send(file, cuts) } else { try_out(file, boots, cuts) })
   }
 
-  device(name, board.version.number, capsules, board.allow_downgrade, board.trial_boots)
+  device(
+    name, board.version.number, capsules, board.allow_downgrade, board.trial_boots,
+    board.skip_installed,
+  )
 }
 
 fn compare_with_model(boards: [Board]) {
@@ -226,6 +242,7 @@ fn compare_with_model(boards: [Board]) {
       expect steps.split_text(", ").filter(step => step.starts_with("trial boot")).join(", ")
         == expected.boots.join(", ")
       expect not steps.contains("unplanned")
+      expect steps.count("result, already installed") == expected.lines.count(" already\n")
       expect warnings(run.stderr, "cuts skipped").filter(about => about.starts_with("{name} "))
         == expected.skipped
       expect active_image(name) == expected.image
@@ -245,6 +262,21 @@ test "a trial matches the model" (trial: Trial, trouble: Trouble, trial_boots: T
   set_time_limit(120s)
   sends = [Send { version: :middle, trouble, trial }, Send { version: :two, trial }]
   compare_with_model([Board { version: :one, allow_downgrade: false, sends, trial_boots }])
+}
+
+test "a capsule that's sent again matches the model" (
+  between: Send?,
+  trouble: Trouble,
+  trial: Trial,
+  trial_boots: TrialBoots,
+) {
+  set_time_limit(120s)
+  usual = Send { version: :two, is_rebuilt: false }
+  troubled = Send { ..usual, trouble, trial }
+  sends = [troubled, usual, between else usual, troubled]
+  compare_with_model([
+    Board { version: :one, allow_downgrade: true, sends, trial_boots, skip_installed: true },
+  ])
 }
 
 test "each version is judged rightly by a device at each version" {

@@ -12,7 +12,9 @@ PROGRAM = os.environ["PROGRAM"]
 DEVICES = [f"d{n}" for n in range(80)]
 MAY_DOWNGRADE = DEVICES[::2]
 WITH_TRIALS = DEVICES[::8] + DEVICES[1::8]
+SKIPPING = DEVICES[::3]
 VERSIONS = [2, 3, 4, 5, 6, 7, 8, 1]
+RETRIED = [2, 6]  # A device that skips what's installed gets these twice.
 INTERRUPTED = {
     3: ["after_erase", "mid_rollback"],
     5: ["mid_stage", {"mid_write": 99}],
@@ -32,14 +34,22 @@ RUNNER_KILLS = 8
 SIMULATOR_KILLS_PER_RUN = 90  # A run gives up on a capsule after 100.
 
 
+def versions_for(name):
+    return [v for v in VERSIONS for _ in range(2 if name in SKIPPING and v in RETRIED else 1)]
+
+
 def plan_device(name):
-    capsules = [{"file": f"v{v}.cap", "cuts": CUTS.get(v, [])} for v in VERSIONS]
+    versions = versions_for(name)
+    capsules = [{"file": f"v{v}.cap", "cuts": CUTS.get(v, [])} for v in versions]
     device = {"name": name, "allow_downgrade": name in MAY_DOWNGRADE, "capsules": capsules}
+    if name in SKIPPING:
+        device["skip_installed"] = True
     if name in WITH_TRIALS:
         device["trial_boots"] = TRIAL_BOOTS
-        for version, (boots, cuts, _, _) in TRIALS.items():
-            capsule = capsules[VERSIONS.index(version)]
-            capsule.update(boots=boots, cuts=capsule["cuts"] + cuts)
+        for version, capsule in zip(versions, capsules):
+            if version in TRIALS:
+                boots, cuts, _, _ = TRIALS[version]
+                capsule.update(boots=boots, cuts=capsule["cuts"] + cuts)
     return device
 
 
@@ -103,8 +113,11 @@ def check(last_run_start):
     spent = {}
     for name in DEVICES:
         active = 0
-        for number, version in enumerate(VERSIONS, 1):
+        for number, version in enumerate(versions_for(name), 1):
             line = next(lines)
+            if name in SKIPPING and version == active:
+                assert line == f"{name} {number} v{version}.cap applied active={active} already", line
+                continue
             boots, is_as_planned = 0, True
             if version < active and name not in MAY_DOWNGRADE:
                 outcome = "rejected:downgrade"
@@ -138,6 +151,7 @@ def check(last_run_start):
     logged = [(r["device"], r["capsule"]) for r in records if r["msg"] == "result"]
     assert len(logged) == len(set(logged))
     assert any(r["msg"] == "unplanned crash" for r in records)
+    assert any(r["msg"] == "already installed" for r in records)
     booted = [(r["device"], r["capsule"], r["boot"]) for r in records if r["msg"] == "trial boot"]
     assert booted and len(booted) == len(set(booted))
     assert all(1 <= boot <= spent[name, number] for name, number, boot in booted)
