@@ -1,6 +1,7 @@
 #!/bin/sh
-# Applies the largest capsule that the format allows, and reverts to it. Run it in an empty folder,
-# with the built program's path in PROGRAM. It needs 16 GiB of disk, and 12 GiB of memory.
+# Applies the largest capsule that the format allows, skips it, and reverts to it. Run it in an
+# empty folder, with the built program's path in PROGRAM. It needs 16 GiB of disk, and 12 GiB of
+# memory.
 set -e
 
 truncate -s 4G fw.bin
@@ -13,6 +14,14 @@ echo '{"devices": [{"name": "a", "capsules": [{"file": "fw.cap"}]}]}' > plan.jso
 "$PROGRAM" run plan.json out
 test "$(cat out/results.txt)" = 'a 1 fw.cap applied active=1'
 cmp fw.cap out/flash/a/bank-b
+rm -r out
+
+capsules='[{"file": "fw.cap"}, {"file": "fw.cap"}]'
+echo "{\"devices\": [{\"name\": \"a\", \"skip_installed\": true, \"capsules\": $capsules}]}" > plan.json
+"$PROGRAM" run plan.json out
+printf 'a %s\n' '1 fw.cap applied active=1' '2 fw.cap applied active=1 already' |
+  diff - out/results.txt
+test "$(wc -c < out/flash/a/bank-a)" = 16
 rm -r out
 
 capsules='[{"file": "fw.cap"}, {"file": "fw.cap", "boots": ["crash", "unhealthy"]}]'

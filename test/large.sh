@@ -1,6 +1,6 @@
 #!/bin/sh
 # Runs 500 devices, and then two dozen that take a 16 MB capsule at once, and then the longest
-# trials.
+# trials, and then many capsules that are skipped.
 set -e
 
 # rehearse FOLDER DEVICES PAYLOAD_SIZE
@@ -38,3 +38,16 @@ for n in $(seq 8); do
   echo "d$n 2 small.cap applied active=2 boots=255"
   echo "d$n 3 small.cap reverted:unconfirmed active=2 boots=255"
 done | diff - trials/results.txt
+rm -r trials
+
+# Each device installs a 16 MB image, and then skips it twenty times.
+capsules=$(yes '{"file": "fw.cap"}' | head -n 21 | paste -s -d ,)
+devices=$(seq -s , -f "{\"name\": \"d%g\", \"skip_installed\": true, \"capsules\": [$capsules]}" 8)
+echo "{\"devices\": [$devices]}" > plan.json
+
+"$PROGRAM" run plan.json skipping 2> log || { tail log; exit 1; }
+for n in $(seq 8); do
+  echo "d$n 1 fw.cap applied active=1"
+  seq -f "d$n %g fw.cap applied active=1 already" 2 21
+done | diff - skipping/results.txt
+test "$(wc -c < skipping/flash/d8/bank-a)" = 16
