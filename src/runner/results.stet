@@ -43,23 +43,32 @@ internal fn lines(so_far: History) -> Text {
   // No name in a plan can split a line, or forge another.
   claim result.bytes.count_of('\n') == so_far.reports.size
 
-  device = so_far.device
   var text = ""
-  for index, report in so_far.reports {
-    invariant text.bytes == lines_for(device, so_far.reports[..index])
+  for index in 0..so_far.reports.size {
+    invariant text.bytes == lines_for(so_far.device, so_far.reports[..index])
     invariant text.bytes.count_of('\n') == index
 
-    file = device.capsules[index].file
-    outcome = outcome_text(report.outcome)
-    boots = if report.boots > 0 { " boots={report.boots}" } else { "" }
-    is_unplanned = so_far.is_unplanned_rollback(index) or so_far.is_unplanned_trial(index)
-    mark = if is_unplanned { " unplanned" } else { "" }
-    ending = if report.outcome == :skipped { " already" } else { "{boots}{mark}" }
-    prove not ending.bytes.has('\n') and not outcome.bytes.has('\n')
-    text.add("{device.name} {index + 1} {file} {outcome} active={report.version}{ending}\n")
+    text.add(line(so_far, index))
   }
 
   text
+}
+
+fn line(so_far: History, index: Size) -> Text {
+  require index < so_far.reports.size
+  claim result.bytes
+    == line_for(so_far.device, index + 1, so_far.device.capsules[index], so_far.reports[index])
+  claim result.bytes.count_of('\n') == 1
+
+  report = so_far.reports[index]
+  file = so_far.device.capsules[index].file
+  outcome = outcome_text(report.outcome)
+  boots = if report.boots > 0 { " boots={report.boots}" } else { "" }
+  is_unplanned = so_far.is_unplanned_rollback(index) or so_far.is_unplanned_trial(index)
+  mark = if is_unplanned { " unplanned" } else { "" }
+  ending = if report.outcome == :skipped { " already" } else { "{boots}{mark}" }
+  prove not ending.bytes.has('\n') and not outcome.bytes.has('\n')
+  "{so_far.device.name} {index + 1} {file} {outcome} active={report.version}{ending}\n"
 }
 
 internal table outcome_text(outcome: Outcome) -> Str {
