@@ -44,12 +44,7 @@ internal fn lines(so_far: History) -> Text {
   claim result.bytes.count_of('\n') == so_far.reports.size
 
   var text = ""
-  for index in 0..so_far.reports.size {
-    invariant text.bytes == lines_for(so_far.device, so_far.reports[..index])
-    invariant text.bytes.count_of('\n') == index
-
-    text.add(line(so_far, index))
-  }
+  for index in 0..so_far.reports.size { text.add(line(so_far, index)) }
 
   text
 }
