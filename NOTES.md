@@ -27,7 +27,7 @@
     image active, byte for byte.
 12. A trial is reported exactly once, when it's over.
 13. A skipped capsule changes neither bank, and spends no boot.
-14. Only a device with `skip_installed` skips a capsule. The option changes no other's results.
+14. Only a device with `skip_installed` skips a capsule.
 
 ## Other rules
 - An apply that never began is tried again after the relaunch, and the result is that of the try

@@ -29,6 +29,7 @@ outcome, and the version that the device was running afterward:
 
 The other outcomes are `rejected:bad-checksum`, `rejected:bad-magic` and `rejected:short-header`,
 and on a device with [trials](#trials), `reverted:unhealthy` and `reverted:unconfirmed`.
+A capsule that's [skipped](#skipping-whats-installed) is `applied`, and its line ends in ` already`.
 
 `run` logs each stage, reset, power cut, relaunch, verdict and result to standard error, as JSON. It
 runs up to 64 devices at once (`--jobs`), or fewer if the limit on open files leaves no room for
@@ -119,6 +120,27 @@ The line ends in ` unplanned` if its outcome or count isn't what that capsule's 
 give when nothing else is killed. Every run that writes such a line logs the warning
 `unplanned trial`. One interruption can cost several boots, if `before_confirm` cuts are repeated.
 
+## Skipping what's installed
+
+    {"name": "kiosk", "version": 2, "skip_installed": true, "capsules": [
+      {"file": "v3.cap"}, {"file": "v3.cap"}
+    ]}
+
+`skip_installed` is false by default. If it's true, the device skips a capsule that it's already
+running when that capsule's turn comes, so a retry is installed only if the first try failed. After
+a rollback or a revert, it's running the previous image.
+
+    kiosk 1 v3.cap applied active=3
+    kiosk 2 v3.cap applied active=3 already
+
+A skipped capsule isn't staged, has no trial, and is never marked `unplanned`. The log has
+`already installed` along with its result. It gets none of its cuts or `boots`, and if it has any,
+the log has the warning `cuts skipped`. The plan is still checked as though nothing were skipped.
+
+**The capsule has to be the active image, byte for byte,** since `applied` means that the device is
+running it. Another build with the same version is installed as usual. So is a capsule at a new
+device's own `version`, unless its payload is empty, as that device's is.
+
 ## Files
 
 A capsule is `FWCP`, then its version, payload length and checksum as little-endian 32-bit numbers,
@@ -159,20 +181,24 @@ result or a status record counts as written once Stet's library says so.
   a trial erases or writes a bank, and nor does an apply or a rollback that's asked for during one.
   A revert makes the previous image active, once that has been read back with its version, length
   and checksum.
+- **Skips.** A device records a skip only if it was made with `skip_installed`, and has just read
+  the very bytes of that capsule from its active bank. It hasn't stored the capsule, changes neither
+  bank and spends no boot. The runner's next step is to report it.
 - **Resets.** A device saves an apply record only after the whole capsule, and tells the runner only
   of a record that it has saved or booted from. The runner's next step is a reset only if the record
   that it was just told of shows a capsule that's staged, applied, or yet to have its first trial
   boot.
 - **Cuts.** A well-formed plan is accepted exactly when its devices' names differ and each capsule's
-  cuts and `boots` can all happen, in order, supposing that it isn't rejected. Each request carries
-  the plan's next cut for that step, and a cut is passed only when the device halts at it. A step
-  that's given its cut never completes, unless it rejects the capsule or the cut is waiting for a
-  healthy boot. If it halts, it leaves the record that the table above calls for.
+  cuts and `boots` can all happen, in order, supposing that it isn't rejected or skipped. Each
+  request carries the plan's next cut for that step, and a cut is passed only when the device halts
+  at it. A step that's given its cut never completes, unless it rejects or skips the capsule, or the
+  cut is waiting for a healthy boot. If it halts, it leaves the record that the table above calls
+  for.
 - **Rollbacks.** If the record shows that the current capsule's apply is unfinished, the runner's
   next step is a rollback, which records `rolled-back` and keeps the previous image. A capsule that
-  isn't rejected, and has a cut inside its apply, can end only as `rolled-back`, whatever else is
-  killed. With no other failure, it does end so, and any other completes its apply. Those two, and
-  "can all happen", are proved of a model of the turns that runner and device take, in
+  isn't rejected or skipped, and has a cut inside its apply, can end only as `rolled-back`, whatever
+  else is killed. With no other failure, it does end so, and any other completes its apply. Those
+  two, and "can all happen", are proved of a model of the turns that runner and device take, in
   src/runner/cut_model.stet and trial.stet. That the processes take those turns is only tested.
 - **Results.** Each result is saved in its own capsule's file, as the device recorded it once it was
   over, before it counts, and the next step is to stage another capsule only once that's done. A
@@ -186,12 +212,13 @@ result or a status record counts as written once Stet's library says so.
 
 The runner checks each status record that it's told of, and each result that it reads back, against
 the plan. It gives up on a device whose record fails, and doesn't start if a result does. It's
-proved that nothing gets past these checks that breaks one of these rules:
+proved that nothing gets past these checks that breaks one of these rules, in which `applied` leaves
+out a capsule that's skipped:
 
 - No result is taken from a record or a file that names another hash of the plan and capsules,
   another device, or none. A device with such a record gets no request.
-- A device gets a request only if its record has the plan's `allow_downgrade` and `trial_boots`, and
-  no result shows a fall in version that the plan doesn't allow.
+- A device gets a request only if its record has the plan's `allow_downgrade`, `trial_boots` and
+  `skip_installed`, and no result shows a fall in version that the plan doesn't allow.
 - A new result is `applied` only if the device has just booted, and its active image has the
   version, length and checksum of the plan's capsule. No result is `applied` if the plan cuts that
   apply, and no other outcome changes the version.
@@ -199,6 +226,9 @@ proved that nothing gets past these checks that breaks one of these rules:
   device with trials. Such a result is `applied` only if the plan makes its last boot healthy,
   `reverted:unhealthy` only if it makes it unhealthy, and `reverted:unconfirmed` only with no boots
   left.
+- A capsule is skipped exactly when its device has `skip_installed`, and it has the bytes of the
+  last capsule that was applied there, or of the factory's image if none was. A new result says so
+  only if the device's active image has that capsule's version, length and checksum.
 - A capsule's result is a rejection exactly when it's damaged or a forbidden downgrade, and has the
   right reason.
 - A device's record of a capsule that already has a result says the same as that result.

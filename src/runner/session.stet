@@ -139,11 +139,9 @@ fn Session.advance(
     status.allows_downgrade == old @ledger.history.device.allow_downgrade
   }
 
-  // Nor does it get one unless its flash was made for it, and gives an image the plan's boots.
+  // Nor does it get one unless its flash was made for it, with the plan's other settings.
   claim before Bench.send(_, _, _) { status.trial_boots == old @ledger.history.device.trial_boots }
   claim before Bench.send(_, _, _) { status.owner == old @ledger.history.owner }
-
-  // Or unless it skips what's installed just as the plan says.
   claim before Bench.send(_, _, _) {
     status.skips_installed == old @ledger.history.device.skip_installed
   }
