@@ -161,59 +161,71 @@ simulator, and runner/ the plan runner.
 
 ## What's proved
 
-Each proof is about one process. None covers the disk, or a kill in the middle of a write. A saved
-result or a status record counts as written once Stet's library says so.
+A device's *record* is its status record, which names the active bank and says how far the latest
+capsule has got. A *step* is one thing that the runner has a device do, such as staging or applying.
+All of these proofs have the same limits:
+
+- Each is about one process, or a model. None covers the disk, or a kill in the middle of a write. A
+  result or a record counts as saved once Stet's library says so.
+- They cover a device's steps, but not its launch. That a relaunched device picks up the record that
+  it last saved, and leaves its flash alone, is only tested.
+- Except in a skip, an image counts as the right one if it's intact and has the right version,
+  length and checksum. Two builds can share all three, so that a bank gets the capsule's very bytes
+  is only tested.
+
+Within those limits:
 
 - **Capsules.** The parser accepts a capsule exactly when its magic, length and checksum agree with
   its bytes, gives the first of those that's wrong as its reason, and never reads past its buffer.
   What `pack` makes of a payload is such a capsule.
-- **Downgrades.** No step of a device's status record lowers its version unless the record allows
-  downgrades, and none grants that. An image that's on trial doesn't count until it's confirmed, so
-  a revert goes back only to the image from before that trial.
+- **Downgrades.** No step lowers a device's version unless its record allows downgrades, and no step
+  turns that on. A revert doesn't count, and goes back only to the image from before its trial.
 - **The flash.** Staging, applying and rolling back never erase or write the active bank. An apply
-  records that it has begun before it touches the spare bank, and is never resumed. It changes the
-  active image only to the staged capsule, once that has been read back intact from its bank. Only a
-  revert changes it otherwise.
-- **Trials.** An image that's on trial is run only after its boot is counted on the flash, and once
+  records that it has begun before it touches the spare bank, and is never resumed. It makes only
+  the staged image active, and only after reading it back from its bank. The only other step that
+  changes the active image is a revert.
+- **Trials.** An image that's on trial runs only after its boot is counted on the flash, and once
   for each count. The count never passes `trial_boots`, and no step lowers it until the next
-  capsule. The image does what the plan says for that boot, and only a healthy boot confirms it. One
-  that's recorded as unhealthy, or is launched with no boots left, can only be reverted. No step of
-  a trial erases or writes a bank, and nor does an apply or a rollback that's asked for during one.
-  A revert makes the previous image active, once that has been read back with its version, length
-  and checksum.
-- **Skips.** A device records a skip only if it was made with `skip_installed`, and has just read
-  the very bytes of that capsule from its active bank. It hasn't stored the capsule, changes neither
-  bank and spends no boot. The runner's next step is to report it.
-- **Resets.** A device saves an apply record only after the whole capsule, and tells the runner only
-  of a record that it has saved or booted from. The runner's next step is a reset only if the record
-  that it was just told of shows a capsule that's staged, applied, or yet to have its first trial
-  boot.
-- **Cuts.** A well-formed plan is accepted exactly when its devices' names differ and each capsule's
-  cuts and `boots` can all happen, in order, supposing that it isn't rejected or skipped. Each
-  request carries the plan's next cut for that step, and a cut is passed only when the device halts
-  at it. A step that's given its cut never completes, unless it rejects or skips the capsule, or the
-  cut is waiting for a healthy boot. If it halts, it leaves the record that the table above calls
-  for.
-- **Rollbacks.** If the record shows that the current capsule's apply is unfinished, the runner's
-  next step is a rollback, which records `rolled-back` and keeps the previous image. A capsule that
-  isn't rejected or skipped, and has a cut inside its apply, can end only as `rolled-back`, whatever
-  else is killed. With no other failure, it does end so, and any other completes its apply. Those
-  two, and "can all happen", are proved of a model of the turns that runner and device take, in
-  src/runner/cut_model.stet and trial.stet. That the processes take those turns is only tested.
-- **Results.** Each result is saved in its own capsule's file, as the device recorded it once it was
-  over, before it counts, and the next step is to stage another capsule only once that's done. A
-  later run reads each back from that file.
+  capsule. Each boot does what the plan says, and only a healthy one confirms the image. An image
+  that's recorded as unhealthy, or is launched with no boots left, can only be reverted. No step
+  erases or writes a bank during a trial. A revert makes the previous image active, after reading it
+  back.
+- **Skips.** A device skips a capsule only if it has `skip_installed`, and has just read that
+  capsule's very bytes from its active bank. It doesn't store the capsule, changes neither bank and
+  spends no boot. The runner reports the skip next.
+- **Resets.** A device records a capsule as staged only after storing all of it, and tells the
+  runner only of a record that it has saved or booted from. The runner resets it only on hearing
+  that a capsule is staged, applied, or waiting for its first trial boot.
+- **Plans.** A well-formed plan is accepted exactly when its devices' names differ and, in the model
+  below, each capsule's cuts and `boots` can all happen in order, if it isn't rejected or skipped.
+- **Cuts.** The runner asks for each step with the plan's next cut for that step. The step then
+  never completes, unless it rejects or skips the capsule, or the cut is waiting for a healthy boot.
+  A device that stops at a cut leaves the record that [the table of cuts](#the-plan) calls for. A
+  kill that the plan didn't ask for can still make a cut repeat, or be missed.
+- **Rollbacks.** If the record shows an unfinished apply, the runner asks for a rollback next, which
+  records `rolled-back` and keeps the previous image.
+- **Results.** A result counts only once it's saved in its own capsule's file, and is the outcome
+  that the device recorded. The device's next capsule isn't staged until then. A later run reads
+  each result back from its file.
 - **The results file.** It has one line for each result, worded as above and in the plan's order,
   and nothing else. A line is marked `unplanned` exactly when it's a rollback and its capsule has no
-  cut inside the apply, or a trial whose outcome or count isn't that model's. `run` exits with 0
-  only if it has saved a line for every capsule of the plan.
+  cut inside the apply, or a trial whose outcome or count of boots differs from the model's. `run`
+  exits with 0 only if it has saved a line for every capsule of the plan.
+
+Two more rules are proved of a model of how the runner and a device take turns, which is in
+src/runner/cut_model.stet and trial.stet. That the real processes follow it is only tested. For a
+capsule that isn't rejected or skipped:
+
+- If it has a cut inside its apply, it can end only as `rolled-back`, whatever else is killed.
+- If nothing fails but the plan's cuts, it's rolled back if it has such a cut, and otherwise
+  completes its apply.
 
 ## What's checked on every run
 
 The runner checks each status record that it's told of, and each result that it reads back, against
 the plan. It gives up on a device whose record fails, and doesn't start if a result does. It's
-proved that nothing gets past these checks that breaks one of these rules, in which `applied` leaves
-out a capsule that's skipped:
+proved that whatever passes these checks keeps the rules below. In them, `applied` doesn't include a
+skipped capsule.
 
 - No result is taken from a record or a file that names another hash of the plan and capsules,
   another device, or none. A device with such a record gets no request.
@@ -231,7 +243,8 @@ out a capsule that's skipped:
   only if the device's active image has that capsule's version, length and checksum.
 - A capsule's result is a rejection exactly when it's damaged or a forbidden downgrade, and has the
   right reason.
-- A device's record of a capsule that already has a result says the same as that result.
+- A device's record of a capsule that already has a result says the same as that result. That this
+  is checked for a device that has no capsules left is only tested.
 
 On every launch, a simulator also checks its active bank against its status record.
 
