@@ -1,5 +1,72 @@
 # Reviews
 
+## 2027-01-07, of 59d2071
+
+**One bug found.** It loses data, but only if something has made hard links in a run's folder.
+
+### Bug: finishing a run overwrites any file that's hard-linked to its flash
+
+A run's folder has copies of each capsule for every device, so a user who's short of disk may well
+merge the duplicates before finishing a run. With this plan.json:
+
+    {"devices": [{"name": "a", "capsules": [
+      {"file": "v1.cap"}, {"file": "v2.cap"}, {"file": "v3.cap"}]}]}
+
+run these:
+
+    for v in 1 2 3; do
+      head -c 20M /dev/urandom > fw.bin; capsim pack fw.bin v$v.cap --version $v
+    done
+    capsim run plan.json out    # Send it SIGINT as soon as it logs the first `reset`.
+    hardlink -t .               # from util-linux; or ln -f v1.cap out/flash/a/staging
+    capsim run plan.json out
+
+**The right answer** is that v1.cap is unchanged, whether the run finishes or gives up on the
+device. `run` should only read capsules, and NOTES.md says of a run's folder that "no link inside it
+is followed". With a symbolic link in the same place, it does give up, and v1.cap is safe.
+
+**What it did:** it wrote three `applied` lines and exited with 0, with no warning, and **v1.cap now
+had v3.cap's bytes**. That's an intact capsule, so nothing would reject it later. The same command
+then exits with 2, saying that the folder holds a rehearsal of other capsules.
+
+Two other forms of it:
+
+- Interrupt at the first `result` instead, so that `hardlink -t .` links the active bank too.
+  Staging v2.cap then overwrites both v1.cap and the active image. The run exits with 1, saying that
+  bank-b "isn't the image that was recorded".
+- Interrupt at the first `result`, take a snapshot by `cp -al out copy`, and finish out. Finishing
+  copy then fails with that same message, though README.md says that a whole folder that's copied
+  can still be finished. A copy by `cp -a` can.
+
+### What else was tried
+
+All of this was on the built program, and found nothing:
+
+- About 8,000 runs of a two-device plan with cuts, trials and a skip, each with one fault at a
+  chosen system call, going through the calls that write or launch in turn. The fault was one of
+  seven signals to the caller, SIGKILL or SIGINT to the runner, or EIO, ENOSPC, EAGAIN or ENOMEM,
+  which went to opens and reads too. After one rerun at most, every line and active bank was one
+  that a new model allows, no result or boot was logged twice, and no temporary file was left.
+- Every list of up to three cuts, with `trial_boots` from 0 to 3, and each list that can happen with
+  every `boots` of up to three entries. The 18,038 that the model rules out were refused. The other
+  1,070 gave its lines, and logged just its cuts and boots.
+- During a run: the program deleted and replaced, simulators stopped until they timed out, the
+  terminal closed, the log on a full non-blocking pipe, the working folder moved or deleted, the
+  run's folder copied and the copies finished, and other runs inside it. Eight runs started at once.
+- Odd values of `--version`, `--timeout` and `--jobs`, and paths with `/./` before a link or `..`.
+- slow/largest.sh (100 s), a damaged file of over 4 GiB, 9,001 cuts on one capsule (21 s), 20,000
+  capsules that repeat one (32 s), and 10,000 capsule files (41 s). With 260 MiB capsules, a
+  simulator kept to about twice that, as README.md says.
+
+### For the owner to decide
+
+The six points of the review below weren't tried again, and the code hasn't changed. One more:
+
+- **Pointing a link elsewhere stops the run that was started through it.** Run into `latest`, a link
+  to the folder A, and point it at B meanwhile, as a script that starts the next rehearsal might.
+  The run gave up on all 40 of its devices and exited with 1, though A hadn't moved. It wrote
+  nothing in B, and could be finished as A.
+
 ## 2027-01-07, of 7055651
 
 **No bug found.** All of this was tried on the built program:
