@@ -1,25 +1,11 @@
 // Runs that are stopped with Ctrl-C, and then finished.
-import server/scenarios { read_file, set_disk_fault, start_command, wait_for }
+import server/scenarios
 import ./lab {
-  device, rehearse, results, send, skipping_device, story, trial_device, try_out, warnings,
-  with_plan,
+  device, interrupt_at, rehearse, results, send, skipping_device, story, trial_device, try_out,
+  warnings, with_plan,
 }
 
 with scenarios
-
-// Starts a run, and stops it as soon as the device's status record has all of these parts.
-fn interrupt_at(name: Str, parts: [Str]) {
-  set_disk_fault(:slow(1s))
-  first = start_command("run lab/plan.json out")
-  wait_for(10m, () => {
-    read_file("out/flash/{name}/status.json") is some(record)
-      and parts.all(part => record.contains(part))
-  })
-
-  first.signal(:int)
-  expect first.wait_for_exit(1m) == 130
-  set_disk_fault(:ok)
-}
 
 test "a rollback that Ctrl-C caused is marked, and each run that writes its line warns of it" {
   with_plan([device("d5", 0, [send("v1.cap"), send("v3.cap"), send("v2.cap")])], () => {

@@ -1,8 +1,12 @@
 // Helpers for the tests that run whole rehearsals, with the real main as runner and as simulator.
 import capsule
+import io
 import json
 import protocol/status { Status }
-import server/scenarios { CommandResult, read_file, read_file_bytes, run_command, write_file }
+import server/scenarios {
+  CommandResult, main_host, read_file, read_file_bytes, run_command, set_disk_fault, start_command,
+  wait_for, write_file,
+}
 import ./main
 
 pub fn firmware(version: u32) -> List<u8> {
@@ -58,7 +62,36 @@ pub fn rehearse(options: Str = "") -> CommandResult {
   run_command("run lab/plan.json out {options}")
 }
 
+// Starts a run, and stops it as soon as the device's status record has all of these parts.
+pub fn interrupt_at(name: Str, parts: [Str]) {
+  set_disk_fault(:slow(1s))
+  first = start_command("run lab/plan.json out")
+  wait_for(10m, () => {
+    read_file("out/flash/{name}/status.json") is some(record)
+      and parts.all(part => record.contains(part))
+  })
+
+  first.signal(:int)
+  expect first.wait_for_exit(1m) == 130
+  set_disk_fault(:ok)
+}
+
 pub fn results() -> Text { read_file("out/results.txt") else "no results file" }
+
+// Each file below the folder with its bytes, and each folder.
+pub fn contents(folder: Path) -> List<(Text, List<u8>?)> {
+  main_host().run_function(() => {
+    io.walk(folder, _ => true).map(entry => {
+      bytes = if entry.stat.kind is :file {
+        io.read(folder.inside(entry.name) else panic("it's listed"))
+      } else {
+        none
+      }
+
+      (entry.name, bytes)
+    })
+  })
+}
 
 // The bytes of the bank that the device's status record calls active.
 pub fn active_image(name: Str) -> List<u8>? {

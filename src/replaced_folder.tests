@@ -2,7 +2,7 @@
 import io
 import sim
 import server/scenarios { main_host, read_file, run_command, start_command, wait_for, write_file }
-import ./lab { device, rehearse, results, send, with_plan }
+import ./lab { contents, device, rehearse, results, send, with_plan }
 
 with scenarios
 
@@ -20,21 +20,6 @@ test "a run that's woken after the user has started over leaves the new results 
     first.signal(:cont)
     expect first.wait_for_exit(1m) == 1
     expect results() == "b 1 v4.cap applied active=4\n"
-  })
-}
-
-// Each file below the folder with its bytes, and each folder.
-fn contents(folder: Path) -> List<(Text, List<u8>?)> {
-  main_host().run_function(() => {
-    io.walk(folder, _ => true).map(entry => {
-      bytes = if entry.stat.kind is :file {
-        io.read(folder.inside(entry.name) else panic("it's listed"))
-      } else {
-        none
-      }
-
-      (entry.name, bytes)
-    })
   })
 }
 
