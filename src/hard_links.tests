@@ -1,8 +1,12 @@
 // Runs in a folder whose files have other names too.
 import file_details
 import io
+import sim
 import server/scenarios { main_host, read_file, read_file_bytes, run_command }
-import ./lab { contents, device, firmware, interrupt_at, rehearse, results, send, with_plan }
+import ./lab {
+  contents, device, firmware, interrupt_at, rehearse, results, send, trial_device, try_out,
+  with_plan,
+}
 
 with scenarios
 
@@ -69,6 +73,39 @@ test "a snapshot that's made of links can be finished after its original" {
     expect rehearse().exit_code == 0 and results() == three_applied
     expect run_command("run lab/plan.json copy").exit_code == 0
     expect read_file("copy/results.txt") == three_applied
+  })
+}
+
+// A save fills a hidden file before it gives that its name.
+fn named_files(folder: Path) -> List<(Text, List<u8>?)> {
+  contents(folder).filter(((name, _)) => not name.starts_with(".") and not name.contains("/."))
+}
+
+const last_operation = 1000
+
+test "whenever a run's files are linked to, the links keep their bytes and the lines are the same" {
+  set_time_limit(300s)
+  operation = each(1..=last_operation)
+  capsules = [send("v3.cap", `"mid_stage", {"mid_write": 50}`), try_out("v4.cap", `"unhealthy"`)]
+
+  with_plan([trial_device("a", 1, capsules)], () => {
+    main_host().run_function(() => io.make_folders("out"))
+    (run, linked) = sim.pause_at_file_operation(
+      operation,
+      1m,
+      () => rehearse(),
+      _ => {
+        take_snapshot()
+        named_files("copy")
+      },
+    )
+
+    before = linked else return
+    expect operation < last_operation  // So no operation was left out.
+    expect named_files("copy") == before
+    expect run.exit_code == 0
+    expect results()
+      == "a 1 v3.cap rolled-back active=2\na 2 v4.cap reverted:unhealthy active=2 boots=1\n"
   })
 }
 
