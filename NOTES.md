@@ -28,6 +28,7 @@
 12. A trial is reported exactly once, when it's over.
 13. A skipped capsule changes neither bank, and spends no boot.
 14. Only a device with `skip_installed` skips a capsule.
+15. A run changes the bytes of no file outside its own folder.
 
 ## Other rules
 - An apply that never began is tried again after the relaunch, and the result is that of the try
@@ -83,4 +84,6 @@
   a results.txt, flash or reported.
 - A run whose folder is deleted or moved gives up on its devices, and writes nothing in a folder
   that takes its name. One that was moved can be finished where it is.
-- A run's folder may be a link, but no link inside it is followed.
+- A run's folder may be a symbolic link, but none inside it is followed.
+- Hard links in a run's folder make no difference. The run finishes with the same lines, and
+  whatever is linked to its files keeps its bytes.

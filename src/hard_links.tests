@@ -104,7 +104,9 @@ test "whenever a run's files are linked to, the links keep their bytes and the l
     expect operation < last_operation  // So no operation was left out.
     expect named_files("copy") == before
     expect run.exit_code == 0
-    expect results()
+
+    // `read_file` finds a file by only one of its names.
+    expect main_host().run_function(() => io.read_text("out/results.txt"))
       == "a 1 v3.cap rolled-back active=2\na 2 v4.cap reverted:unhealthy active=2 boots=1\n"
   })
 }

@@ -10,12 +10,21 @@ import protocol/messages { Factory }
 import protocol/owner { Owner }
 import runner/rehearsal { Jobs, Rehearsal }
 
-// Any file may have other names, by hard links. So none is written in place: a save makes a new file
-// and gives it the name.
+// Any file may have other names, by hard links. So none is written in place: a save makes a new
+// file and gives it the name.
 claim never uses files except [
-  files.read, io.save, io.Folder.save, io.Folder.save_new, io.Folder.remove, io.Folder.make_folders,
-  io.Folder.open_or_create, io.Folder.open_to_edit, io.Folder.subfolder, io.Folder.lock,
-  io.Folder.sync, exec.start,
+  files.read,
+  io.save,
+  io.Folder.save,
+  io.Folder.save_new,
+  io.Folder.remove,
+  io.Folder.make_folders,
+  io.Folder.open_or_create,
+  io.Folder.open_to_edit,
+  io.Folder.subfolder,
+  io.Folder.lock,
+  io.Folder.sync,
+  exec.start,
 ]
 
 // Rehearses firmware updates, and power failures during them, on simulated devices.

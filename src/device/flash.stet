@@ -1,5 +1,5 @@
 // The flash image on disk: a folder with a file for each area, and one for the status record.
-// Each change is durable when it returns. Only `save_status` is all or nothing.
+// Each change is durable when it returns. It replaces its file, which may have other names too.
 import error
 import io
 import json
@@ -71,22 +71,25 @@ internal fn Flash.read(self, area: Area) -> List<u8> {
 }
 
 internal fn Flash.erase(self, area: Area) {
-  claim before io.Folder.open_to_write(_, name, _, _, _) { name == area.file_name() }
+  claim before io.Folder.remove(_, name, _) { name == area.file_name() }
+  claim before io.Folder.save(_, name, _, _, _) { name == area.file_name() }
 
-  file = @folder.open_to_write(area.file_name())
-  file.resize(0)
-  file.sync()
+  // A save would refuse a file that's read-only, as one that's linked to a capsule may be.
+  name = area.file_name()
+  if @folder.stat(name)?.kind == :file { @folder.remove(name, durable: false) }
+
+  // An empty file has nothing to sync but its name.
+  @folder.save(name, [], durable: false)
+  @folder.sync()
 }
 
 // The area has to be erased first.
 internal fn Flash.write(self, area: Area, bytes: [u8]) {
-  claim before io.Folder.open_to_write(_, name, _, _, _) { name == area.file_name() }
-  claim before io.File.write_at(_, at, written) { at == 0 and written == bytes }
-  claim if succeeds {
-    io.File.write_at returned _ and after io.File.write_at returned _ { io.File.sync returned _ }
+  claim before io.Folder.save(_, name, saved, _, durable) {
+    name == area.file_name() and saved == bytes and durable
   }
 
-  file = @folder.open_to_write(area.file_name(), create: false)
-  file.write_at(0, bytes)
-  file.sync()
+  claim if succeeds { io.Folder.save returned _ }
+
+  @folder.save(area.file_name(), bytes)
 }
