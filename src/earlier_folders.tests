@@ -1,0 +1,89 @@
+// Runs that finish a folder from an earlier build, which is written out here as that build left it.
+import capsule
+import server/scenarios { read_file, write_file }
+import ./lab { active_image, rehearse, results, story, with_plan }
+
+with scenarios
+
+fn packed(version: u32, payload: Str) -> List<u8> {
+  capsule.pack(version, payload) else panic("it's small")
+}
+
+// `record` is the status record up to its owner, and `settings` is the rest.
+data Left { name: Str, plan: Str, fingerprint: Str, record: Text, settings: Str = no_trials }
+
+const no_trials = `"trial_boots":0,"boots":0,"skips_installed":false`
+const factory_header = `{"version":68,"length":0,"checksum":1594240282}`
+
+fn Left.owner(self) -> Text {
+  `"owner":{"inputs":"` + @fingerprint + `","device":"` + @name + `"}`
+}
+
+// The device's bank-a has the factory's image, unless the scene replaces it.
+fn with_folder(left: Left, scene: fn()) {
+  with_plan([], () => {
+    write_file("lab/plan.json", left.plan)
+    write_file("lab/A.cap", build_a())
+    write_file("out/inputs.sha256", "{left.fingerprint}\n")
+    write_file("out/flash/{left.name}/bank-a", packed(68, ""))
+    write_file(
+      "out/flash/{left.name}/status.json",
+      `{"allows_downgrade":false,` + "{left.record},{left.owner()},{left.settings}}\n",
+    )
+
+    scene()
+  })
+}
+
+// These two have the same header.
+fn build_a() -> List<u8> { packed(70, "build ce7439739d4b") }
+fn build_b() -> List<u8> { packed(70, "build 84934d05bba8") }
+const build_header = `{"version":70,"length":18,"checksum":1596395127}`
+
+test "another build in the staging area isn't applied, and the right one then is" {
+  left = Left {
+    name: "a",
+    plan: `{"devices": [{"name": "a", "version": 68, "capsules": [{"file": "A.cap"}]}]}`,
+    fingerprint: "d25830a1575c9e8ee383256d68ec88d8159119388365449ff0097d8925c6ead8",
+    record: `"active":`
+      + factory_header
+      + `,"active_bank":"a","number":1,"phase":{"staged":`
+      + build_header
+      + "}",
+  }
+
+  with_folder(left, () => {
+    write_file("out/flash/a/staging", build_b())
+    before = read_file("out/flash/a/status.json")
+    run = rehearse()
+    expect results() == ""
+    expect run.exit_code == 1 and story(run.stderr, "a").ends_with("gave up")
+    expect read_file("out/flash/a/status.json") == before
+
+    write_file("out/flash/a/staging", build_a())
+    expect rehearse().exit_code == 0 and results() == "a 1 A.cap applied active=70\n"
+    expect active_image("a") == build_a()
+  })
+}
+
+test "another build in the new bank isn't reported as applied, and the right one then is" {
+  left = Left {
+    name: "a",
+    plan: `{"devices": [{"name": "a", "version": 68, "capsules": [{"file": "A.cap", "cuts": ["after_commit"]}]}]}`,
+    fingerprint: "c3e562e6eb6526b55e0e34bcc4608c668c0c376b0da71436166a2517f83f1d57",
+    record: `"active":`
+      + build_header
+      + `,"active_bank":"b","number":1,"phase":{"finished":"applied"}`,
+  }
+
+  with_folder(left, () => {
+    write_file("out/flash/a/staging", build_a())
+    write_file("out/flash/a/bank-b", build_b())
+    run = rehearse()
+    expect results() == ""
+    expect run.exit_code == 1 and story(run.stderr, "a") == "launch, gave up"
+
+    write_file("out/flash/a/bank-b", build_a())
+    expect rehearse().exit_code == 0 and results() == "a 1 A.cap applied active=70\n"
+  })
+}
