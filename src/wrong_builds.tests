@@ -1,7 +1,9 @@
 // Runs whose flash is given another build, which has the same header as the one that it replaces.
 import capsule
 import crc
-import server/scenarios { write_file }
+import io
+import sim
+import server/scenarios { main_host, read_file_bytes, write_file }
 import ./lab {
   active_image, interrupt_at, rehearse, results, send, story, trial_device, try_out, with_plan,
 }
@@ -34,5 +36,45 @@ test "a revert doesn't go back to another build" {
     expect results() == "a 1 v3.cap applied active=3 boots=1\n"
     expect run.exit_code == 1 and story(run.stderr, "a").ends_with("revert, gave up")
     expect active_image("a") == self_checked(4, "ours")
+  })
+}
+
+// What a user can see of a run, but for the reason that it gives up.
+data Seen { exit_code: Int, lines: Text, steps: Text }
+
+// Starts over, and puts this build in the area just before that file operation. Returns none if the
+// run is over by then, or the area doesn't hold one of the plan's capsules.
+fn swap_in(build: Str, area: Str, operation: Int) -> Seen? {
+  main_host().run_function(() => io.remove_tree("out"))
+  (run, is_swapped) = sim.pause_at_file_operation(
+    operation,
+    1m,
+    () => rehearse(),
+    _ => {
+      held = read_file_bytes("out/flash/a/{area}")
+      for version in u32(3)..=4 {
+        if held == self_checked(version, "ours") {
+          write_file("out/flash/a/{area}", self_checked(version, build))
+          return true
+        }
+      }
+
+      false
+    },
+  )
+
+  if is_swapped != true { return none }
+  Seen { exit_code: run.exit_code, lines: results(), steps: story(run.stderr, "a") }
+}
+
+const last_operation = 600
+
+test "wherever and whenever it's put, such a build counts as any other wrong image does" {
+  set_time_limit(300s)
+  (area, operation) = (each("staging", "bank-a", "bank-b"), each(1..=last_operation))
+  with_revert(() => {
+    expected = swap_in("one with another header", area, operation) else return
+    expect operation < last_operation  // So no operation was left out.
+    expect swap_in("twin", area, operation) == expected
   })
 }
