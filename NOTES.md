@@ -16,7 +16,7 @@
 4. A device never goes to a lower version unless the plan allows a downgrade for that device. A
    revert, which only restores the image from before a trial, isn't a downgrade.
 5. A capsule's apply record is on the flash before the reset that's meant to apply it.
-6. A capsule is reported as applied only if the device is running it, whole.
+6. A capsule is reported as applied only if the device is running its very bytes.
 7. A rollback that the plan didn't ask for is always marked. So is a trial whose outcome or count of
    boots differs from what its own `boots` and cuts give undisturbed, even if an undisturbed run
    would have rejected or skipped that capsule. No other line is.
@@ -41,6 +41,9 @@
 - An unhealthy boot that's killed before the device has recorded that is only a spent boot.
 - A revert leaves the failed image in the spare bank. If the previous image doesn't read back
   intact, the run gives up on the device.
+- Another build with the right header is a wrong image like any other. In the staging area, the
+  active bank or the bank that a revert goes back to, it makes the run give up on the device, with
+  no line for that capsule.
 - A rolled-back capsule isn't retried. To rehearse a retry, list the capsule twice.
 - A capsule with the same version as the active one is applied, unless it's skipped. "Lower" is
   judged against the image that's active when the capsule's turn comes.

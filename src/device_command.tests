@@ -1,7 +1,7 @@
 // These tests talk to the real simulator, on a simulated machine.
 import capsule
 import json
-import protocol/messages { Action, Reply, Request }
+import protocol/messages { Action, Factory, Reply, Request }
 import protocol/status { Phase, Status }
 import server/scenarios { CommandResult, read_file_bytes, run_command, start_command, write_file }
 import ./main
@@ -16,6 +16,8 @@ fn stage_request() -> List<u8> {
   concat([Request { action: :stage(1, update().size) }.line(), update()])
 }
 
+fn apply_update() -> Action { :apply(capsule.digest_of(update())) }
+
 fn power_on(input: [u8]) -> CommandResult { run_command("device . flash --version 1", input) }
 
 fn replies(result: CommandResult) -> List<Reply> {
@@ -23,15 +25,15 @@ fn replies(result: CommandResult) -> List<Reply> {
 }
 
 fn status_at_boot() -> Status {
-  [:booted(status)] = replies(power_on("")) else panic("the device didn't boot")
+  [:booted(status, _)] = replies(power_on("")) else panic("the device didn't boot")
   status
 }
 
 test "a capsule is staged in one process, and applied in the next" {
   with_machine(() => {
-    expect replies(power_on(stage_request())) is [:booted(_), :done(staged)]
+    expect replies(power_on(stage_request())) is [:booted(_, _), :done(staged)]
       and staged.phase is :staged(_)
-    expect replies(power_on(`{"action":"apply"}`)) is [:booted(_), :done(applied)]
+    expect replies(power_on(requests([apply_update()]))) is [:booted(_, _), :done(applied)]
       and applied == status_at_boot()
       and applied.active.version == 2
     expect read_file_bytes("flash/bank-b") == update()
@@ -42,7 +44,7 @@ test "a halted simulator does nothing more, and waits to be killed" {
   with_machine(() => {
     _ = power_on(stage_request())
     process = start_command("device . flash")
-    process.type_text(Request { action: :apply, cut: :mid_write(50) }.line())
+    process.type_text(Request { action: apply_update(), cut: :mid_write(50) }.line())
     process.type_text(Request { action: :roll_back }.line())
     expect process.wait_for_exit(1m) is none and process.stdout().ends_with("\"halted\"\n")
 
@@ -54,7 +56,7 @@ test "a halted simulator does nothing more, and waits to be killed" {
 
 test "a request that's out of turn or cut short is refused" {
   (input, message): (List<u8>, Str) = each(
-    (concat([stage_request(), `{"action":"apply"}`]), "an apply has to follow a reset\n"),
+    (concat([stage_request(), requests([apply_update()])]), "an apply has to follow a reset\n"),
     (concat([`{"action":"roll_back"}`]), "the status record doesn't allow that step now\n"),
     (copy stage_request()[..stage_request().size - 1], "the input ended inside a capsule\n"),
   )
@@ -80,7 +82,7 @@ fn requests(actions: [Action]) -> Text { actions.map(action => Request { action 
 fn with_trial(scene: fn()) {
   with_machine(() => {
     _ = run_command("device . flash --version 1 --trial-boots 2", stage_request())
-    _ = power_on(requests([:apply]))
+    _ = power_on(requests([apply_update()]))
     scene()
   })
 }
@@ -94,7 +96,9 @@ test "an image that crashes takes its simulator with it, until it has no boots l
     }
 
     expect power_on(requests([:count_boot, :run_image(:healthy)])).exit_code == 1
-    expect replies(power_on(requests([:revert]))) is [:booted(_), :done(reverted)]
+    (_, previous) = Factory { version: 1, allows_downgrade: false }.image()
+    revert = requests([:revert(capsule.digest_of(previous))])
+    expect replies(power_on(revert)) is [:booted(_, _), :done(reverted)]
       and reverted.phase == :finished(:reverted(:unconfirmed))
       and reverted.active.version == 1
   })
@@ -116,8 +120,8 @@ test "a device skips the capsule that it's running only if it was made to" {
 
   with_machine(() => {
     _ = run_command("device . flash {option}", stage_request())
-    _ = power_on(requests([:apply]))
+    _ = power_on(requests([apply_update()]))
     again = concat([requests([:stage(2, update().size)]), update()])
-    expect replies(power_on(again)) is [:booted(_), :done(status)] and status.phase == phase
+    expect replies(power_on(again)) is [:booted(_, _), :done(status)] and status.phase == phase
   })
 }

@@ -13,6 +13,7 @@ must not panic
 
 import crc
 import json { Json }
+import sha256
 
 const magic: u32 = 0x5043_5746
 const version_at = 4
@@ -21,6 +22,11 @@ const checksum_at = 12
 const header_size = 16
 
 pub data Header is Json { version: u32, length: u32, checksum: u32 }
+
+// Two builds can have the same header, so it takes this hash of a whole capsule to tell them apart.
+pub type Digest = [u8; 32]
+
+pub fn digest_of(bytes: [u8]) -> Digest { sha256.sha256(bytes) }
 
 // Why some bytes aren't a capsule.
 pub type Defect = short_header | bad_magic | bad_length | bad_checksum

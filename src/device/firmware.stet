@@ -2,7 +2,7 @@
 //
 // Each step takes the status record that's on the flash, and returns the one that it leaves there.
 // When it reaches `cut`, it fails with Halted and writes nothing more.
-import capsule { Header }
+import capsule { Digest, Header }
 import error
 import protocol/cuts { Cut, Progress, progress_of }
 import protocol/messages { Boot, Factory }
@@ -13,19 +13,25 @@ import ./flash { Area, Flash }
 internal data Halted {}
 internal data Crashed {}
 
+// A status record, and the digest of the bank that it calls active.
+internal data Booted { status: Status, digest: Digest }
+
 // Reads the status record, and checks the image that it names. A blank flash gets a factory image.
 // Given an owner, it boots from no flash that was made for another.
-internal fn boot(flash: Flash, factory: Factory) -> Status {
-  claim if succeeds { was_read_back(:bank(result.active_bank), result.active) }
-  claim if succeeds and factory.owner is not none { result.owner == factory.owner }
+internal fn boot(flash: Flash, factory: Factory) -> Booted {
+  claim if succeeds {
+    was_read_back(:bank(result.status.active_bank), result.status.active, result.digest)
+  }
+
+  claim if succeeds and factory.owner is not none { result.status.owner == factory.owner }
 
   status = flash.load_status() else provision(flash, factory)
   if factory.owner is some(owner) and status.owner != owner {
     fail ForeignFiles { device: owner.device }
   }
 
-  _ = read_verified(flash, :bank(status.active_bank), status.active)
-  status
+  bytes = read_verified(flash, :bank(status.active_bank), status.active)
+  Booted { status, digest: capsule.digest_of(bytes) }
 }
 
 fn provision(flash: Flash, factory: Factory) -> Status {
@@ -90,7 +96,7 @@ internal fn stage(flash: Flash, status: Status, number: Size, bytes: [u8], cut: 
 }
 
 // Copies the staged capsule to the spare bank, and makes that bank the active one.
-internal fn apply(flash: Flash, status: Status, cut: Cut?) -> Status {
+internal fn apply(flash: Flash, status: Status, digest: Digest, cut: Cut?) -> Status {
   // Wherever the power fails, the running image is whole and the record shows that an apply began.
   claim before Flash.erase(_, area) { area != :bank(status.active_bank) and has_recorded_start() }
   claim before Flash.write(_, area, _) {
@@ -101,7 +107,7 @@ internal fn apply(flash: Flash, status: Status, cut: Cut?) -> Status {
   claim before Flash.save_status(_, saved) {
     (keeps_image(status, saved) and saved.phase is :applying(_))
       or (status.phase == :staged(saved.active)
-        and was_read_back(:bank(saved.active_bank), saved.active))
+        and was_read_back(:bank(saved.active_bank), saved.active, digest))
   }
 
   claim before Flash.save_status(_, saved) {
@@ -131,7 +137,7 @@ internal fn apply(flash: Flash, status: Status, cut: Cut?) -> Status {
 
   var next = status
   image = next.begin_apply()
-  bytes = read_verified(flash, :staging, image)
+  bytes = read_build(flash, :staging, image, digest)
   if cut is some(:before_apply) { fail Halted {} }
   flash.save_status(next)
 
@@ -143,7 +149,7 @@ internal fn apply(flash: Flash, status: Status, cut: Cut?) -> Status {
   }
 
   flash.write(spare, bytes)
-  _ = read_verified(flash, spare, image)
+  if read_verified(flash, spare, image) != bytes { fail wrong_image(spare) }
   if cut is some(:before_commit) { fail Halted {} }
 
   next.commit()
@@ -238,7 +244,7 @@ internal fn run_image(flash: Flash, status: Status, behavior: Boot, cut: Cut?) -
 }
 
 // Makes the previous image active again, in place of one that has failed its trial.
-internal fn revert(flash: Flash, status: Status, cut: Cut?) -> Status {
+internal fn revert(flash: Flash, status: Status, digest: Digest, cut: Cut?) -> Status {
   claim Flash.erase never called and Flash.write never called
 
   // That image becomes active only once it has been read back from its bank.
@@ -246,7 +252,7 @@ internal fn revert(flash: Flash, status: Status, cut: Cut?) -> Status {
     saved.phase is :finished(:reverted(failure))
       and status.phase == :reverting(saved.active, failure)
       and saved.active_bank != status.active_bank
-      and was_read_back(:bank(saved.active_bank), saved.active)
+      and was_read_back(:bank(saved.active_bank), saved.active, digest)
   }
 
   claim if succeeds { Flash.save_status(_, result) returned _ }
@@ -255,7 +261,7 @@ internal fn revert(flash: Flash, status: Status, cut: Cut?) -> Status {
 
   var next = status
   next.revert()
-  _ = read_verified(flash, :bank(next.active_bank), next.active)
+  _ = read_build(flash, :bank(next.active_bank), next.active, digest)
   if cut is some(:mid_revert) { fail Halted {} }
   flash.save_status(next)
   next
@@ -272,11 +278,19 @@ fn read_verified(flash: Flash, area: Area, image: Header) -> List<u8> {
     fail error.other("{area.file_name()} is damaged: {defect}")
   }
 
-  if found != image {
-    fail error.other("{area.file_name()} isn't the image that was recorded")
-  }
-
+  if found != image { fail wrong_image(area) }
   bytes
+}
+
+// The record has only an image's header, so the runner says which build it has to be.
+fn read_build(flash: Flash, area: Area, image: Header, digest: Digest) -> List<u8> {
+  bytes = read_verified(flash, area, image)
+  if capsule.digest_of(bytes) != digest { fail wrong_image(area) }
+  bytes
+}
+
+fn wrong_image(area: Area) -> error.Error {
+  error.other("{area.file_name()} isn't the image that was recorded")
 }
 
 spec fn keeps_image(was: Status, now: Status) -> Bool {
@@ -287,11 +301,12 @@ spec fn has_recorded_start() -> Bool {
   last Flash.save_status(_, saved) returned _ and saved.phase is :applying(_)
 }
 
-spec fn was_read_back(area: Area, image: Header) -> Bool {
+spec fn was_read_back(area: Area, image: Header, digest: Digest) -> Bool {
   last Flash.read(_, from) returned bytes
     and from == area
     and capsule.is_intact(bytes)
     and capsule.has_header(bytes, image)
+    and capsule.digest_of(bytes) == digest
 }
 
 spec fn is_due(cut: Cut?, start: Progress) -> Bool { cut is some(point) and point.is_due(start) }

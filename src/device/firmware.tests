@@ -9,14 +9,18 @@ const factory = Factory { version: 1, allows_downgrade: false }
 // A capsule of 100 bytes.
 fn update() -> List<u8> { capsule.pack(2, "x".repeat(84)) else panic("it's small") }
 
+fn update_digest() -> Digest { capsule.digest_of(update()) }
+
+fn factory_digest() -> Digest { capsule.digest_of(factory.image().1) }
+
 fn open_flash() -> Flash { Flash.open(".", none, "flash") }
 
-fn staged(flash: Flash) -> Status { stage(flash, boot(flash, factory), 1, update(), none) }
+fn staged(flash: Flash) -> Status { stage(flash, boot(flash, factory).status, 1, update(), none) }
 
 test "an apply leaves the capsule in the other bank, and boots from it" {
   flash = open_flash()
-  status = apply(flash, staged(flash), none)
-  expect boot(flash, factory) == status
+  status = apply(flash, staged(flash), update_digest(), none)
+  expect boot(flash, factory).status == status
   expect status.active.version == 2 and status.active_bank == :b
   expect flash.read(:bank(:b)) == update()
 }
@@ -31,33 +35,33 @@ test "a cut in the middle of an apply leaves that much written, and the old imag
   )
 
   flash = open_flash()
-  expect apply(flash, staged(flash), cut) fails Halted {}
+  expect apply(flash, staged(flash), update_digest(), cut) fails Halted {}
   expect flash.read(:bank(:b)) == update()[..written]
-  expect roll_back(flash, boot(flash, factory), :mid_rollback) fails Halted {}
-  expect boot(flash, factory).phase is :applying(_)
+  expect roll_back(flash, boot(flash, factory).status, :mid_rollback) fails Halted {}
+  expect boot(flash, factory).status.phase is :applying(_)
 
-  status = roll_back(flash, boot(flash, factory), none)
+  status = roll_back(flash, boot(flash, factory).status, none)
   expect status.phase == :finished(:rolled_back) and status.active.version == 1
-  expect boot(flash, factory) == status and flash.read(:bank(:b)).is_empty()
+  expect boot(flash, factory).status == status and flash.read(:bank(:b)).is_empty()
 }
 
 test "a cut outside the apply leaves nothing to roll back" {
   flash = open_flash()
-  expect stage(flash, boot(flash, factory), 1, update(), :mid_stage) fails Halted {}
-  expect boot(flash, factory).phase == :factory and flash.read(:staging) == update()[..50]
+  expect stage(flash, boot(flash, factory).status, 1, update(), :mid_stage) fails Halted {}
+  expect boot(flash, factory).status.phase == :factory and flash.read(:staging) == update()[..50]
 
-  expect apply(flash, staged(flash), :before_apply) fails Halted {}
-  expect boot(flash, factory).phase is :staged(_)
+  expect apply(flash, staged(flash), update_digest(), :before_apply) fails Halted {}
+  expect boot(flash, factory).status.phase is :staged(_)
 
-  expect apply(flash, boot(flash, factory), :after_commit) fails Halted {}
-  status = boot(flash, factory)
+  expect apply(flash, boot(flash, factory).status, update_digest(), :after_commit) fails Halted {}
+  status = boot(flash, factory).status
   expect status.phase == :finished(:applied) and status.active.version == 2
 }
 
 fn update_new_device() -> Bool {
   {
     flash = open_flash()
-    _ = apply(flash, staged(flash), none)
+    _ = apply(flash, staged(flash), update_digest(), none)
     true
   } catch _ {
     false
@@ -71,7 +75,7 @@ test "a device boots after a power failure at any change, on the image that its 
   if changes == 60 { expect has_finished }  // So no change was left out.
   Disk.restart(each(0..4))
 
-  status = boot(open_flash(), factory)
+  status = boot(open_flash(), factory).status
   is_applied = status.phase == :finished(:applied)
   expect status.active.version == if is_applied { 2 } else { 1 }
   expect is_applied or not has_finished
@@ -79,9 +83,9 @@ test "a device boots after a power failure at any change, on the image that its 
 
 test "a rejected capsule isn't stored" {
   flash = open_flash()
-  status = stage(flash, boot(flash, factory), 1, update()[..99], :mid_stage)
+  status = stage(flash, boot(flash, factory).status, 1, update()[..99], :mid_stage)
   expect status.phase == :finished(:rejected(:malformed(:bad_length)))
-  expect boot(flash, factory) == status and not io.exists("flash/staging")
+  expect boot(flash, factory).status == status and not io.exists("flash/staging")
 }
 
 test "an image that doesn't read back is never made active" {
@@ -97,8 +101,8 @@ test "an image that doesn't read back is never made active" {
     Fs.read.answer_next(:ok(wrong))
   }
 
-  expect apply(flash, status, none) fails error.Error { .. }
-  expect boot(flash, factory).active.version == 1
+  expect apply(flash, status, update_digest(), none) fails error.Error { .. }
+  expect boot(flash, factory).status.active.version == 1
 }
 
 test "a device whose active bank is damaged doesn't boot" {
@@ -109,33 +113,33 @@ test "a device whose active bank is damaged doesn't boot" {
 }
 
 fn on_trial(flash: Flash, trial_boots: u8) -> Status {
-  status = stage(flash, boot(flash, Factory { ..factory, trial_boots }), 1, update(), none)
-  apply(flash, status, none)
+  status = stage(flash, boot(flash, Factory { ..factory, trial_boots }).status, 1, update(), none)
+  apply(flash, status, update_digest(), none)
 }
 
 test "a boot is spent whether it crashes or is cut, and a confirmation outlasts a cut" {
   flash = open_flash()
   expect run_image(flash, count_boot(flash, on_trial(flash, 3)), :crash, none) fails Crashed {}
-  expect boot(flash, factory).boots == 1
+  expect boot(flash, factory).status.boots == 1
 
-  second = count_boot(flash, boot(flash, factory))
+  second = count_boot(flash, boot(flash, factory).status)
   expect run_image(flash, second, :healthy, :before_confirm) fails Halted {}
-  expect boot(flash, factory) == second and second.boots == 2
+  expect boot(flash, factory).status == second and second.boots == 2
 
-  third = count_boot(flash, boot(flash, factory))
+  third = count_boot(flash, boot(flash, factory).status)
   expect run_image(flash, third, :healthy, :after_confirm) fails Halted {}
-  status = boot(flash, factory)
+  status = boot(flash, factory).status
   expect status.phase == :finished(:applied) and status.boots == 3 and status.active.version == 2
 }
 
 test "a revert that's cut is done again, and the failed image gets no further boot" {
   flash = open_flash()
   failed = run_image(flash, count_boot(flash, on_trial(flash, 3)), :unhealthy, none)
-  expect revert(flash, failed, :mid_revert) fails Halted {}
-  expect count_boot(flash, boot(flash, factory)) fails OutOfOrder {}
+  expect revert(flash, failed, factory_digest(), :mid_revert) fails Halted {}
+  expect count_boot(flash, boot(flash, factory).status) fails OutOfOrder {}
 
-  status = revert(flash, boot(flash, factory), none)
-  expect status.phase == :finished(:reverted(:unhealthy)) and boot(flash, factory) == status
+  status = revert(flash, boot(flash, factory).status, factory_digest(), none)
+  expect status.phase == :finished(:reverted(:unhealthy)) and boot(flash, factory).status == status
   expect flash.read(:bank(status.active_bank)) == factory.image().1
 }
 
@@ -143,14 +147,14 @@ test "a previous image that doesn't read back isn't made active again" {
   flash = open_flash()
   failed = run_image(flash, count_boot(flash, on_trial(flash, 1)), :unhealthy, none)
   io.save("flash/bank-a", update())
-  expect revert(flash, failed, none) fails error.Error { .. }
-  expect boot(flash, factory) == failed
+  expect revert(flash, failed, factory_digest(), none) fails error.Error { .. }
+  expect boot(flash, factory).status == failed
 }
 
 // Gives a device that skips what's installed its first capsule.
 fn install(flash: Flash, bytes: [u8]) -> Status {
-  new_device = boot(flash, Factory { ..factory, skips_installed: true })
-  apply(flash, stage(flash, new_device, 1, bytes, none), none)
+  new_device = boot(flash, Factory { ..factory, skips_installed: true }).status
+  apply(flash, stage(flash, new_device, 1, bytes, none), capsule.digest_of(bytes), none)
 }
 
 test "a capsule that's skipped isn't stored, and changes neither bank" {
@@ -159,7 +163,7 @@ test "a capsule that's skipped isn't stored, and changes neither bank" {
   flash.erase(:staging)
 
   status = stage(flash, installed, 2, update(), :mid_stage)
-  expect status.phase == :finished(:skipped) and boot(flash, factory) == status
+  expect status.phase == :finished(:skipped) and boot(flash, factory).status == status
   expect status.active_bank == :b and flash.read(:staging).is_empty()
   expect flash.read(:bank(:a)) == factory.image().1 and flash.read(:bank(:b)) == update()
 }

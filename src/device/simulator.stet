@@ -5,7 +5,7 @@ import error
 import io
 import json
 import protocol/cuts { Cut, Progress }
-import protocol/messages { Factory, Reply, Request }
+import protocol/messages { Action, Factory, Reply, Request }
 import protocol/status { Status }
 import ./firmware { Crashed, Halted }
 import ./flash { Flash }
@@ -28,7 +28,8 @@ fn serve(flash: Flash, edit input: io.Reader, factory: Factory) {
   // The runner only hears of a record that's on the flash, so it can't reset a device too soon.
   claim before send(reply) {
     match reply {
-      :booted(told) => last firmware.boot returned found and found == told
+      :booted(told, digest) =>
+        last firmware.boot returned found and found.status == told and found.digest == digest
       :done(told) => last Flash.save_status(_, saved) returned _ and saved == told
       :halted => false
     }
@@ -36,23 +37,25 @@ fn serve(flash: Flash, edit input: io.Reader, factory: Factory) {
 
   // Each step gets the cut that came with its request.
   claim before firmware.stage(_, _, _, _, cut) { was_asked(:unstaged, cut) }
-  claim before firmware.apply(_, _, cut) { was_asked(:staged, cut) }
+  claim before firmware.apply(_, _, _, cut) { was_asked(:staged, cut) }
   claim before firmware.roll_back(_, _, cut) { was_asked(:applying, cut) }
   claim before firmware.run_image(_, _, _, cut) { was_asked(:on_trial, cut) }
-  claim before firmware.revert(_, _, cut) { was_asked(:reverting, cut) }
+  claim before firmware.revert(_, _, _, cut) { was_asked(:reverting, cut) }
 
   // And an image does what its request says.
-  claim before firmware.run_image(_, _, behavior, _) {
-    last json.decode_strict<Request> returned request and request.action == :run_image(behavior)
-  }
+  claim before firmware.run_image(_, _, behavior, _) { was_asked_to(:run_image(behavior)) }
+
+  // An apply or a revert is of the build that its request names.
+  claim before firmware.apply(_, _, digest, _) { was_asked_to(:apply(digest)) }
+  claim before firmware.revert(_, _, digest, _) { was_asked_to(:revert(digest)) }
 
   // Each step starts from the record that was sent last, so it knows which bank is active.
   claim before firmware.stage(_, from, _, _, _) { was_last_told(from) }
-  claim before firmware.apply(_, from, _) { was_last_told(from) }
+  claim before firmware.apply(_, from, _, _) { was_last_told(from) }
   claim before firmware.roll_back(_, from, _) { was_last_told(from) }
   claim before firmware.count_boot(_, from) { was_last_told(from) }
   claim before firmware.run_image(_, from, _, _) { was_last_told(from) }
-  claim before firmware.revert(_, from, _) { was_last_told(from) }
+  claim before firmware.revert(_, from, _, _) { was_last_told(from) }
 
   // An image that's on trial runs only in a boot that's counted on the flash, and once in each.
   claim before firmware.run_image(_, from, _, _) {
@@ -64,9 +67,9 @@ fn serve(flash: Flash, edit input: io.Reader, factory: Factory) {
   }
 
   at_boot = firmware.boot(flash, factory)
-  send(:booted(at_boot))
+  send(:booted(at_boot.status, at_boot.digest))
 
-  var status = at_boot, may_run_image = false
+  var status = at_boot.status, may_run_image = false
   while input.read_line() is some(line) {
     invariant if may_run_image {
       last firmware.count_boot returned counted
@@ -84,20 +87,20 @@ fn serve(flash: Flash, edit input: io.Reader, factory: Factory) {
         status = firmware.stage(flash, status, number, input.buffered()[..size], request.cut)
         input.skip(size)
       }
-      :apply => {
-        if status != at_boot { fail error.other("an apply has to follow a reset") }
-        status = firmware.apply(flash, status, request.cut)
+      :apply(digest) => {
+        if status != at_boot.status { fail error.other("an apply has to follow a reset") }
+        status = firmware.apply(flash, status, digest, request.cut)
       }
       :roll_back => status = firmware.roll_back(flash, status, request.cut)
       :count_boot => {
-        if status != at_boot { fail error.other("a trial boot has to follow a reset") }
+        if status != at_boot.status { fail error.other("a trial boot has to follow a reset") }
         status = firmware.count_boot(flash, status)
       }
       :run_image(behavior) => {
         if not may_run_image { fail error.other("a trial boot has to be counted first") }
         status = firmware.run_image(flash, status, behavior, request.cut)
       }
-      :revert => status = firmware.revert(flash, status, request.cut)
+      :revert(digest) => status = firmware.revert(flash, status, digest, request.cut)
     }
 
     may_run_image = request.action is :count_boot and status.phase is :on_trial(_)
@@ -113,7 +116,11 @@ fn wait_to_be_killed(edit input: io.Reader) {
 fn send(reply: Reply) { io.write_stdout(reply.line()) }
 
 spec fn was_last_told(status: Status) -> Bool {
-  last send(reply) returned _ and (reply == :booted(status) or reply == :done(status))
+  last send(reply) returned _ and reply is :booted(told, _) | :done(told) and told == status
+}
+
+spec fn was_asked_to(action: Action) -> Bool {
+  last json.decode_strict<Request> returned request and request.action == action
 }
 
 spec fn was_asked(start: Progress, cut: Cut?) -> Bool {

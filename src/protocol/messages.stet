@@ -5,7 +5,7 @@
 // a request, so that the device gets no chance to tidy up. An image that crashes doesn't reply.
 pub module
 
-import capsule { Header }
+import capsule { Digest, Header }
 import json { Json }
 import system { Stat }
 import ./cuts { Cut, Progress }
@@ -45,23 +45,24 @@ pub Boot is Json
 
 pub type Action =
   | stage(number: Size, size: Size)  // The line is followed by that many bytes, the capsule's.
-  | apply
+  | apply(Digest)                    // of the capsule that should be staged
   | roll_back
   | count_boot
   | run_image(Boot)
-  | revert
+  | revert(Digest)  // of the image that it should go back to
 
 pub spec fn Action.starts_from(self) -> Progress {
   match self {
     :stage(_, _) => :unstaged
-    :apply => :staged
+    :apply(_) => :staged
     :roll_back => :applying
     :count_boot | :run_image(_) => :on_trial
-    :revert => :reverting
+    :revert(_) => :reverting
   }
 }
 
-pub type Reply = booted(Status) | done(Status) | halted
+// `booted` has the digest of what's in the active bank.
+pub type Reply = booted(Status, Digest) | done(Status) | halted
 pub Reply is Json
 
 pub fn Request.line(self) -> Text {

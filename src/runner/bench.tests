@@ -37,7 +37,7 @@ test "a large capsule follows its request, whole" {
 test "a simulator isn't late for a request that the runner was slow to deliver" {
   steps: List<exec.ScriptStep> = [:read_until("\n"), :sleep(1s), :stdout("\"halted\"\n")]
   var bench = bench_with(Script { steps })
-  bench.send(7, Request { action: :apply })
+  bench.send(7, Request { action: :roll_back })
   _ = tasks.sleep(1h)
   expect bench.next() is some((7, :replied(:halted)))
 }
@@ -84,7 +84,7 @@ test "a simulator is late exactly when its own work takes too long" (exchanges: 
 
   var bench = bench_with(Script { steps })
   for exchange in exchanges {
-    bench.send(7, Request { action: :apply })
+    bench.send(7, Request { action: :roll_back })
     if exchange.has_upload {
       bench.upload(7, Frozen.of(concat([".".repeat(100_000), "!"])))
     }

@@ -2,7 +2,7 @@
 //
 // A run believes what's in its folder only if it was made for this rehearsal and this device, and
 // the plan could have left it there.
-import capsule { Header }
+import capsule { Digest, Header }
 import protocol/owner { Owner }
 import protocol/status { Outcome, Phase, Status }
 import ./inputs { Capsule }
@@ -15,15 +15,15 @@ internal type History {
   internal readonly owner: Owner,
   internal readonly capsules: List<Capsule>,  // the file of each of the device's updates
   internal readonly reports: List<Report>,
-  internal readonly running: Header,  // the image that those results leave active
-  running_bytes: Frozen<List<u8>>,
+  internal readonly running: Header,           // the image that those results leave active
+  internal readonly running_capsule: Capsule,  // and all of that image
 }
   claim @reports.size <= @capsules.size == @device.capsules.size
   claim plan.has_sound_capsules(@device)
   claim @running.version == version_before(@device, @reports, @reports.size)
-  claim capsule.is_intact(@running_bytes.value)
-    and capsule.has_header(@running_bytes.value, @running)
-  claim @running_bytes.value == bytes_after(@device, @capsules, @reports)
+  claim capsule.is_intact(@running_capsule.bytes.value)
+    and capsule.has_header(@running_capsule.bytes.value, @running)
+  claim @running_capsule.bytes.value == bytes_after(@device, @capsules, @reports)
   claim every method { @reports.starts_with(old @reports) }
   claim every method { @device == old @device and @capsules == old @capsules }
   claim every method { @owner == old @owner }
@@ -112,7 +112,7 @@ internal fn History.new(inputs: Str, device: Device, take capsules: List<Capsule
 
   owner = Owner { inputs, device: device.name }
   (running, bytes) = device.factory(owner).image()
-  History { device, owner, capsules, reports: [], running, running_bytes: Frozen.of(bytes) }
+  History { device, owner, capsules, reports: [], running, running_capsule: Capsule.new(bytes) }
 }
 
 // Whether the plan could lead to this result for the next capsule.
@@ -127,7 +127,7 @@ internal fn History.add(edit self, report: Report) {
   claim @reports == old @reports + [report]
 
   @running = @image_after(report.outcome, report.boots) else panic("the result is allowed")
-  if report.outcome == :applied { @running_bytes = @capsules[@reports.size].bytes }
+  if report.outcome == :applied { @running_capsule = @capsules[@reports.size] }
   @reports.push(report)
 }
 
@@ -197,6 +197,13 @@ internal fn History.agrees_with(self, status: Status) -> Bool {
   }
 }
 
+// The digest of what should be in the active bank of a device with this record.
+internal fn History.active_digest(self, status: Status) -> Digest {
+  has_switched = status.number > @reports.size
+    and status.phase is :on_trial(_) | :reverting(_, _) | :finished(:applied)
+  if has_switched { @capsules[@reports.size].digest } else { @running_capsule.digest }
+}
+
 // Whether the next capsule's file is intact, and has this header.
 internal spec fn History.is_next(self, image: Header) -> Bool {
   @capsules.get(@reports.size) is some(next)
@@ -204,12 +211,16 @@ internal spec fn History.is_next(self, image: Header) -> Bool {
     and capsule.has_header(next.bytes.value, image)
 }
 
+internal spec fn History.next_digest(self) -> Digest? {
+  capsule.digest_of((try @capsules.get(@reports.size)).bytes.value)
+}
+
 // Whether the device is to skip the next capsule. That counts as applied, so the same version isn't
 // enough.
 internal fn History.must_skip(self) -> Bool {
   @device.skip_installed
     and @capsules.get(@reports.size) is some(next)
-    and next.bytes == @running_bytes
+    and next.bytes == @running_capsule.bytes
 }
 
 // Returns none if there's no next capsule, or if it has to be rejected or skipped.

@@ -1,6 +1,6 @@
 // A plan and its capsules. They're read once, before any device starts, so a missing file stops
 // nothing halfway, and a file that's rebuilt during a run doesn't change the run.
-import capsule { Defect, Header }
+import capsule { Defect, Digest, Header }
 import codec
 import io
 import sha256 { Sha256 }
@@ -13,7 +13,9 @@ internal type Content = intact(Header) | damaged(Defect)
 internal type Capsule {
   internal readonly bytes: Frozen<List<u8>>,
   internal readonly content: Content,
+  internal readonly digest: Digest,
 }
+  claim @digest == capsule.digest_of(@bytes.value)
   claim match @content {
     :intact(image) => capsule.is_intact(@bytes.value) and capsule.has_header(@bytes.value, image)
     :damaged(defect) =>
@@ -22,7 +24,8 @@ internal type Capsule {
 
 internal fn Capsule.new(take bytes: List<u8>) -> Capsule {
   content: Content = (:intact(capsule.parse(bytes))) catch defect { :damaged(defect) }
-  Capsule { bytes: Frozen.of(bytes), content }
+  digest = capsule.digest_of(bytes)
+  Capsule { bytes: Frozen.of(bytes), content, digest }
 }
 
 internal type Inputs {
@@ -40,9 +43,9 @@ internal fn Inputs.load(plan_path: Path, plan_folder: Path) -> Inputs {
   for device in parsed.devices {
     for update in device.capsules {
       if capsules.has(update.file) { continue }
-      bytes = io.read(capsule_path(plan_folder, update.file))
-      hash.add(sha256.sha256(bytes))
-      capsules[update.file] = Capsule.new(bytes)
+      loaded = Capsule.new(io.read(capsule_path(plan_folder, update.file)))
+      hash.add(loaded.digest)
+      capsules[update.file] = loaded
     }
   }
 

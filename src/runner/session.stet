@@ -1,4 +1,5 @@
 // Takes one device through its capsules, by reacting to its simulator's events.
+import capsule { Digest }
 import error
 import exec
 import io
@@ -60,10 +61,10 @@ internal fn Session.handle(
   edit simulators: Bench,
 ) -> Bool {
   // The record that's acted on is the one that the simulator has just sent.
-  claim before Session.advance(_, status, has_just_booted, _, _) {
+  claim before Session.advance(_, status, booted_from, _, _) {
     match event {
-      :replied(:booted(told)) => status == told and has_just_booted
-      :replied(:done(told)) => status == told and not has_just_booted
+      :replied(:booted(told, digest)) => status == told and booted_from == digest
+      :replied(:done(told)) => status == told and booted_from is none
       else => false
     }
   }
@@ -81,8 +82,8 @@ internal fn Session.handle(
   if not @is_active() { return event is :ended(_, _) }
   {
     match event {
-      :replied(:booted(status)) => @advance(status, true, root, edit simulators)
-      :replied(:done(status)) => @advance(status, false, root, edit simulators)
+      :replied(:booted(status, digest)) => @advance(status, digest, root, edit simulators)
+      :replied(:done(status)) => @advance(status, none, root, edit simulators)
       :replied(:halted) => @cut_power(edit simulators)
       :garbled => fail error.other("its simulator's reply can't be read")
       :ended(status, errors) => @relaunch(status, errors, edit simulators)
@@ -107,11 +108,12 @@ internal fn Session.warn_of_marked_lines(self) {
   }
 }
 
-// Reports what the status record has settled, and sends the device its next request.
+// Reports what the status record has settled, and sends the device its next request. If the device
+// has done nothing since its launch, `booted_from` is the digest of its active bank.
 fn Session.advance(
   edit self,
   status: Status,
-  has_just_booted: Bool,
+  booted_from: Digest?,
   root: io.Folder,
   edit simulators: Bench,
 ) {
@@ -124,9 +126,11 @@ fn Session.advance(
       and report.boots == status.boots
   }
 
-  // A capsule is reported as applied only by a device that has just booted from its image.
+  // A capsule is reported as applied only by a device that has just booted from its very bytes.
   claim before Ledger.add(saved, _, report) {
-    if report.outcome == :applied { has_just_booted and saved.history.is_next(status.active) }
+    if report.outcome == :applied {
+      saved.history.is_next(status.active) and booted_from == saved.history.next_digest()
+    }
   }
 
   // Or by one that has skipped it, and is running it too.
@@ -157,16 +161,28 @@ fn Session.advance(
     action.starts_from() == progress_of(status, session.reported() + 1)
   }
 
+  // It's asked to apply only the plan's build, and to revert only to the one that it last applied.
+  claim before Session.request(session, action, _) {
+    if action is :apply(digest) { digest == session.history().next_digest() }
+  }
+
+  claim before Session.request(session, action, _) {
+    if action is :revert(digest) {
+      digest == capsule.digest_of(session.history().running_capsule.bytes.value)
+    }
+  }
+
   // An image does what the plan says for the boot that the device has just counted.
   claim before Session.request(session, action, _) {
     if action is :run_image(behavior) {
-      not has_just_booted and behavior == trial.scripted(session.update().script(), status.boots)
+      booted_from is none and behavior == trial.scripted(session.update().script(), status.boots)
     }
   }
 
   claim @reported() >= (old self).reported()
   claim @cuts_passed == if @reported() == (old self).reported() { old @cuts_passed } else { 0 }
 
+  has_just_booted = booted_from is not none
   loop {
     reported = @reported()
     step = steps.next_step(status, reported, @device().capsules.size, has_just_booted)
@@ -175,6 +191,10 @@ fn Session.advance(
       )
     if not @ledger.history.agrees_with(status) {
       fail error.other("its flash doesn't agree with the plan and its results")
+    }
+
+    if booted_from is some(digest) and digest != @history().active_digest(status) {
+      fail error.other("its active bank isn't the image that was recorded")
     }
 
     if has_just_booted { @log_verdict(status) }
@@ -192,7 +212,7 @@ fn Session.advance(
       }
       :apply => {
         @log(:info, "apply")
-        @request(:apply, edit simulators)
+        @request(:apply(@history().capsules[reported].digest), edit simulators)
       }
       :roll_back => {
         @log(:info, "roll back")
@@ -207,7 +227,7 @@ fn Session.advance(
       }
       :revert => {
         @log(:info, "revert")
-        @request(:revert, edit simulators)
+        @request(:revert(@history().running_capsule.digest), edit simulators)
       }
       :reset => {
         @log(:info, "reset")

@@ -123,9 +123,9 @@ internal fn find_cut(action: Action, cuts: [Cut]) -> Size? {
   cuts.find_where(cut => match cut {
     :mid_stage => action is :stage(_, _)
     :before_apply | :after_erase | :mid_write(_) | :before_commit | :after_commit =>
-      action is :apply
+      action is :apply(_)
     :mid_rollback => action is :roll_back
     :before_confirm | :after_confirm => action is :count_boot | :run_image(_)
-    :mid_revert => action is :revert
+    :mid_revert => action is :revert(_)
   })
 }

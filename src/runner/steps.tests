@@ -44,8 +44,8 @@ test "a device that's behind or ahead of its results has no next step" {
 test "each action gets its own first cut" {
   cuts: [Cut] = [:mid_stage, :before_apply, :mid_write(5), :mid_rollback]
   expect find_cut(:stage(1, 0), cuts) == 0
-  expect find_cut(:apply, cuts) == 1
-  expect find_cut(:apply, cuts[2..]) == 0
+  expect find_cut(:apply([0; 32]), cuts) == 1
+  expect find_cut(:apply([0; 32]), cuts[2..]) == 0
   expect find_cut(:roll_back, cuts) == 3
   expect find_cut(:roll_back, cuts[..3]) is none
 }
