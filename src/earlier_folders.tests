@@ -24,6 +24,7 @@ fn with_folder(left: Left, scene: fn()) {
   with_plan([], () => {
     write_file("lab/plan.json", left.plan)
     write_file("lab/A.cap", build_a())
+    write_file("lab/v70.cap", v70())
     write_file("out/inputs.sha256", "{left.fingerprint}\n")
     write_file("out/flash/{left.name}/bank-a", packed(68, ""))
     write_file(
@@ -85,5 +86,47 @@ test "another build in the new bank isn't reported as applied, and the right one
 
     write_file("out/flash/a/bank-b", build_a())
     expect rehearse().exit_code == 0 and results() == "a 1 A.cap applied active=70\n"
+  })
+}
+
+fn v70() -> List<u8> { packed(70, "firmware 11") }
+const v70_header = `{"version":70,"length":11,"checksum":38434680}`
+
+test "the cuts of boots that are spent don't happen again" {
+  record = `"active":`
+    + v70_header
+    + `,"active_bank":"b","number":1,"phase":{"on_trial":`
+    + factory_header
+    + "}"
+  (left, line, cuts) = each(
+    (
+      Left {
+        name: "b",
+        plan: `{"devices": [{"name": "b", "version": 68, "trial_boots": 3, "capsules": [{"file": "v70.cap", "cuts": ["before_confirm", "before_confirm"]}]}]}`,
+        fingerprint: "8e2e2926b908166c634d0fd508a7f282c171d4c46f6f91808c15c80e10d46f29",
+        record,
+        settings: `"trial_boots":3,"boots":2,"skips_installed":false`,
+      },
+      "b 1 v70.cap applied active=70 boots=3\n",
+      0,
+    ),
+    (
+      Left {
+        name: "c",
+        plan: `{"devices": [{"name": "c", "version": 68, "trial_boots": 4, "capsules": [{"file": "v70.cap", "boots": ["crash", "healthy"], "cuts": ["before_confirm", "before_confirm"]}]}]}`,
+        fingerprint: "ae6727d57751697d98a819f6b4eb3a9c5625b21568b79f5ed1d0685e0ff80fbc",
+        record,
+        settings: `"trial_boots":4,"boots":2,"skips_installed":false`,
+      },
+      "c 1 v70.cap applied active=70 boots=4\n",
+      1,
+    ),
+  )
+
+  with_folder(left, () => {
+    for area in ["staging", "bank-b"] { write_file("out/flash/{left.name}/{area}", v70()) }
+    run = rehearse()
+    expect run.exit_code == 0 and results() == line
+    expect story(run.stderr, left.name).count("power cut") == cuts
   })
 }

@@ -1,5 +1,5 @@
 // Runs that are stopped with Ctrl-C, and then finished.
-import server/scenarios
+import server/scenarios { set_disk_fault, start_command, wait_for }
 import ./lab {
   device, interrupt_at, rehearse, results, send, skipping_device, story, trial_device, try_out,
   warnings, with_plan,
@@ -44,6 +44,22 @@ test "Ctrl-C spends the boot that it interrupts, and the line is marked if that 
       expect warnings(run.stderr, "unplanned trial") == marked
       expect warnings(run.stderr, "unplanned rollback").is_empty()
     }
+  })
+}
+
+test "Ctrl-C just after a before_confirm cut doesn't fail a good image" {
+  cuts_made = each(1, 2)
+  with_plan([trial_device("a", 3, [send("v3.cap", `"before_confirm", "before_confirm"`)])], () => {
+    set_disk_fault(:slow(1s))
+    first = start_command("run lab/plan.json out")
+    wait_for(10m, () => first.stderr().count("power cut") == cuts_made)
+    first.signal(:int)
+    expect first.wait_for_exit(1m) == 130
+    set_disk_fault(:ok)
+
+    run = rehearse()
+    expect run.exit_code == 0 and results() == "a 1 v3.cap applied active=3 boots=3\n"
+    expect run.stderr.count("power cut") == 2 - cuts_made
   })
 }
 
