@@ -2,7 +2,9 @@
 // trials and skipped capsules from README.md.
 import capsule
 import server/scenarios { write_file }
-import ./lab { active_image, device, rehearse, results, send, story, try_out, warnings, with_plan }
+import ./lab {
+  active_image, device, interrupt_at, rehearse, results, send, story, try_out, warnings, with_plan,
+}
 
 with scenarios
 
@@ -262,6 +264,39 @@ test "a trial matches the model" (trial: Trial, trouble: Trouble, trial_boots: T
   set_time_limit(120s)
   sends = [Send { version: :middle, trouble, trial }, Send { version: :two, trial }]
   compare_with_model([Board { version: :one, allow_downgrade: false, sends, trial_boots }])
+}
+
+test "Ctrl-C in a boot that's lost anyway changes nothing after that boot" (
+  trial: Trial,
+  trial_boots: TrialBoots,
+) {
+  set_time_limit(120s)
+  sent = Send { version: :two, trial }
+  board = Board { version: :one, allow_downgrade: false, sends: [sent], trial_boots }
+  course = course_of(sent, trial_boots)
+  for interrupted in 1..=min(trial.losses.size, trial_boots) {
+    var expected = List<Text>()
+    for boot in interrupted + 1..=course.boots.size {
+      expected.push("trial boot {boot}")
+      if trial.losses.get(boot - 1) == :cut { expected.push("power cut (before_confirm)") }
+    }
+
+    for cut in course.cuts {
+      if cut != "before_confirm" { expected.push("power cut ({cut})") }
+    }
+
+    with_plan([plan_entry("a", board)], () => {
+      write_file("lab/a-0.cap", capsule_bytes("a-0.cap", sent))
+      interrupt_at("a", ["\"boots\":{interrupted}"])
+      run = rehearse()
+      expect run.exit_code == 0 and results() == model("a", board).lines
+      steps = story(run.stderr, "a")
+      expect steps.split_text(", ")
+          .filter(step => step.starts_with("trial boot") or step.starts_with("power cut"))
+          .join(", ")
+        == expected.join(", ")
+    })
+  }
 }
 
 test "a capsule that's sent again matches the model" (

@@ -179,6 +179,15 @@ fn Session.advance(
     }
   }
 
+  // Whatever was killed, a healthy boot is cut before it confirms exactly when an undisturbed trial
+  // wouldn't have confirmed the image by then.
+  claim before Bench.send(_, _, sent) {
+    if sent.action == :run_image(:healthy) {
+      planned = (old self).device().capsules[status.number - 1].course(status.trial_boots)
+      (sent.cut == :before_confirm) == not planned.confirms_by(status.boots)
+    }
+  }
+
   claim @reported() >= (old self).reported()
   claim @cuts_passed == if @reported() == (old self).reported() { old @cuts_passed } else { 0 }
 

@@ -69,6 +69,10 @@ internal spec fn scripted(script: [Boot], boot: Int) -> Boot {
 // How a trial ends, and the cuts that happen on the way.
 internal spec data Course { outcome: Outcome, boots: Int, cuts: [Cut] }
 
+internal spec fn Course.confirms_by(self, boot: Int) -> Bool {
+  @outcome == :applied and @boots <= boot
+}
+
 internal spec fn course(limit: Int, script: [Boot], spent: Int, left: [Cut]) -> Course {
   decreases max(limit - spent, 0)
 
