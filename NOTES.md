@@ -38,6 +38,8 @@
 - A trial boot begins when the device counts it, which it does once the runner has checked its
   record. A kill before that spends nothing, and nor does launching a device that's given up on.
 - `boots` goes by the count on the flash, so a boot that's killed uses up its entry.
+- So do `before_confirm` cuts. Each belongs to the boot that it would have undisturbed, and is past
+  once that boot is spent, by whatever kill. An `after_confirm` waits for the boot that confirms.
 - An unhealthy boot that's killed before the device has recorded that is only a spent boot.
 - A revert leaves the failed image in the spare bank. If the previous image doesn't read back
   intact, the run gives up on the device.
@@ -62,8 +64,8 @@
 - A new device runs an empty payload at the plan's `version`.
 - A simulator that's killed from outside, or dies with its runner, has had a power cut like any
   other. So an apply that the plan didn't cut can be rolled back, and a cut that was still to come
-  may then not happen. After a restart of the runner, a cut that can repeat may happen again, and a
-  `before_confirm` that does spends another boot.
+  may then not happen. After a restart of the runner, a cut that can repeat may happen again,
+  unless it's a `before_confirm`.
 - A run gives up on a device whose simulator fails, times out, or crashes more than 100 times
   unasked during one capsule. Its remaining capsules get no line until a later run finishes them.
 - A run measures its room for open files once, at the start. It allows four for each device and

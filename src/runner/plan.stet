@@ -158,6 +158,11 @@ internal fn Update.planned_trial(self, trial_boots: u8) -> Trial {
   trial.undisturbed(trial_boots, @script(), @trial_cuts())
 }
 
+// How many of its cuts are past when the trial boot with this number begins.
+internal fn Update.cuts_past(self, trial_boots: u8, boot: u8) -> Size {
+  trial_start(@cuts) + trial.cuts_past(trial_boots, @script(), @trial_cuts(), boot)
+}
+
 fn Update.trial_cuts(self) -> [Cut] { @cuts[trial_start(@cuts)..] }
 
 fn trial_start(cuts: [Cut]) -> Size { cuts.find_where(cut => cut.is_in_trial()) else cuts.size }

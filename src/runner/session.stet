@@ -157,26 +157,31 @@ fn Session.advance(
   }
 
   // A device is asked for the step that comes next for its first capsule that has no result.
-  claim before Session.request(session, action, _) {
+  claim before Session.request(session, action, _, _) {
     action.starts_from() == progress_of(status, session.reported() + 1)
   }
 
   // It's asked to apply only the plan's build, and to revert only to the one that it last applied.
-  claim before Session.request(session, action, _) {
+  claim before Session.request(session, action, _, _) {
     if action is :apply(digest) { digest == session.history().next_digest() }
   }
 
-  claim before Session.request(session, action, _) {
+  claim before Session.request(session, action, _, _) {
     if action is :revert(digest) {
       digest == capsule.digest_of(session.history().running_capsule.bytes.value)
     }
   }
 
   // An image does what the plan says for the boot that the device has just counted.
-  claim before Session.request(session, action, _) {
+  claim before Session.request(session, action, _, _) {
     if action is :run_image(behavior) {
       booted_from is none and behavior == trial.scripted(session.update().script(), status.boots)
     }
+  }
+
+  // Any other step gets the first of its cuts that the device hasn't halted at.
+  claim before Session.request(session, action, passed, _) {
+    action is :run_image(_) or passed == session.cuts_passed
   }
 
   // Whatever was killed, a healthy boot is cut before it confirms exactly when an undisturbed trial
@@ -216,27 +221,30 @@ fn Session.advance(
       :stage => {
         bytes = @ledger.history.capsules[reported].bytes
         if not @history().must_skip() { @log(:info, "stage") }
-        @request(:stage(reported + 1, bytes.size), edit simulators)
+        @request(:stage(reported + 1, bytes.size), @cuts_passed, edit simulators)
         simulators.upload(@key, bytes)
       }
       :apply => {
         @log(:info, "apply")
-        @request(:apply(@history().capsules[reported].digest), edit simulators)
+        @request(:apply(@history().capsules[reported].digest), @cuts_passed, edit simulators)
       }
       :roll_back => {
         @log(:info, "roll back")
-        @request(:roll_back, edit simulators)
+        @request(:roll_back, @cuts_passed, edit simulators)
       }
-      :count_boot => @request(:count_boot, edit simulators)
+      :count_boot => @request(:count_boot, @cuts_passed, edit simulators)
       :run_image => {
         @log(:info, "trial boot", counts: [("boot", status.boots)])
         behavior = trial.behavior_at(@update().script(), status.boots)
-        @request(:run_image(behavior), edit simulators)
+
+        // This goes by the count on the flash, since a boot may be spent before its cut comes.
+        passed = @update().cuts_past(status.trial_boots, status.boots)
+        @request(:run_image(behavior), passed, edit simulators)
         if behavior is :crash { @ending = :crashing }
       }
       :revert => {
         @log(:info, "revert")
-        @request(:revert(@history().running_capsule.digest), edit simulators)
+        @request(:revert(@history().running_capsule.digest), @cuts_passed, edit simulators)
       }
       :reset => {
         @log(:info, "reset")
@@ -265,10 +273,11 @@ fn Session.update(self) -> read Update {
   @device().capsules[@reported()]
 }
 
-fn Session.request(edit self, action: Action, edit simulators: Bench) {
+// `passed` is how many of the capsule's cuts are behind it.
+fn Session.request(edit self, action: Action, passed: Size, edit simulators: Bench) {
   // The cut that's sent is the plan's next one for this action, and is the one that's armed.
-  claim match first_due((old self).update().cuts[old @cuts_passed..], action.starts_from()) {
-    some(at) => @armed_cut == old @cuts_passed + at
+  claim match first_due((old self).update().cuts[passed..], action.starts_from()) {
+    some(at) => @armed_cut == passed + at
     none => @armed_cut is none
   }
 
@@ -281,7 +290,7 @@ fn Session.request(edit self, action: Action, edit simulators: Bench) {
   }
 
   cuts = @update().cuts
-  @armed_cut = steps.find_cut(action, cuts[@cuts_passed..]).map(at => @cuts_passed + at)
+  @armed_cut = steps.find_cut(action, cuts[passed..]).map(at => passed + at)
   simulators.send(@key, Request { action, cut: @armed_cut.map(at => cuts[at]) })
 }
 

@@ -56,6 +56,43 @@ internal fn undisturbed(limit: u8, script: [Boot], cuts: [Cut]) -> Trial {
   reverted(:unconfirmed, limit, left)
 }
 
+// How many of the cuts are past when the boot with this number begins. Each `before_confirm`
+// belongs to the next healthy boot, and is past once that's spent, by whatever kill.
+internal fn cuts_past(limit: u8, script: [Boot], cuts: [Cut], boot: u8) -> Size {
+  require not script.is_empty() and 1 <= boot <= limit
+  claim result <= cuts.size
+
+  // So a healthy boot has such a cut next, until the one that's meant to confirm the image.
+  spec whole = course(limit, script, 0, cuts)
+  spec is_sound = whole.cuts == cuts and whole.boots >= script.size
+  claim if is_sound and scripted(script, boot) == :healthy {
+    if whole.confirms_by(boot) {
+      not cuts[result..].has(:before_confirm)
+    } else {
+      cuts.get(result) == :before_confirm
+    }
+  }
+
+  var past = 0
+  for spent in 0..boot - 1 {
+    invariant 0 <= past <= cuts.size
+    invariant if is_sound and spent < whole.boots {
+      course(limit, script, spent, cuts[past..]) == Course { ..whole, cuts: cuts[past..] }
+    }
+
+    invariant if is_sound and spent >= whole.boots {
+      script.last() == :unhealthy
+        or (whole.outcome == :applied and not cuts[past..].has(:before_confirm))
+    }
+
+    if behavior_at(script, spent + 1) is :healthy and cuts.get(past) == :before_confirm {
+      past += 1
+    }
+  }
+
+  past
+}
+
 fn reverted(failure: Failure, boots: u8, cuts: [Cut]) -> Trial {
   Trial { outcome: :reverted(failure), boots, makes_every_cut: cuts.all(cut => cut is :mid_revert) }
 }
@@ -75,6 +112,7 @@ internal spec fn Course.confirms_by(self, boot: Int) -> Bool {
 
 internal spec fn course(limit: Int, script: [Boot], spent: Int, left: [Cut]) -> Course {
   decreases max(limit - spent, 0)
+  claim if spent < limit { result.boots > spent } else { result.boots == spent }
 
   reverts = left.filter(cut => cut.is_due(:reverting))
   if spent >= limit {
