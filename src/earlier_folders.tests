@@ -1,6 +1,6 @@
 // Runs that finish a folder from an earlier build, which is written out here as that build left it.
 import capsule
-import server/scenarios { read_file, write_file }
+import server/scenarios { read_file, remove_file, write_file }
 import ./lab { active_image, rehearse, results, story, with_plan }
 
 with scenarios
@@ -128,5 +128,53 @@ test "the cuts of boots that are spent don't happen again" {
     run = rehearse()
     expect run.exit_code == 0 and results() == line
     expect story(run.stderr, left.name).count("power cut") == cuts
+  })
+}
+
+const two_lines = "d 1 v70.cap applied active=70\nd 2 v71.cap applied active=71\n"
+
+// A finished folder that has lost one of its two saved results, and still has this one.
+fn with_one_result(number: Int, scene: fn()) {
+  left = Left {
+    name: "d",
+    plan: `{"devices": [{"name": "d", "version": 68, "capsules": [{"file": "v70.cap"}, {"file": "v71.cap"}]}]}`,
+    fingerprint: "273b052cc2605738d4dc9f363241bd1c3edea2bbc1531663f5f3aae36fdc4f69",
+    record: `"active":{"version":71,"length":11,"checksum":74075241},"active_bank":"a",`
+      + `"number":2,"phase":{"finished":"applied"}`,
+  }
+
+  with_folder(left, () => {
+    for file in ["lab/v71.cap", "out/flash/d/bank-a", "out/flash/d/staging"] {
+      write_file(file, packed(71, "firmware 81"))
+    }
+
+    write_file("out/flash/d/bank-b", v70())
+    write_file("out/results.txt", two_lines)
+    write_file(
+      "out/reported/d/{number}.json",
+      "\{\"outcome\":\"applied\",\"version\":{69 + number},{left.owner()},\"boots\":0}\n",
+    )
+
+    scene()
+  })
+}
+
+test "lines that a rerun can't make again are kept, until their file is moved away" {
+  with_one_result(2, () => {
+    run = rehearse()
+    expect results() == two_lines
+    expect run.exit_code == 1 and run.stderr.contains(`"level":"warn","msg":"results kept"`)
+
+    remove_file("out/results.txt")
+    again = rehearse()
+    expect again.exit_code == 1 and not again.stderr.contains("results kept") and results() == ""
+  })
+}
+
+test "a rerun that has every line again writes them" {
+  with_one_result(1, () => {
+    if each(false, true) { write_file("out/results.txt", two_lines + "a note\n") }
+    run = rehearse()
+    expect run.exit_code == 0 and not run.stderr.contains("results kept") and results() == two_lines
   })
 }
