@@ -80,6 +80,10 @@
 - A device that's given up on for its flash keeps the lines of its own saved results.
 - results.txt is written whole, at the end of a run, from the files in reported/. The log has a
   result at most once: a runner that dies between saving one and logging it leaves it out.
+- If a run ends with no line for one of the plan's capsules that results.txt has a line for, it
+  leaves that file as it is, logs the warning `results kept`, and exits with 1. A line is for a
+  capsule if it begins with that capsule's device, number and file. A run that lacks a line and
+  can't read results.txt leaves it alone too.
 - A verdict in the log is `completed`, `has to roll back` or `never began`, which a rejected or
   skipped capsule can get too. It's `rolled back` if a kill came between a rollback and its result.
   An image that's on trial or reverted gets no verdict, so `completed` still means `applied`.

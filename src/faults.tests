@@ -234,8 +234,8 @@ test "a device whose files were tampered with is given up on, and keeps its resu
     run = rehearse("--jobs 1")
     expect run.exit_code == 1 and run.stderr.contains(reason)
     expect story(run.stderr, "b") == "launch"
-    expect results()
-      == if file.contains("reported") { "b 1 v2.cap applied active=2\n" } else { complete }
+    expect results() == complete
+    expect run.stderr.contains("results kept") == file.contains("reported")
   })
 }
 

@@ -115,6 +115,8 @@ internal fn History.new(inputs: Str, device: Device, take capsules: List<Capsule
   History { device, owner, capsules, reports: [], running, running_capsule: Capsule.new(bytes) }
 }
 
+internal fn History.is_complete(self) -> Bool { @reports.size == @capsules.size }
+
 // Whether the plan could lead to this result for the next capsule.
 internal fn History.allows(self, report: Report) -> Bool {
   report.owner == @owner

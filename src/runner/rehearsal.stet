@@ -4,6 +4,7 @@ pub module
 import error
 import exec
 import io
+import logging
 import protocol/owner { Owner }
 import ./bench { Bench }
 import ./history { History }
@@ -61,12 +62,13 @@ pub fn Rehearsal.open(plan_path: Path, plan_folder: Path, folder: Path) -> Rehea
 }
 
 // Runs at most `jobs` devices at a time, and writes the results file. A device that fails doesn't
-// stop the others, but this then fails once their results are written.
+// stop the others, but this then fails once their results are written. It writes nothing if that
+// would take a capsule's line from the file.
 pub fn Rehearsal.run(edit self, jobs: Jobs, timeout: Duration) {
   claim @devices() == (old self).devices() and @owners() == (old self).owners()
 
   // It saves only into a folder that it has open, since a path may have come to name another run's.
-  claim never uses files except [io.Folder.save, io.Folder.save_new, exec.start]
+  claim never uses files except [io.Folder.read, io.Folder.save, io.Folder.save_new, exec.start]
 
   // Whatever failed, the file has each device's lines in the plan's order, and nothing else.
   claim every Workspace.save_results(_, text) returned _ { text.bytes == file_for(@sessions) }
@@ -99,8 +101,13 @@ pub fn Rehearsal.run(edit self, jobs: Jobs, timeout: Duration) {
   // These come first, so that a run that's killed leaves no marked line without its warning.
   for each in @sessions { each.warn_of_marked_lines() }
 
-  // The file is made afresh from the ledgers, so no run can repeat a line that another wrote.
-  @workspace.save_results(results_text(@sessions))
+  if @would_lose_a_line() {
+    logging.warn("results kept")
+  } else {
+    // The file is made afresh from the ledgers, so no run can repeat a line that another wrote.
+    @workspace.save_results(results_text(@sessions))
+  }
+
   failures = @sessions.count(each => not each.has_finished())
   if failures > 0 {
     fail error.other("{failures} of {@sessions.size} devices didn't finish")
@@ -109,6 +116,14 @@ pub fn Rehearsal.run(edit self, jobs: Jobs, timeout: Duration) {
   prove every each in @sessions {
     each.history().reports.size == each.history().device.capsules.size
   }
+}
+
+// Whether the results file has a line for one of the plan's capsules that has no result now.
+fn Rehearsal.would_lose_a_line(self) -> Bool {
+  if @sessions.all(each => each.history().is_complete()) { return false }
+  text = @workspace.load_results()
+  lines = text.split('\n').list().sorted()
+  @sessions.any(each => results.lacks_any_of(each.history(), lines))
 }
 
 fn results_text(sessions: [Session]) -> Text {

@@ -66,6 +66,17 @@ fn line(so_far: History, index: Size) -> Text {
   "{so_far.device.name} {index + 1} {file} {outcome} active={report.version}{ending}\n"
 }
 
+// Whether one of these lines, which are sorted, is for a capsule that has no result.
+internal fn lacks_any_of(so_far: History, sorted_lines: [[u8]]) -> Bool {
+  for index in so_far.reports.size..so_far.device.capsules.size {
+    start = "{so_far.device.name} {index + 1} {so_far.device.capsules[index].file} "
+    nearest = sorted_lines.get(sorted_lines.partition_point(each => each < start.bytes))
+    if nearest is some(found) and found.starts_with(start) { return true }
+  }
+
+  false
+}
+
 internal table outcome_text(outcome: Outcome) -> Str {
   :applied                             => "applied"
   :skipped                             => "applied"

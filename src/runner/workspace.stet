@@ -51,6 +51,11 @@ internal fn flash_path(device: Str) -> Text { "{flash_folder}/{device}" }
 
 internal fn ledger_path(device: Str) -> Text { "{ledger_folder}/{device}" }
 
+// What the results file holds now, which is nothing if it's missing.
+internal fn Workspace.load_results(self) -> List<u8> {
+  @folder.read(results_file) catch io.Error { reason: :missing, .. } { [] }
+}
+
 internal fn Workspace.save_results(self, lines: Str) {
   claim if succeeds {
     any io.Folder.save(_, name, saved, _, durable) returned _ {
