@@ -105,6 +105,21 @@ test "a plan with no devices has no results" {
   with_plan([], () => { expect rehearse() == CommandResult {} and results() == "" })
 }
 
+test "a cut that lacks its value, or has one too many, is refused in plain words" {
+  (cut, message) = each(
+    (`"mid_write"`, `cuts[0]": needs a percentage, as in {"mid_write": 50}`),
+    (
+      `{"after_erase": 5}`,
+      `cuts[0].after_erase": takes no value, so write just its name in quotes`,
+    ),
+  )
+
+  with_plan([device("e", 1, [send("v2.cap", cut)])], () => {
+    stderr = "capsim: the plan is invalid: \"devices[0].capsules[0].{message}\n"
+    expect rehearse() == CommandResult { exit_code: 2, stderr }
+  })
+}
+
 test "bad input exits with 2 before any device starts" {
   with_plan([device("a", 1, [send("v2.cap"), send("v5.cap")])], () => {
     expect rehearse()
