@@ -52,6 +52,26 @@ test "a mistake in a device is refused, and located" {
   expect device_problem(fields).contains(place)
 }
 
+test "any cut that's written in the other form is told its own, at its place" (
+  cut: Cut,
+  value: json.Sample,
+  earlier: u8,
+) {
+  written = json.encode(cut)
+  (mistake, ending) = if json.parse(written).root().as_object() is some(members) {
+    name = members.first()?.name else panic("it names the cut")
+    ("\"{name}\"", "\": needs a percentage, as in \{\"{name}\": 50}")
+  } else {
+    (
+      "\{{written}: {value.tree().json()}}",
+      ".{cut}\": takes no value, so write just its name in quotes",
+    )
+  }
+
+  expect cuts_problem(`"mid_stage", `.repeat(earlier) + mistake)
+    == "the plan is invalid: \"devices[0].capsules[0].cuts[{earlier}]{ending}"
+}
+
 test "two devices can't share a name" {
   expect problem(`{"devices": [{"name": "a", "capsules": []}, {"name": "a", "capsules": []}]}`)
     == "the plan has two devices named a"
