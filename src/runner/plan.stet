@@ -58,7 +58,10 @@ internal fn parse(bytes: [u8]) -> Plan {
     }
   }
 
-  plan = json.decode_strict<Plan>(bytes) catch e { fail error.other("the plan is invalid: {e}") }
+  plan = json.decode_strict<Plan>(bytes) catch e {
+    fail error.other("the plan is invalid: {reworded(e)}")
+  }
+
   var names = Set<Text>()
   for index, device in plan.devices {
     invariant every name: Text {
@@ -77,6 +80,19 @@ internal fn parse(bytes: [u8]) -> Plan {
   }
 
   plan
+}
+
+// The JSON reader has the same words for a cut that lacks its value and for one that shouldn't have
+// one. The path ends in the cut's position for the first, and in its name for the second.
+fn reworded(mistake: json.Error) -> json.Error {
+  if mistake.reason != "has the wrong number of items" { return mistake }
+  reason: LogLine = if mistake.path.ends_with("]") {
+    "needs a percentage, as in \{\"mid_write\": 50}"
+  } else {
+    "takes no value, so write just its name in quotes"
+  }
+
+  json.Error { ..mistake, reason }
 }
 
 fn check_trials(device_index: Int, device: Device) {
