@@ -44,6 +44,11 @@ pub fn Rehearsal.open(plan_path: Path, plan_folder: Path, folder: Path) -> Rehea
     }
   }
 
+  // A run that's refused has put nothing in the folder. Only a file error can stop it after that.
+  claim if fails and not (fails io.Error(_)) {
+    io.Folder.save never called and io.Folder.make_folders never called
+  }
+
   given = Inputs.load(plan_path, plan_folder)
   place = Workspace.open(folder, given.fingerprint)
   ledger.check_owners(place.folder, workspace.ledger_folder, given.fingerprint)
