@@ -29,6 +29,7 @@
 13. A skipped capsule changes neither bank, and spends no boot.
 14. Only a device with `skip_installed` skips a capsule.
 15. A run changes the bytes of no file outside its own folder.
+16. A refused run leaves its folder as it was, with any old results.
 
 ## Other rules
 - An apply that never began is tried again after the relaunch, and the result is that of the try

@@ -43,11 +43,6 @@ internal fn Ledger.open(root: io.Folder, folder: Str, take so_far: History) -> L
       and path == path_of(folder, result.history.reports.size + 1)
   }
 
-  root.make_folders(folder)
-
-  // A run that was killed during a save may have left a result that isn't durable yet.
-  root.sync(folder)
-
   loop {
     path = path_of(folder, so_far.reports.size + 1)
     report = load(root, path) else return Ledger { folder, history: so_far }
@@ -57,6 +52,14 @@ internal fn Ledger.open(root: io.Folder, folder: Str, take so_far: History) -> L
 
     so_far.add(report)
   }
+}
+
+// Readies a ledger's folder, once it's known that the run will start.
+internal fn prepare(root: io.Folder, folder: Str) {
+  root.make_folders(folder)
+
+  // A run that was killed during a save may have left a result that isn't durable yet.
+  root.sync(folder)
 }
 
 // Reports the result of the next capsule.

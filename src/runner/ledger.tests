@@ -17,6 +17,7 @@ fn open() -> Ledger {
   sound = capsule.pack(2, "fw") else panic("it's small")
   device = Device { name: "a", capsules: ["x.cap", "y.cap", "z.cap"].map(file => Update { file }) }
   capsules = [sound, copy sound[..17], sound].map(bytes => Capsule.new(bytes))
+  prepare(root(), "a")
   Ledger.open(root(), "a", History.new("abc", device, capsules))
 }
 

@@ -63,6 +63,11 @@ pub fn Rehearsal.open(plan_path: Path, plan_folder: Path, folder: Path) -> Rehea
     sessions.push(Session.new(key, workspace.flash_path(device.name), saved))
   }
 
+  place.save_fingerprint(given.fingerprint)
+  for device in given.plan.devices {
+    ledger.prepare(place.folder, workspace.ledger_path(device.name))
+  }
+
   Rehearsal { workspace: place, sessions, room: open_files.room_for_devices() }
 }
 

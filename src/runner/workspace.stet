@@ -40,10 +40,13 @@ internal fn Workspace.open(path: Path, fingerprint: Str) -> Workspace {
     )
   }
 
-  // It's saved each time, since a run that was killed may have left it before it was durable.
-  folder.save(fingerprint_file, "{fingerprint}\n")
   id = messages.folder_id(folder.stat() else panic("the folder is open"))
   Workspace { folder, address: Address { path, id }, lock }
+}
+
+// Every run does this, since one that was killed may have left the file before it was durable.
+internal fn Workspace.save_fingerprint(self, fingerprint: Str) {
+  @folder.save(fingerprint_file, "{fingerprint}\n")
 }
 
 // Where a device's files are, inside the folder.

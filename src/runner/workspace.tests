@@ -3,6 +3,7 @@ import system { FakeDisk }
 with Fs, Disk, FileInfo, FileControl = FakeDisk.new()
 
 test "a folder can be opened again, but only for the same inputs" {
+  Workspace.open("out", "abc").save_fingerprint("abc")
   Workspace.open("out", "abc").save_results("a 1\n")
   expect Workspace.open("out", "abd") fails e and "{e}".contains("another plan or other capsules")
   expect Workspace.open("out", "abc") succeeds
