@@ -1,12 +1,5 @@
 # Notes
 
-## Open questions
-- **Should `skip_installed` skip a different image that has the active version?** The ticket goes
-  by the version alone, but that would report as applied a capsule that the device isn't running,
-  against rule 6. So here a capsule is skipped only if it's the active image, byte for byte. A
-  rebuild with the same version is installed as usual, and so is a capsule with a payload at a new
-  device's own `version`. To skip those too, rule 6 has to change, or they need another outcome.
-
 ## Rules that always hold
 1. An interrupted apply leaves the previous image active, and its capsule is reported as rolled
    back.
@@ -27,9 +20,10 @@
     image active, byte for byte.
 12. A trial is reported exactly once, when it's over.
 13. A skipped capsule changes neither bank, and spends no boot.
-14. Only a device with `skip_installed` skips a capsule.
+14. Only a device with `skip_installed` skips a capsule, and only the active image, byte for byte.
 15. A run changes the bytes of no file outside its own folder.
 16. A refused run leaves its folder as it was, with any old results.
+17. An undisturbed run of the same plan and capsules gives the same lines as in earlier builds.
 
 ## Other rules
 - An apply that never began is tried again after the relaunch, and the result is that of the try
@@ -89,11 +83,13 @@
   skipped capsule can get too. It's `rolled back` if a kill came between a rollback and its result.
   An image that's on trial or reverted gets no verdict, so `completed` still means `applied`.
 - `trial boot` and `confirm` are logged once the runner hears that they're on the flash, so a kill
-  can leave a boot out of the log, but none is logged twice. `revert` is logged for each try.
+  can leave a boot out of the log. `confirm` may be logged again after a restart, but boots and
+  results may not. `revert` is logged for each try.
 - A second run in a folder that's in use is refused. So is a first run in a folder that already has
   a results.txt, flash or reported.
 - A run whose folder is deleted or moved gives up on its devices, and writes nothing in a folder
   that takes its name. One that was moved can be finished where it is.
-- A run's folder may be a symbolic link, but none inside it is followed.
+- A run's folder may be a symbolic link, but none inside it is followed. Pointing that link at
+  another folder counts as moving the run's folder.
 - Hard links in a run's folder make no difference. The run finishes with the same lines, and
   whatever is linked to its files keeps its bytes.

@@ -1,8 +1,8 @@
 // Runs that are stopped with Ctrl-C, and then finished.
-import server/scenarios { set_disk_fault, start_command, wait_for }
+import server/scenarios
 import ./lab {
-  device, interrupt_at, rehearse, results, send, skipping_device, story, trial_device, try_out,
-  warnings, with_plan,
+  device, interrupt_at, interrupt_when, rehearse, results, send, skipping_device, story,
+  trial_device, try_out, warnings, with_plan,
 }
 
 with scenarios
@@ -50,16 +50,19 @@ test "Ctrl-C spends the boot that it interrupts, and the line is marked if that 
 test "Ctrl-C just after a before_confirm cut doesn't fail a good image" {
   cuts_made = each(1, 2)
   with_plan([trial_device("a", 3, [send("v3.cap", `"before_confirm", "before_confirm"`)])], () => {
-    set_disk_fault(:slow(1s))
-    first = start_command("run lab/plan.json out")
-    wait_for(10m, () => first.stderr().count("power cut") == cuts_made)
-    first.signal(:int)
-    expect first.wait_for_exit(1m) == 130
-    set_disk_fault(:ok)
-
+    _ = interrupt_when(log => log.count("power cut") == cuts_made)
     run = rehearse()
     expect run.exit_code == 0 and results() == "a 1 v3.cap applied active=3 boots=3\n"
     expect run.stderr.count("power cut") == 2 - cuts_made
+  })
+}
+
+test "Ctrl-C after a confirmation has that logged again, but not its boot or its result" {
+  with_plan([trial_device("a", 1, [send("v3.cap")])], () => {
+    first = interrupt_when(log => log.contains(`"msg":"confirm"`))
+    steps = story(first + rehearse().stderr, "a")
+    expect results() == "a 1 v3.cap applied active=3 boots=1\n"
+    expect ["trial boot", "confirm", "result"].map(step => steps.count(step)) == [1, 2, 1]
   })
 }
 

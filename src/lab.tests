@@ -62,18 +62,23 @@ pub fn rehearse(options: Str = "") -> CommandResult {
   run_command("run lab/plan.json out {options}")
 }
 
-// Starts a run, and stops it as soon as the device's status record has all of these parts.
-pub fn interrupt_at(name: Str, parts: [Str]) {
+// Starts a run, and stops it with Ctrl-C as soon as it's time, given its log. Returns that log.
+pub fn interrupt_when(is_time: fn(Str) -> Bool) -> Text {
   set_disk_fault(:slow(1s))
   first = start_command("run lab/plan.json out")
-  wait_for(10m, () => {
-    read_file("out/flash/{name}/status.json") is some(record)
-      and parts.all(part => record.contains(part))
-  })
-
+  wait_for(10m, () => is_time(first.stderr()))
   first.signal(:int)
   expect first.wait_for_exit(1m) == 130
   set_disk_fault(:ok)
+  first.stderr()
+}
+
+// The same, as soon as the device's status record has all of these parts.
+pub fn interrupt_at(name: Str, parts: [Str]) {
+  _ = interrupt_when(_ => {
+    read_file("out/flash/{name}/status.json") is some(record)
+      and parts.all(part => record.contains(part))
+  })
 }
 
 pub fn results() -> Text { read_file("out/results.txt") else "no results file" }

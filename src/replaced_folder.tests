@@ -1,4 +1,5 @@
 // Runs whose folder is moved or deleted under them, and replaced by another rehearsal's.
+import file_details
 import io
 import sim
 import server/scenarios { main_host, read_file, run_command, start_command, wait_for, write_file }
@@ -27,6 +28,31 @@ fn replace_out(is_kept: Bool) {
   main_host().run_function(() => {
     if is_kept { io.rename("out", "moved") } else { io.remove_tree("out") }
     io.rename("other", "out")
+  })
+}
+
+fn point_out_at(folder: Path) {
+  main_host().run_function(() => {
+    io.make_folders(folder)
+    io.remove("out")
+    file_details.make_symlink(folder, "out")
+  })
+}
+
+test "pointing a run's link at another folder counts as moving its folder" {
+  with_plan([device("a", 1, List.filled(20, send("v2.cap")))], () => {
+    point_out_at("first")
+    run = start_command("run lab/plan.json out")
+    wait_for(1m, () => read_file("first/reported/a/1.json") is not none)
+    run.signal(:stop)
+    expect run.wait_for_exit(1s) is none
+
+    point_out_at("second")
+    run.signal(:cont)
+    expect run.wait_for_exit(1m) == 1 and run.stderr().contains("gave up")
+    expect contents("second").is_empty()
+    expect run_command("run lab/plan.json first").exit_code == 0
+    expect read_file("first/results.txt")?.count("\n") == 20
   })
 }
 
