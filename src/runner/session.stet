@@ -185,11 +185,13 @@ fn Session.advance(
   }
 
   // Whatever was killed, a healthy boot is cut before it confirms exactly when an undisturbed trial
-  // wouldn't have confirmed the image by then.
+  // wouldn't have confirmed the image by then. Otherwise it gets any `after_confirm`.
   claim before Bench.send(_, _, sent) {
     if sent.action == :run_image(:healthy) {
-      planned = (old self).device().capsules[status.number - 1].course(status.trial_boots)
-      (sent.cut == :before_confirm) == not planned.confirms_by(status.boots)
+      update = (old self).device().capsules[status.number - 1]
+      confirms = update.course(status.trial_boots).confirms_by(status.boots)
+      (sent.cut == :before_confirm) == not confirms
+        and (sent.cut == :after_confirm) == (confirms and update.cuts.has(:after_confirm))
     }
   }
 

@@ -60,7 +60,7 @@ internal fn undisturbed(limit: u8, script: [Boot], cuts: [Cut]) -> Trial {
 // belongs to the next healthy boot, and is past once that's spent, by whatever kill.
 internal fn cuts_past(limit: u8, script: [Boot], cuts: [Cut], boot: u8) -> Size {
   require not script.is_empty() and 1 <= boot <= limit
-  claim result <= cuts.size
+  claim result <= cuts.size and every cut in cuts[..result] { cut == :before_confirm }
 
   // So a healthy boot has such a cut next, until the one that's meant to confirm the image.
   spec whole = course(limit, script, 0, cuts)
