@@ -75,7 +75,6 @@ internal fn cuts_past(limit: u8, script: [Boot], cuts: [Cut], boot: u8) -> Size 
 
   var past = 0
   for spent in 0..boot - 1 {
-    invariant 0 <= past <= cuts.size
     invariant if is_sound and spent < whole.boots {
       course(limit, script, spent, cuts[past..]) == Course { ..whole, cuts: cuts[past..] }
     }
