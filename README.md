@@ -54,7 +54,11 @@ marked, and every run that writes that line logs the warning `unplanned rollback
 
 A [trial](#trials) that the interruption changed is marked too, and no other line is. The device's
 later lines can differ from an undisturbed run's as well, since it kept its old image. And after an
-interruption, a cut can still be repeated or missed.
+interruption, a cut can still be missed, and one that isn't a `before_confirm` can be repeated.
+
+If a rerun ends with no line for a capsule that results.txt has one for, as it may once a saved
+result is deleted, it leaves that file as it is, logs the warning `results kept`, and exits with 1.
+Move the file away to get just the lines that remain.
 
 ## The plan
 
@@ -102,7 +106,8 @@ healthy.
 | `"unhealthy"` | the device reverts at once | `reverted:unhealthy` |
 
 A boot is counted on the flash before the image runs, so any kill during it spends it, even Ctrl-C.
-An `after_commit` cut spends none. With no boots left, the device reverts, which gives
+That uses up its entry of `boots`, and any `before_confirm` cut that it was to have. An
+`after_commit` cut spends none. With no boots left, the device reverts, which gives
 `reverted:unconfirmed`. A revert makes the previous image active again, and needs no
 `allow_downgrade`. The capsule isn't retried, and the next is judged against the restored image.
 
@@ -118,7 +123,7 @@ A trial's line has the boots that it spent, and the log has each `trial boot`, `
 
 The line ends in ` unplanned` if its outcome or count isn't what that capsule's `boots` and cuts
 give when nothing else is killed. Every run that writes such a line logs the warning
-`unplanned trial`. One interruption can cost several boots, if `before_confirm` cuts are repeated.
+`unplanned trial`.
 
 ## Skipping what's installed
 
@@ -156,6 +161,12 @@ other flash, the run sends that device nothing, finishes the others and exits wi
 use a new folder. Files from a build that didn't save this count as another rehearsal's. A whole
 folder that's moved or copied can still be finished.
 
+A run replaces files and never writes one in place, so hard links make no difference to it. You can
+merge its duplicates, or take a snapshot by `cp -al`.
+
+Two builds can have the same header, so an image on the flash also has to have the SHA-256 hash of
+the plan's capsule. If it doesn't, the run gives up on that device.
+
 In src/, capsule/ is the file format, protocol/ the status record and messages, device/ the
 simulator, and runner/ the plan runner.
 
@@ -169,9 +180,8 @@ All of these proofs have the same limits:
   result or a record counts as saved once Stet's library says so.
 - They cover a device's steps, but not its launch. That a relaunched device picks up the record that
   it last saved, and leaves its flash alone, is only tested.
-- Except in a skip, an image counts as the right one if it's intact and has the right version,
-  length and checksum. Two builds can share all three, so that a bank gets the capsule's very bytes
-  is only tested.
+- Except in a skip, an image counts as the right one if it's intact, and has the right header and
+  hash. That the hash tells two builds apart is only tested.
 
 Within those limits:
 
@@ -183,7 +193,12 @@ Within those limits:
 - **The flash.** Staging, applying and rolling back never erase or write the active bank. An apply
   records that it has begun before it touches the spare bank, and is never resumed. It makes only
   the staged image active, and only after reading it back from its bank. The only other step that
-  changes the active image is a revert.
+  changes the active image is a revert. The runner gives an apply the hash of the plan's capsule,
+  and a revert that of the last image to be applied, or else the factory's. Neither makes an image
+  active that reads back with another hash.
+- **Files.** The program changes a file only by saving a new one under its name, or by removing it.
+  A run that doesn't start has saved no file and made no folder inside its own, unless it was a file
+  error that stopped it.
 - **Trials.** An image that's on trial runs only after its boot is counted on the flash, and once
   for each count. The count never passes `trial_boots`, and no step lowers it until the next
   capsule. Each boot does what the plan says, and only a healthy one confirms the image. An image
@@ -198,19 +213,22 @@ Within those limits:
   that a capsule is staged, applied, or waiting for its first trial boot.
 - **Plans.** A well-formed plan is accepted exactly when its devices' names differ and, in the model
   below, each capsule's cuts and `boots` can all happen in order, if it isn't rejected or skipped.
-- **Cuts.** The runner asks for each step with the plan's next cut for that step. The step then
-  never completes, unless it rejects or skips the capsule, or the cut is waiting for a healthy boot.
-  A device that stops at a cut leaves the record that [the table of cuts](#the-plan) calls for. A
-  kill that the plan didn't ask for can still make a cut repeat, or be missed.
+- **Cuts.** Whatever was killed, a healthy trial boot gets a `before_confirm` exactly when an
+  undisturbed trial wouldn't have confirmed the image by that boot, and otherwise gets any
+  `after_confirm`. The runner asks for each other step with the plan's next cut for that step. A
+  step that has a cut never completes, unless it rejects or skips the capsule, or the cut is waiting
+  for a healthy boot. A device that stops at a cut leaves the record that
+  [the table of cuts](#the-plan) calls for. A kill that the plan didn't ask for can still make a cut
+  be missed, or one that isn't a `before_confirm` repeat.
 - **Rollbacks.** If the record shows an unfinished apply, the runner asks for a rollback next, which
   records `rolled-back` and keeps the previous image.
 - **Results.** A result counts only once it's saved in its own capsule's file, and is the outcome
   that the device recorded. The device's next capsule isn't staged until then. A later run reads
   each result back from its file.
-- **The results file.** It has one line for each result, worded as above and in the plan's order,
-  and nothing else. A line is marked `unplanned` exactly when it's a rollback and its capsule has no
-  cut inside the apply, or a trial whose outcome or count of boots differs from the model's. `run`
-  exits with 0 only if it has saved a line for every capsule of the plan.
+- **The results file.** If a run writes it, it has one line for each result, worded as above and in
+  the plan's order, and nothing else. A line is marked `unplanned` exactly when it's a rollback and
+  its capsule has no cut inside the apply, or a trial whose outcome or count of boots differs from
+  the model's. `run` exits with 0 only if it has saved a line for every capsule of the plan.
 
 Two more rules are proved of a model of how the runner and a device take turns, which is in
 src/runner/cut_model.stet and trial.stet. That the real processes follow it is only tested. For a
@@ -232,8 +250,8 @@ skipped capsule.
 - A device gets a request only if its record has the plan's `allow_downgrade`, `trial_boots` and
   `skip_installed`, and no result shows a fall in version that the plan doesn't allow.
 - A new result is `applied` only if the device has just booted, and its active image has the
-  version, length and checksum of the plan's capsule. No result is `applied` if the plan cuts that
-  apply, and no other outcome changes the version.
+  header and hash of the plan's capsule. No result is `applied` if the plan cuts that apply, and no
+  other outcome changes the version.
 - A result has a count of boots, from 1 to `trial_boots`, exactly when it's applied or reverted on a
   device with trials. Such a result is `applied` only if the plan makes its last boot healthy,
   `reverted:unhealthy` only if it makes it unhealthy, and `reverted:unconfirmed` only with no boots
@@ -246,7 +264,8 @@ skipped capsule.
 - A device's record of a capsule that already has a result says the same as that result. That this
   is checked for a device that has no capsules left is only tested.
 
-On every launch, a simulator also checks its active bank against its status record.
+On every launch, a simulator also checks its active bank against its status record, and the runner
+checks that bank's hash against the plan.
 
 ## What's only tested
 
@@ -257,11 +276,14 @@ On every launch, a simulator also checks its active bank against its status reco
   a model.
 - That a trial keeps to its limit across launches, and that a revert leaves the previous image byte
   for byte. The same tests cover those.
-- That a planned crash isn't taken for an unplanned one, and that a folder from before there were
-  trials can be finished.
+- That a planned crash isn't taken for an unplanned one, and that a folder from an earlier build can
+  be finished.
 - Finding each capsule's file and the run's own files, carrying messages between the processes, how
   much is on the flash at each cut, the timeout, and the log.
 - That the hash covers the plan and every capsule, and the exit codes and messages for another
   rehearsal's files.
 - That `--jobs` doesn't change the results, however low the limit on open files is.
 - That a run writes nothing in a folder that has replaced its own.
+- That whatever is hard-linked to a run's files keeps its bytes, and that the lines are the same.
+- That another build with the right header is refused wherever any other wrong image is.
+- When results.txt is kept, and the words in which a plan is refused.
