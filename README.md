@@ -68,11 +68,13 @@ Move the file away to get just the lines that remain.
       ]}
     ]}
 
-`version` is what the device starts with, 0 by default. `allow_downgrade` is false by default. A
-`file` is relative to the plan's folder. `cuts` lists where the power fails, in order, and each one
-happens once, if nothing else is killed. A plan whose cuts can't all happen in that order is
-refused. A capsule that's rejected gets none of its cuts, and if it has any, the log has the warning
-`cuts skipped` along with its result.
+A new device runs an empty payload at its `version`, which is 0 by default. It takes a lower version
+only if it has `allow_downgrade`, which is false by default. A `file` is relative to the plan's
+folder. A capsule that's rolled back isn't retried, so to rehearse a retry, list it twice.
+
+`cuts` lists where the power fails, in order, and each one happens once, if nothing else is killed.
+A plan whose cuts can't all happen in that order is refused. A capsule that's rejected gets none of
+its cuts, and if it has any, the log has the warning `cuts skipped` along with its result.
 
 | Cut | The simulator is killed | Then |
 |-|-|-|
@@ -165,7 +167,7 @@ A run replaces files and never writes one in place, so hard links make no differ
 merge its duplicates, or take a snapshot by `cp -al`.
 
 Two builds can have the same header, so an image on the flash also has to have the SHA-256 hash of
-the plan's capsule. If it doesn't, the run gives up on that device.
+the plan's capsule. If it doesn't, the run gives up on that device, with no line for that capsule.
 
 In src/, capsule/ is the file format, protocol/ the status record and messages, device/ the
 simulator, and runner/ the plan runner.
