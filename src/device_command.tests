@@ -4,13 +4,14 @@ import json
 import protocol/messages { Action, Factory, Reply, Request }
 import protocol/status { Phase, Status }
 import server/scenarios { CommandResult, read_file_bytes, run_command, start_command, write_file }
+import ./lab { packed }
 import ./main
 
 with scenarios
 
 fn with_machine(scene: fn()) { scenarios.run(main.main, autostart: false, scene) }
 
-fn update() -> List<u8> { capsule.pack(2, "new\nfirmware") else panic("it's small") }
+fn update() -> List<u8> { packed(2, "new\nfirmware") }
 
 fn stage_request() -> List<u8> {
   concat([Request { action: :stage(1, update().size) }.line(), update()])

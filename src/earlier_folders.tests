@@ -1,13 +1,8 @@
 // Runs that finish a folder from an earlier build, which is written out here as that build left it.
-import capsule
 import server/scenarios { read_file, remove_file, write_file }
-import ./lab { active_image, rehearse, results, story, with_plan }
+import ./lab { active_image, packed, rehearse, results, story, with_plan }
 
 with scenarios
-
-fn packed(version: u32, payload: Str) -> List<u8> {
-  capsule.pack(version, payload) else panic("it's small")
-}
 
 // `record` is the status record up to its owner, and `settings` is the rest.
 data Left { name: Str, plan: Str, fingerprint: Str, record: Text, settings: Str = no_trials }

@@ -2,25 +2,18 @@
 // been edited to say that they're this one's.
 import server/scenarios { read_file, read_file_bytes, remove_file, run_command, write_file }
 import ./lab {
-  device, rehearse, results, send, skipping_device, story, trial_device, try_out, with_plan,
+  device, flash_files, rehearse, rehearse_other, results, send, skipping_device, story,
+  trial_device, try_out, with_plan,
 }
 
 with scenarios
 
-const flash_files: [Str] = [
-  "flash/a/status.json", "flash/a/bank-a", "flash/a/bank-b", "flash/a/staging",
-]
-
-// Rehearses a plan with just this device, in the folder "other".
-fn rehearse_other(other: Str) {
-  write_file("lab/other.json", `{"devices": [` + other + "]}")
-  expect run_command("run lab/other.json other").exit_code == 0
-}
+fn flash_paths() -> List<Text> { flash_files.map(name => "flash/a/{name}") }
 
 // Leaves the folder "out" as a run does that's killed before its first result.
 fn start_run() {
   expect rehearse().exit_code == 0
-  for file in flash_files + ["reported/a/1.json", "results.txt"] {
+  for file in flash_paths() + ["reported/a/1.json", "results.txt"] {
     if read_file_bytes("out/{file}") is not none { remove_file("out/{file}") }
   }
 }
@@ -33,7 +26,7 @@ fn forged(file: Str) -> List<u8>? {
   (try read_file_bytes("other/{file}")).replace(fingerprint("other"), fingerprint("out"))
 }
 
-fn copy_from_other(files: [Str]) {
+fn copy_from_other(files: [Text]) {
   for file in files {
     if forged(file) is some(bytes) { write_file("out/{file}", bytes) }
   }
@@ -73,15 +66,15 @@ test "a flash that this plan couldn't have left gives no result, and isn't touch
   )
 
   with_plan([planned, device("b", 1, [send("v2.cap")])], () => {
-    rehearse_other(other)
+    rehearse_other(other, "other")
     start_run()
-    copy_from_other(flash_files)
+    copy_from_other(flash_paths())
 
     run = rehearse()
     expect run.exit_code == 1 and run.stderr.contains("its flash doesn't agree with the plan")
     expect story(run.stderr, "a") == "launch, gave up"
     expect results() == "b 1 v2.cap applied active=2\n"
-    expect flash_files.all(file => read_file_bytes("out/{file}") == forged(file))
+    expect flash_paths().all(file => read_file_bytes("out/{file}") == forged(file))
   })
 }
 
@@ -108,9 +101,9 @@ test "a result that this plan couldn't have had stops the run before it starts" 
   )
 
   with_plan([planned], () => {
-    rehearse_other(other)
+    rehearse_other(other, "other")
     start_run()
-    copy_from_other(flash_files + ["reported/a/1.json"])
+    copy_from_other(flash_paths() + ["reported/a/1.json"])
 
     run = rehearse()
     expect run.exit_code == 2 and run.stderr.contains(`1.json" doesn't agree with the plan`)
@@ -120,7 +113,7 @@ test "a result that this plan couldn't have had stops the run before it starts" 
 
 test "a result that the device's record contradicts isn't accepted, even if the image is the same" {
   with_plan([device("a", 1, [send("v2.cap"), send("v2.cap")])], () => {
-    rehearse_other(device("a", 1, [send("v2.cap"), send("v2.cap", `"after_erase"`)]))
+    rehearse_other(device("a", 1, [send("v2.cap"), send("v2.cap", `"after_erase"`)]), "other")
     expect rehearse().exit_code == 0
     copy_from_other(["reported/a/2.json"])
 

@@ -1,5 +1,6 @@
 // Helpers for the tests that run whole rehearsals, with the real main as runner and as simulator.
 import capsule
+import crc
 import io
 import json
 import protocol/status { Status }
@@ -9,15 +10,28 @@ import server/scenarios {
 }
 import ./main
 
-pub fn firmware(version: u32) -> List<u8> {
-  capsule.pack(version, "firmware {version}") else panic("it's small")
+// The files of one device's flash.
+pub const flash_files: [Str] = ["status.json", "bank-a", "bank-b", "staging"]
+
+pub fn packed(version: u32, payload: [u8]) -> List<u8> {
+  capsule.pack(version, payload) else panic("it's small")
 }
+
+pub fn firmware(version: u32) -> List<u8> { packed(version, "firmware {version}") }
+
+// Firmware often ends in its own CRC-32, which gives all builds of one size and version the same
+// header.
+pub fn self_checked(version: u32, build: Str) -> List<u8> {
+  packed(version, concat([build, crc.crc32(0, build).le_bytes()]))
+}
+
+fn plan_text(devices: [Text]) -> Text { `{"devices": [` + devices.join(",") + "]}" }
 
 // Runs a scene on a machine that has this plan, v1.cap to v4.cap, and two capsules that are
 // damaged.
 pub fn with_plan(devices: [Text], scene: fn()) {
   scenarios.run(main.main, autostart: false, other_programs: _ => main.main(), () => {
-    write_file("lab/plan.json", `{"devices": [` + devices.join(",") + "]}")
+    write_file("lab/plan.json", plan_text(devices))
     write_file("/proc/self/fd/0", "")  // Without this folder, devices would run one at a time.
     for version in u32(1)..=4 { write_file("lab/v{version}.cap", firmware(version)) }
 
@@ -60,6 +74,12 @@ pub fn try_out(file: Str, boots: Str, cuts: Str = "") -> Text {
 
 pub fn rehearse(options: Str = "") -> CommandResult {
   run_command("run lab/plan.json out {options}")
+}
+
+// Finishes a rehearsal of another plan, which has just this device, in that folder.
+pub fn rehearse_other(other: Text, folder: Str, options: Str = "") {
+  write_file("lab/other.json", plan_text([other]))
+  expect run_command("run lab/other.json {folder} {options}").exit_code == 0
 }
 
 // Starts a run, and stops it with Ctrl-C as soon as it's time, given its log. Returns that log.

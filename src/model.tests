@@ -3,7 +3,8 @@
 import capsule
 import server/scenarios { write_file }
 import ./lab {
-  active_image, device, interrupt_at, rehearse, results, send, story, try_out, warnings, with_plan,
+  active_image, device, interrupt_at, packed, rehearse, results, send, story, try_out, warnings,
+  with_plan,
 }
 
 with scenarios
@@ -73,7 +74,7 @@ type Boards = List<Board> where it.size <= 3
 // A capsule that's rebuilt has its own payload, so it can't pass for another of the same version.
 fn capsule_bytes(file: Str, sent: Send) -> List<u8> {
   payload = if sent.is_rebuilt { "firmware in {file}" } else { "the usual firmware" }
-  var bytes = capsule.pack(sent.version.number, payload) else panic("it's small")
+  var bytes = packed(sent.version.number, payload)
   match sent.damage else return bytes {
     :empty => bytes.clear()
     :stub => bytes.truncate(15)

@@ -1,21 +1,18 @@
 // A flash or a saved result counts only for the plan, capsules and device that it was made for.
-import capsule
 import io
 import system { Stat }
 import server/scenarios {
   CommandResult, main_host, read_file, read_file_bytes, run_command, write_file,
 }
-import ./lab { contents, device, firmware, rehearse, results, send, story, with_plan }
+import ./lab {
+  contents, device, firmware, flash_files, packed, rehearse, rehearse_other, results, send, story,
+  with_plan,
+}
 
 with scenarios
 
-const flash_files: [Str] = ["status.json", "bank-a", "bank-b", "staging"]
 const result_files: [Str] = ["1.json", "2.json"]
 const refusal = "the files of device a are from another rehearsal, so use a new folder"
-
-fn packed(version: u32, payload: Str) -> List<u8> {
-  capsule.pack(version, payload) else panic("it's small")
-}
 
 fn copy_files(names: [Str], from: Str, to: Str) {
   for name in names {
@@ -23,15 +20,15 @@ fn copy_files(names: [Str], from: Str, to: Str) {
   }
 }
 
+fn old_device() -> Text { device("a", 0, [send("old.cap"), send("v4.cap")]) }
+
 // The plan sends new.cap and v4.cap. Another, which sends old.cap in its place, has been finished
 // in the folder `other_folder`.
 fn with_two_plans(other_folder: Str, scene: fn()) {
   with_plan([device("a", 0, [send("new.cap"), send("v4.cap")])], () => {
     write_file("lab/old.cap", packed(3, "old 85"))
     write_file("lab/new.cap", packed(3, "new 10"))
-    other = device("a", 0, [send("old.cap"), send("v4.cap")])
-    write_file("lab/other.json", `{"devices": [` + other + "]}")
-    expect run_command("run lab/other.json {other_folder}").exit_code == 0
+    rehearse_other(old_device(), other_folder)
     scene()
   })
 }
@@ -50,7 +47,7 @@ test "another plan's flash and results don't pass for a capsule of the same vers
 
 test "this plan's inputs.sha256 doesn't make another plan's folder its own" {
   with_two_plans("out", () => {
-    expect run_command("run lab/other.json out -j 400").exit_code == 0
+    rehearse_other(old_device(), "out", "-j 400")
     before = results()
     expect run_command("run lab/plan.json spare").exit_code == 0
     copy_files(["inputs.sha256"], "spare", "out")
@@ -160,8 +157,7 @@ test "any result that was made for something else stops the run before it starts
 
 test "another rehearsal's result stops the run even if the plan has no place for it" {
   with_plan([each(device("a", 1, []), device("b", 1, []))], () => {
-    write_file("lab/other.json", `{"devices": [` + device("a", 1, [send("v2.cap")]) + "]}")
-    expect run_command("run lab/other.json other").exit_code == 0
+    rehearse_other(device("a", 1, [send("v2.cap")]), "other")
     expect rehearse().exit_code == 0
     copy_files(result_files, "other/reported/a", "out/reported/a")
 

@@ -3,7 +3,7 @@ import file_details
 import io
 import sim
 import server/scenarios { main_host, read_file, run_command, start_command, wait_for, write_file }
-import ./lab { contents, device, rehearse, results, send, with_plan }
+import ./lab { contents, device, rehearse, rehearse_other, results, send, with_plan }
 
 with scenarios
 
@@ -15,8 +15,7 @@ test "a run that's woken after the user has started over leaves the new results 
     expect first.wait_for_exit(1s) is none
 
     main_host().run_function(() => io.remove_tree("out") catch e { panic("{e}") })
-    write_file("lab/other.json", `{"devices": [` + device("b", 1, [send("v4.cap")]) + "]}")
-    expect run_command("run lab/other.json out").exit_code == 0
+    rehearse_other(device("b", 1, [send("v4.cap")]), "out")
 
     first.signal(:cont)
     expect first.wait_for_exit(1m) == 1
@@ -65,8 +64,7 @@ test "whenever its folder is replaced, a run changes nothing in the new one" {
   // The other rehearsal has a flash that this plan would accept, or none of that name.
   (is_kept, name) = each((true, "a"), (false, "b"))
   with_plan([device("a", 1, [send("v2.cap")])], () => {
-    write_file("lab/other.json", `{"devices": [` + device(name, 1, []) + "]}")
-    expect run_command("run lab/other.json other").exit_code == 0
+    rehearse_other(device(name, 1, []), "other")
     before = contents("other")
 
     main_host().run_function(() => io.make_folders("out"))

@@ -1,10 +1,9 @@
 // Whole rehearsals of devices that skip what's installed.
 import capsule
-import crc
 import server/scenarios { read_file, read_file_bytes, write_file }
 import ./lab {
-  active_image, device, firmware, rehearse, results, send, skipping_device, story, try_out,
-  warnings, with_plan,
+  active_image, device, firmware, packed, rehearse, results, self_checked, send, skipping_device,
+  story, try_out, warnings, with_plan,
 }
 
 with scenarios
@@ -95,20 +94,14 @@ test "a plan is checked as though no capsule were skipped" {
   })
 }
 
-// These all have the same header, since each payload ends in its own CRC-32.
-fn build(number: Int) -> List<u8> {
-  code = "build {number}"
-  capsule.pack(2, concat([code, crc.crc32(0, code).le_bytes()])) else panic("it's small")
-}
-
 test "only the running image is skipped, and not every capsule with its version" {
   files = ["empty", "v2", "build1", "build2", "copy", "torn"]
   with_plan([skipping_device("g", files.map(name => send("{name}.cap")))], () => {
-    write_file("lab/empty.cap", capsule.pack(2, []) else panic("it's small"))
-    write_file("lab/build1.cap", build(1))
-    write_file("lab/build2.cap", build(2))
-    write_file("lab/copy.cap", build(2))
-    write_file("lab/torn.cap", build(2)[..20])
+    write_file("lab/empty.cap", packed(2, ""))
+    write_file("lab/build1.cap", self_checked(2, "build 1"))
+    write_file("lab/build2.cap", self_checked(2, "build 2"))
+    write_file("lab/copy.cap", self_checked(2, "build 2"))
+    write_file("lab/torn.cap", self_checked(2, "build 2")[..20])
 
     expect rehearse().exit_code == 0
     expect results() == """
@@ -120,6 +113,6 @@ test "only the running image is skipped, and not every capsule with its version"
       g 6 torn.cap rejected:bad-length active=2
 
       """
-    expect active_image("g") == build(2)
+    expect active_image("g") == self_checked(2, "build 2")
   })
 }

@@ -1,19 +1,14 @@
 // Runs whose flash is given another build, which has the same header as the one that it replaces.
 import capsule
-import crc
 import io
 import sim
 import server/scenarios { main_host, read_file_bytes, write_file }
 import ./lab {
-  active_image, interrupt_at, rehearse, results, send, story, trial_device, try_out, with_plan,
+  active_image, interrupt_at, rehearse, results, self_checked, send, story, trial_device, try_out,
+  with_plan,
 }
 
 with scenarios
-
-// Firmware often ends in its own CRC-32, which gives all builds of one size the same checksum.
-fn self_checked(version: u32, build: Str) -> List<u8> {
-  capsule.pack(version, concat([build, crc.crc32(0, build).le_bytes()])) else panic("it's small")
-}
 
 // The device applies v3.cap, and then reverts to it from v4.cap.
 fn with_revert(scene: fn()) {
