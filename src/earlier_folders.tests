@@ -1,20 +1,50 @@
 // Runs that finish a folder from an earlier build, which is written out here as that build left it.
-import server/scenarios { read_file, remove_file, write_file }
-import ./lab { active_image, packed, rehearse, results, story, with_plan }
+import server/scenarios { CommandResult, read_file, remove_file, write_file }
+import ./lab {
+  active_image, foreign_refusal, packed, rehearse, results, story, warnings, with_plan,
+}
 
 with scenarios
 
-// `record` is the status record up to its owner, and `settings` is the rest.
-data Left { name: Str, plan: Str, fingerprint: Str, record: Text, settings: Str = no_trials }
+// What a build saved. Each added fields to the end of the status record and of a result.
+type Era = before_owners | before_trials | current(trial_boots: Int, boots: Int)
 
-const no_trials = `"trial_boots":0,"boots":0,"skips_installed":false`
+// A folder with one device. `record` is its status record's fields from `active` to `phase`.
+data Left { name: Str, plan: Text, fingerprint: Str, record: Text, era: Era = :current(0, 0) }
+
 const factory_header = `{"version":68,"length":0,"checksum":1594240282}`
 
-fn Left.owner(self) -> Text {
-  `"owner":{"inputs":"` + @fingerprint + `","device":"` + @name + `"}`
+fn record_of(active: Str, bank: Str, number: Int, phase: Str) -> Text {
+  `"active":` + "{active},\"active_bank\":\"{bank}\",\"number\":{number},\"phase\":{phase}"
 }
 
-// The device's bank-a has the factory's image, unless the scene replaces it.
+fn Left.owner_field(self) -> Text {
+  if @era is :before_owners { return "" }
+  `,"owner":{"inputs":"` + @fingerprint + `","device":"` + @name + `"}`
+}
+
+fn Left.write_status(self) {
+  settings = if @era is :current(trial_boots, boots) {
+    ",\"trial_boots\":{trial_boots},\"boots\":{boots},\"skips_installed\":false"
+  } else {
+    ""
+  }
+
+  write_file(
+    "out/flash/{@name}/status.json",
+    `{"allows_downgrade":false,` + "{@record}{@owner_field()}{settings}}\n",
+  )
+}
+
+fn Left.write_result(self, number: Int, outcome: Str, version: Int) {
+  boots = if @era is :current(_, _) { `,"boots":0` } else { "" }
+  write_file(
+    "out/reported/{@name}/{number}.json",
+    "\{\"outcome\":\"{outcome}\",\"version\":{version}{@owner_field()}{boots}}\n",
+  )
+}
+
+// The device's bank-a has the factory's image. The scene may replace that, or either capsule.
 fn with_folder(left: Left, scene: fn()) {
   with_plan([], () => {
     write_file("lab/plan.json", left.plan)
@@ -22,12 +52,73 @@ fn with_folder(left: Left, scene: fn()) {
     write_file("lab/v70.cap", v70())
     write_file("out/inputs.sha256", "{left.fingerprint}\n")
     write_file("out/flash/{left.name}/bank-a", packed(68, ""))
-    write_file(
-      "out/flash/{left.name}/status.json",
-      `{"allows_downgrade":false,` + "{left.record},{left.owner()},{left.settings}}\n",
-    )
-
+    left.write_status()
     scene()
+  })
+}
+
+fn with_ownerless_folder(scene: fn(Left)) {
+  left = Left {
+    name: "a",
+    plan: `{"devices": [{"name": "a", "version": 68, "capsules": [{"file": "second.cap"}]}]}`
+      + "\n",
+    fingerprint: "49918df8e47611303cee1f74653b6380e7aa8f5f5a05e7100052b7fa925a50a4",
+    record: record_of(factory_header, "a", 1, `{"finished":"rolled_back"}`),
+    era: :before_owners,
+  }
+
+  with_folder(left, () => {
+    write_file("lab/second.cap", packed(70, "second 14"))
+    write_file("out/flash/a/bank-b", "")
+    write_file("out/flash/a/staging", packed(69, "first 48"))
+    scene(left)
+  })
+}
+
+test "a flash that doesn't say whose it is can't pass off a rollback" {
+  with_ownerless_folder(_ => {
+    run = rehearse()
+    expect results() == ""
+    expect run.exit_code == 1 and run.stderr.contains(foreign_refusal)
+    expect story(run.stderr, "a") == "launch, gave up"
+  })
+}
+
+test "a result that doesn't say whose it is stops the run" {
+  with_ownerless_folder(left => {
+    left.write_result(1, "rolled_back", 68)
+    run = rehearse()
+    expect results() == "no results file"
+    expect run.exit_code == 2 and run.stderr == "capsim: {foreign_refusal}\n"
+  })
+}
+
+test "a folder from before there were trials can be finished" {
+  has_result = each(false, true)
+  phase = if has_result {
+    `{"finished":"rolled_back"}`
+  } else {
+    `{"applying":{"version":70,"length":10,"checksum":991643426}}`
+  }
+
+  left = Left {
+    name: "e",
+    plan: `{"devices": [{"name": "e", "version": 68, "capsules": [{"file": "v70.cap"}]}]}` + "\n",
+    fingerprint: "3a567eeebb2b8cc18c36728be976a7eeff0861af31f136f7242c97544558e202",
+    record: record_of(factory_header, "a", 1, phase),
+    era: :before_trials,
+  }
+
+  with_folder(left, () => {
+    update = packed(70, "image 70 2")
+    write_file("lab/v70.cap", update)
+    write_file("out/flash/e/bank-b", update[..13])
+    write_file("out/flash/e/staging", update)
+    if has_result { left.write_result(1, "rolled_back", 68) }
+
+    run = rehearse()
+    expect run.exit_code == 0 and results() == "e 1 v70.cap rolled-back active=68 unplanned\n"
+    expect warnings(run.stderr, "unplanned rollback") == ["e 1"]
   })
 }
 
@@ -41,11 +132,7 @@ test "another build in the staging area isn't applied, and the right one then is
     name: "a",
     plan: `{"devices": [{"name": "a", "version": 68, "capsules": [{"file": "A.cap"}]}]}`,
     fingerprint: "d25830a1575c9e8ee383256d68ec88d8159119388365449ff0097d8925c6ead8",
-    record: `"active":`
-      + factory_header
-      + `,"active_bank":"a","number":1,"phase":{"staged":`
-      + build_header
-      + "}",
+    record: record_of(factory_header, "a", 1, `{"staged":` + build_header + "}"),
   }
 
   with_folder(left, () => {
@@ -67,9 +154,7 @@ test "another build in the new bank isn't reported as applied, and the right one
     name: "a",
     plan: `{"devices": [{"name": "a", "version": 68, "capsules": [{"file": "A.cap", "cuts": ["after_commit"]}]}]}`,
     fingerprint: "c3e562e6eb6526b55e0e34bcc4608c668c0c376b0da71436166a2517f83f1d57",
-    record: `"active":`
-      + build_header
-      + `,"active_bank":"b","number":1,"phase":{"finished":"applied"}`,
+    record: record_of(build_header, "b", 1, `{"finished":"applied"}`),
   }
 
   with_folder(left, () => {
@@ -88,11 +173,7 @@ fn v70() -> List<u8> { packed(70, "firmware 11") }
 const v70_header = `{"version":70,"length":11,"checksum":38434680}`
 
 test "the cuts of boots that are spent don't happen again" {
-  record = `"active":`
-    + v70_header
-    + `,"active_bank":"b","number":1,"phase":{"on_trial":`
-    + factory_header
-    + "}"
+  record = record_of(v70_header, "b", 1, `{"on_trial":` + factory_header + "}")
   (left, line, cuts) = each(
     (
       Left {
@@ -100,7 +181,7 @@ test "the cuts of boots that are spent don't happen again" {
         plan: `{"devices": [{"name": "b", "version": 68, "trial_boots": 3, "capsules": [{"file": "v70.cap", "cuts": ["before_confirm", "before_confirm"]}]}]}`,
         fingerprint: "8e2e2926b908166c634d0fd508a7f282c171d4c46f6f91808c15c80e10d46f29",
         record,
-        settings: `"trial_boots":3,"boots":2,"skips_installed":false`,
+        era: :current(trial_boots: 3, boots: 2),
       },
       "b 1 v70.cap applied active=70 boots=3\n",
       0,
@@ -111,7 +192,7 @@ test "the cuts of boots that are spent don't happen again" {
         plan: `{"devices": [{"name": "c", "version": 68, "trial_boots": 4, "capsules": [{"file": "v70.cap", "boots": ["crash", "healthy"], "cuts": ["before_confirm", "before_confirm"]}]}]}`,
         fingerprint: "ae6727d57751697d98a819f6b4eb3a9c5625b21568b79f5ed1d0685e0ff80fbc",
         record,
-        settings: `"trial_boots":4,"boots":2,"skips_installed":false`,
+        era: :current(trial_boots: 4, boots: 2),
       },
       "c 1 v70.cap applied active=70 boots=4\n",
       1,
@@ -126,6 +207,7 @@ test "the cuts of boots that are spent don't happen again" {
   })
 }
 
+const v71_header = `{"version":71,"length":11,"checksum":74075241}`
 const two_lines = "d 1 v70.cap applied active=70\nd 2 v71.cap applied active=71\n"
 
 // A finished folder that has lost one of its two saved results, and still has this one.
@@ -134,8 +216,7 @@ fn with_one_result(number: Int, scene: fn()) {
     name: "d",
     plan: `{"devices": [{"name": "d", "version": 68, "capsules": [{"file": "v70.cap"}, {"file": "v71.cap"}]}]}`,
     fingerprint: "273b052cc2605738d4dc9f363241bd1c3edea2bbc1531663f5f3aae36fdc4f69",
-    record: `"active":{"version":71,"length":11,"checksum":74075241},"active_bank":"a",`
-      + `"number":2,"phase":{"finished":"applied"}`,
+    record: record_of(v71_header, "a", 2, `{"finished":"applied"}`),
   }
 
   with_folder(left, () => {
@@ -145,11 +226,7 @@ fn with_one_result(number: Int, scene: fn()) {
 
     write_file("out/flash/d/bank-b", v70())
     write_file("out/results.txt", two_lines)
-    write_file(
-      "out/reported/d/{number}.json",
-      "\{\"outcome\":\"applied\",\"version\":{69 + number},{left.owner()},\"boots\":0}\n",
-    )
-
+    left.write_result(number, "applied", 69 + number)
     scene()
   })
 }

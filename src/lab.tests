@@ -13,6 +13,9 @@ import ./main
 // The files of one device's flash.
 pub const flash_files: [Str] = ["status.json", "bank-a", "bank-b", "staging"]
 
+// What a run says if device a has files that were made for something else.
+pub const foreign_refusal = "the files of device a are from another rehearsal, so use a new folder"
+
 pub fn packed(version: u32, payload: [u8]) -> List<u8> {
   capsule.pack(version, payload) else panic("it's small")
 }

@@ -5,14 +5,13 @@ import server/scenarios {
   CommandResult, main_host, read_file, read_file_bytes, run_command, write_file,
 }
 import ./lab {
-  contents, device, firmware, flash_files, packed, rehearse, rehearse_other, results, send, story,
-  with_plan,
+  contents, device, firmware, flash_files, foreign_refusal, packed, rehearse, rehearse_other,
+  results, send, story, with_plan,
 }
 
 with scenarios
 
 const result_files: [Str] = ["1.json", "2.json"]
-const refusal = "the files of device a are from another rehearsal, so use a new folder"
 
 fn copy_files(names: [Str], from: Str, to: Str) {
   for name in names {
@@ -41,7 +40,7 @@ test "another plan's flash and results don't pass for a capsule of the same vers
 
     run = rehearse()
     expect results() == ""
-    expect run.exit_code == 2 and run.stderr == "capsim: {refusal}\n"
+    expect run.exit_code == 2 and run.stderr == "capsim: {foreign_refusal}\n"
   })
 }
 
@@ -53,49 +52,8 @@ test "this plan's inputs.sha256 doesn't make another plan's folder its own" {
     copy_files(["inputs.sha256"], "spare", "out")
 
     run = rehearse()
-    expect run.exit_code == 2 and run.stderr == "capsim: {refusal}\n"
+    expect run.exit_code == 2 and run.stderr == "capsim: {foreign_refusal}\n"
     expect results() == before
-  })
-}
-
-// A folder as it was saved before a flash or a result said whose it was.
-fn with_old_folder(scene: fn()) {
-  with_plan([], () => {
-    write_file("lab/second.cap", packed(70, "second 14"))
-    write_file("lab/plan.json", concat([
-      `{"devices": [{"name": "a", "version": 68, "capsules": [{"file": "second.cap"}]}]}`,
-      "\n",
-    ]))
-
-    fingerprint = "49918df8e47611303cee1f74653b6380e7aa8f5f5a05e7100052b7fa925a50a4"
-    write_file("out/inputs.sha256", "{fingerprint}\n")
-    write_file("out/flash/a/bank-a", packed(68, ""))
-    write_file("out/flash/a/bank-b", "")
-    write_file("out/flash/a/staging", packed(69, "first 48"))
-    write_file("out/flash/a/status.json", concat([
-      `{"allows_downgrade":false,"active":{"version":68,"length":0,"checksum":1594240282},`,
-      `"active_bank":"a","number":1,"phase":{"finished":"rolled_back"}}`,
-    ]))
-
-    scene()
-  })
-}
-
-test "a flash that doesn't say whose it is can't pass off a rollback" {
-  with_old_folder(() => {
-    run = rehearse()
-    expect results() == ""
-    expect run.exit_code == 1 and run.stderr.contains(refusal)
-    expect story(run.stderr, "a") == "launch, gave up"
-  })
-}
-
-test "a result that doesn't say whose it is stops the run" {
-  with_old_folder(() => {
-    write_file("out/reported/a/1.json", `{"outcome":"rolled_back","version":68}`)
-    run = rehearse()
-    expect results() == "no results file"
-    expect run.exit_code == 2 and run.stderr == "capsim: {refusal}\n"
   })
 }
 
@@ -134,7 +92,7 @@ test "any flash that was made for something else is left alone, and the others f
     before = flash_files.map(name => read_file_bytes("out/flash/a/{name}"))
 
     run = rehearse()
-    expect run.exit_code == 1 and run.stderr.contains(refusal)
+    expect run.exit_code == 1 and run.stderr.contains(foreign_refusal)
     expect story(run.stderr, "a") == "launch, gave up"
     expect flash_files.map(name => read_file_bytes("out/flash/a/{name}")) == before
     expect results().lines().map(line => copy line[..3]) == ["b 1", "b 2", "c 1"]
@@ -150,7 +108,7 @@ test "any result that was made for something else stops the run before it starts
       copy_files(flash_files, "other/flash/{source}", "out/flash/a")
     }
 
-    expect rehearse() == CommandResult { exit_code: 2, stderr: "capsim: {refusal}\n" }
+    expect rehearse() == CommandResult { exit_code: 2, stderr: "capsim: {foreign_refusal}\n" }
     expect results() == ""
   })
 }
@@ -161,7 +119,7 @@ test "another rehearsal's result stops the run even if the plan has no place for
     expect rehearse().exit_code == 0
     copy_files(result_files, "other/reported/a", "out/reported/a")
 
-    expect rehearse() == CommandResult { exit_code: 2, stderr: "capsim: {refusal}\n" }
+    expect rehearse() == CommandResult { exit_code: 2, stderr: "capsim: {foreign_refusal}\n" }
   })
 }
 

@@ -123,41 +123,3 @@ test "a trial that can't happen as it's written stops the run before it starts" 
     },
   )
 }
-
-test "a folder from before there were trials can be finished" {
-  with_plan([], () => {
-    update = capsule.pack(70, "image 70 2") else panic("it's small")
-    write_file("lab/v70.cap", update)
-    write_file("lab/plan.json", concat([
-      `{"devices": [{"name": "e", "version": 68, "capsules": [{"file": "v70.cap"}]}]}`,
-      "\n",
-    ]))
-
-    fingerprint = "3a567eeebb2b8cc18c36728be976a7eeff0861af31f136f7242c97544558e202"
-    owner = `"owner":{"inputs":"` + fingerprint + `","device":"e"}`
-    write_file("out/inputs.sha256", "{fingerprint}\n")
-    write_file("out/flash/e/bank-a", capsule.pack(68, []) else panic("it's small"))
-    write_file("out/flash/e/bank-b", update[..13])
-    write_file("out/flash/e/staging", update)
-
-    has_result = each(false, true)
-    if has_result {
-      write_file("out/reported/e/1.json", `{"outcome":"rolled_back","version":68,` + owner + "}")
-    }
-
-    write_file("out/flash/e/status.json", concat([
-      `{"allows_downgrade":false,"active":{"version":68,"length":0,"checksum":1594240282},`,
-      `"active_bank":"a","number":1,"phase":`,
-      if has_result {
-        `{"finished":"rolled_back"}`
-      } else {
-        `{"applying":{"version":70,"length":10,"checksum":991643426}}`
-      },
-      ",{owner}}\n",
-    ]))
-
-    run = rehearse()
-    expect run.exit_code == 0 and results() == "e 1 v70.cap rolled-back active=68 unplanned\n"
-    expect warnings(run.stderr, "unplanned rollback") == ["e 1"]
-  })
-}
