@@ -4,8 +4,8 @@ import io
 import sim
 import server/scenarios { main_host, read_file, read_file_bytes, run_command }
 import ./lab {
-  contents, device, firmware, interrupt_at, rehearse, results, send, trial_device, try_out,
-  with_plan,
+  contents, device, each_pause, firmware, interrupt_at, rehearse, results, send, trial_device,
+  try_out, with_plan,
 }
 
 with scenarios
@@ -81,27 +81,18 @@ fn named_files(folder: Path) -> List<(Text, List<u8>?)> {
   contents(folder).filter(((name, _)) => not name.starts_with(".") and not name.contains("/."))
 }
 
-const last_operation = 1000
-
 test "whenever a run's files are linked to, the links keep their bytes and the lines are the same" {
   set_time_limit(300s)
-  operation = each(1..=last_operation)
+  pause = each_pause(limit: 1000)
   capsules = [send("v3.cap", `"mid_stage", {"mid_write": 50}`), try_out("v4.cap", `"unhealthy"`)]
 
   with_plan([trial_device("a", 1, capsules)], () => {
     main_host().run_function(() => io.make_folders("out"))
-    (run, linked) = sim.pause_at_file_operation(
-      operation,
-      1m,
-      () => rehearse(),
-      _ => {
-        take_snapshot()
-        named_files("copy")
-      },
-    )
+    (run, before) = pause.rehearse(() => {
+      take_snapshot()
+      named_files("copy")
+    }) else return
 
-    before = linked else return
-    expect operation < last_operation  // So no operation was left out.
     expect named_files("copy") == before
     expect run.exit_code == 0
 

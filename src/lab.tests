@@ -3,6 +3,7 @@ import capsule
 import crc
 import io
 import json
+import sim
 import protocol/status { Status }
 import server/scenarios {
   CommandResult, main_host, read_file, read_file_bytes, run_command, set_disk_fault, start_command,
@@ -102,6 +103,20 @@ pub fn interrupt_at(name: Str, parts: [Str]) {
     read_file("out/flash/{name}/status.json") is some(record)
       and parts.all(part => record.contains(part))
   })
+}
+
+// The moment just before one of a run's file operations. A run has to make fewer than `limit`.
+pub type Pause { operation: Int, limit: Int }
+
+// Has the test run once for each such moment.
+pub fn each_pause(limit: Int) -> Pause { Pause { operation: each(1..=limit), limit } }
+
+// Rehearses, and calls `meddle` while the run is paused. Returns none if the run ended too soon.
+pub fn Pause.rehearse<T>(self, meddle: concurrent fn() -> T) -> (CommandResult, T)? {
+  (run, found) = sim.pause_at_file_operation(@operation, 1m, () => rehearse(), _ => meddle())
+  meddled = try take found
+  expect @operation < @limit  // So no operation was left out.
+  (run, meddled)
 }
 
 pub fn results() -> Text { read_file("out/results.txt") else "no results file" }

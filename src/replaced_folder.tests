@@ -3,7 +3,7 @@ import file_details
 import io
 import sim
 import server/scenarios { main_host, read_file, run_command, start_command, wait_for, write_file }
-import ./lab { contents, device, rehearse, rehearse_other, results, send, with_plan }
+import ./lab { contents, device, each_pause, rehearse, rehearse_other, results, send, with_plan }
 
 with scenarios
 
@@ -55,11 +55,9 @@ test "pointing a run's link at another folder counts as moving its folder" {
   })
 }
 
-const last_operation = 300
-
 test "whenever its folder is replaced, a run changes nothing in the new one" {
   set_time_limit(300s)
-  operation = each(1..=last_operation)
+  pause = each_pause(limit: 300)
 
   // The other rehearsal has a flash that this plan would accept, or none of that name.
   (is_kept, name) = each((true, "a"), (false, "b"))
@@ -68,10 +66,7 @@ test "whenever its folder is replaced, a run changes nothing in the new one" {
     before = contents("other")
 
     main_host().run_function(() => io.make_folders("out"))
-    (run, replaced) =
-      sim.pause_at_file_operation(operation, 1m, () => rehearse(), _ => replace_out(is_kept))
-    if replaced is none { return }
-    expect operation < last_operation  // So no operation was left out.
+    (run, _) = pause.rehearse(() => replace_out(is_kept)) else return
     expect contents("out") == before
 
     // A rehearsal that was moved can be finished where it is.

@@ -4,8 +4,8 @@ import io
 import sim
 import server/scenarios { main_host, read_file_bytes, write_file }
 import ./lab {
-  active_image, interrupt_at, rehearse, results, self_checked, send, story, trial_device, try_out,
-  with_plan,
+  Pause, active_image, each_pause, interrupt_at, rehearse, results, self_checked, send, story,
+  trial_device, try_out, with_plan,
 }
 
 with scenarios
@@ -37,39 +37,31 @@ test "a revert doesn't go back to another build" {
 // What a user can see of a run, but for the reason that it gives up.
 data Seen { exit_code: Int, lines: Text, steps: Text }
 
-// Starts over, and puts this build in the area just before that file operation. Returns none if the
-// run is over by then, or the area doesn't hold one of the plan's capsules.
-fn swap_in(build: Str, area: Str, operation: Int) -> Seen? {
+// Starts over, and puts this build in the area during the pause. Returns none if the run is over by
+// then, or the area doesn't hold one of the plan's capsules.
+fn swap_in(build: Str, area: Str, pause: Pause) -> Seen? {
   main_host().run_function(() => io.remove_tree("out"))
-  (run, is_swapped) = sim.pause_at_file_operation(
-    operation,
-    1m,
-    () => rehearse(),
-    _ => {
-      held = read_file_bytes("out/flash/a/{area}")
-      for version in u32(3)..=4 {
-        if held == self_checked(version, "ours") {
-          write_file("out/flash/a/{area}", self_checked(version, build))
-          return true
-        }
+  (run, is_swapped) = try pause.rehearse(() => {
+    held = read_file_bytes("out/flash/a/{area}")
+    for version in u32(3)..=4 {
+      if held == self_checked(version, "ours") {
+        write_file("out/flash/a/{area}", self_checked(version, build))
+        return true
       }
+    }
 
-      false
-    },
-  )
+    false
+  })
 
-  if is_swapped != true { return none }
+  if not is_swapped { return none }
   Seen { exit_code: run.exit_code, lines: results(), steps: story(run.stderr, "a") }
 }
 
-const last_operation = 600
-
 test "wherever and whenever it's put, such a build counts as any other wrong image does" {
   set_time_limit(300s)
-  (area, operation) = (each("staging", "bank-a", "bank-b"), each(1..=last_operation))
+  (area, pause) = (each("staging", "bank-a", "bank-b"), each_pause(limit: 600))
   with_revert(() => {
-    expected = swap_in("one with another header", area, operation) else return
-    expect operation < last_operation  // So no operation was left out.
-    expect swap_in("twin", area, operation) == expected
+    expected = swap_in("one with another header", area, pause) else return
+    expect swap_in("twin", area, pause) == expected
   })
 }
