@@ -1,5 +1,5 @@
 // Runs that finish a folder from an earlier build, which is written out here as that build left it.
-import server/scenarios { CommandResult, read_file, remove_file, write_file }
+import server/scenarios { read_file, remove_file, write_file }
 import ./lab {
   active_image, foreign_refusal, packed, rehearse, results, story, warnings, with_plan,
 }

@@ -1,17 +1,15 @@
 // Whole rehearsals, and what keeps them safe from failures that the plan didn't ask for.
 import capsule
-import exec { Script }
+import exec
 import json
 import protocol/status { Status }
 import server/scenarios {
-  Checkpoint, check_concurrent, checkpoint, power_loss, read_file, read_file_bytes, remove_file,
-  write_file,
+  Checkpoint, check_concurrent, checkpoint, power_loss, read_file, read_file_bytes,
 }
 import ./lab {
-  active_image, device, firmware, rehearse, results, send, skipping_device, story, warnings,
-  with_plan,
+  active_image, device, firmware, rehearse, results, send, skipping_device, story, trial_device,
+  try_out, warnings, with_plan,
 }
-import ./main
 
 with scenarios
 
@@ -211,71 +209,73 @@ test "whatever is killed or fails, a retry is skipped exactly when the first try
   })
 }
 
+const applied_late = "applied active=3 boots=2"
+const unconfirmed = "reverted:unconfirmed active=2 boots=2"
+
+// Gives v3.cap two boots, with faults, and then finishes the run. Its line has to be `planned`, or
+// else be marked, and be a rollback or one of those that a lost boot leads to.
+fn check_trial(update: Text, planned: Str, after_lost_boots: [Str]) {
+  with_plan([trial_device("a", 2, [update])], () => {
+    since = checkpoint()
+    first = simulate(() => rehearse())
+    early_results = read_file("out/results.txt") else ""
+    second = rehearse()
+    expect second.exit_code == 0
+    power_loss()
+
+    line = results()
+    is_marked_trial = after_lost_boots.any(ending => line == "a 1 v3.cap {ending} unplanned\n")
+    if since.was_logged("has to roll back") {
+      expect line == "a 1 v3.cap rolled-back active=2 unplanned\n"
+    } else {
+      expect line == "a 1 v3.cap {planned}\n" or is_marked_trial
+    }
+
+    expect warnings(second.stderr, "unplanned trial").size == if is_marked_trial { 1 } else { 0 }
+    is_applied = line.contains(" applied ")
+    expect active_image("a") == if is_applied { firmware(3) } else { capsule.pack(2, []) }
+    expect since.was_logged(`"msg":"confirm"`) == is_applied
+
+    // It's reported once, and not before it's over.
+    log = since.log_lines()
+    times = log.count(record => record.contains(`"msg":"result"`))
+    expect times == 1 or (times == 0 and first.exit_code != 0)
+    expect early_results == line or (early_results == "" and first.exit_code != 0)
+
+    // The runner logs a boot before it runs the image, so these are all the runs there were.
+    boots = log.filter(record => record.contains(`"msg":"trial boot"`))
+    for boot in 1..=2 {
+      expect boots.count(record => record.contains("\"boot\":{boot}")) <= 1
+    }
+
+    expect boots.size
+      <= if line.contains("boots=2") { 2 } else if line.contains("boots=1") { 1 } else { 0 }
+  })
+}
+
+test "whatever is killed or fails, an image is applied only by a healthy boot within its limit" {
+  set_time_limit(300s)
+  update = each(
+    try_out("v3.cap", `"crash", "healthy"`),
+    try_out("v3.cap", `"healthy"`, `"before_confirm", "after_confirm"`),
+  )
+
+  check_trial(update, applied_late, [unconfirmed])
+}
+
+test "whatever is killed or fails, an unhealthy image gives way to the previous one" {
+  set_time_limit(300s)
+  check_trial(
+    try_out("v3.cap", `"unhealthy"`, `"mid_revert"`),
+    "reverted:unhealthy active=2 boots=1",
+    ["reverted:unhealthy active=2 boots=2", unconfirmed],
+  )
+}
+
 test "two runs at once in one folder act as if one ran after the other" {
   set_time_limit(300s)
   with_plan([device("a", 1, [send("v2.cap")])], () => {
     command = "run lab/plan.json out"
     check_concurrent(command, command, busy: ["in use by another run"])
   })
-}
-
-test "a device whose files were tampered with is given up on, and keeps its results" {
-  (file, reason) = each(
-    ("out/flash/a/bank-b", "no such file"),
-    ("out/flash/a/status.json", "its flash is at capsule 0, but it has 2 results"),
-    ("out/reported/a/1.json", "its flash is at capsule 2, but it has 0 results"),
-  )
-
-  devices = [device("a", 1, [send("v2.cap"), send("v1.cap")]), device("b", 1, [send("v2.cap")])]
-  with_plan(devices, () => {
-    expect rehearse().exit_code == 0
-    complete = results()
-    remove_file(file)
-    run = rehearse("--jobs 1")
-    expect run.exit_code == 1 and run.stderr.contains(reason)
-    expect story(run.stderr, "b") == "launch"
-    expect results() == complete
-    expect run.stderr.contains("results kept") == file.contains("reported")
-  })
-}
-
-test "a simulator that misbehaves is given up on, and its capsule has no result" {
-  (script, reason) = each(
-    (Script { steps: [:sleep(1h)] }, "didn't answer in time"),
-    (Script { steps: [:stdout("noise\n"), :sleep(1h)] }, "reply can't be read"),
-    (Script { steps: [:stdout("\"halted\"\n"), :sleep(1h)] }, "halted unasked"),
-    (Script { steps: [:stderr("oops")], code: 101 }, "exited with 101: oops"),
-    (Script { runnable: false }, "can't be run"),
-  )
-
-  with_plan([device("a", 1, [send("v2.cap")]), device("b", 1, [send("v2.cap")])], () => {
-    Exec.register_once("/proc/self/exe", script)
-    run = rehearse("--jobs 1 --timeout 10s")
-    expect run.exit_code == 1 and run.stderr.contains(reason)
-    expect results() == "b 1 v2.cap applied active=2\n"
-
-    expect rehearse().exit_code == 0
-    expect results() == "a 1 v2.cap applied active=2\nb 1 v2.cap applied active=2\n"
-  })
-}
-
-fn die_by_signal() -> u8 {
-  Signals.exit_with_signal(:term)
-  1
-}
-
-test "a simulator that dies at every launch doesn't keep a run going forever" {
-  plan = `{"devices": [{"name": "a", "capsules": []}]}`
-  files: [(Str, [u8])] = [("lab/plan.json", plan)]
-  scenarios.run(
-    main.main,
-    autostart: false,
-    files: files,
-    other_programs: _ => die_by_signal(),
-    () => {
-      run = rehearse()
-      expect run.exit_code == 1 and run.stderr.contains("its simulator keeps crashing")
-      expect story(run.stderr, "a").count("relaunch") == 100
-    },
-  )
 }

@@ -1,8 +1,28 @@
 // Reruns in a finished folder that has lost some of its files.
 import server/scenarios { read_file_bytes, remove_file, write_file }
-import ./lab { device, firmware, rehearse, send, with_plan }
+import ./lab { device, firmware, rehearse, results, send, story, with_plan }
 
 with scenarios
+
+test "a device whose files were tampered with is given up on, and keeps its results" {
+  (file, reason) = each(
+    ("out/flash/a/bank-b", "no such file"),
+    ("out/flash/a/status.json", "its flash is at capsule 0, but it has 2 results"),
+    ("out/reported/a/1.json", "its flash is at capsule 2, but it has 0 results"),
+  )
+
+  devices = [device("a", 1, [send("v2.cap"), send("v1.cap")]), device("b", 1, [send("v2.cap")])]
+  with_plan(devices, () => {
+    expect rehearse().exit_code == 0
+    complete = results()
+    remove_file(file)
+    run = rehearse("--jobs 1")
+    expect run.exit_code == 1 and run.stderr.contains(reason)
+    expect story(run.stderr, "b") == "launch"
+    expect results() == complete
+    expect run.stderr.contains("results kept") == file.contains("reported")
+  })
+}
 
 // One name begins the other, as the number 1 begins 10.
 type Name = a | a1

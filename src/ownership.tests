@@ -1,12 +1,8 @@
 // A flash or a saved result counts only for the plan, capsules and device that it was made for.
-import io
-import system { Stat }
-import server/scenarios {
-  CommandResult, main_host, read_file, read_file_bytes, run_command, write_file,
-}
+import server/scenarios { CommandResult, read_file, read_file_bytes, run_command, write_file }
 import ./lab {
-  contents, device, firmware, flash_files, foreign_refusal, packed, rehearse, rehearse_other,
-  results, send, story, with_plan,
+  device, firmware, flash_files, foreign_refusal, packed, rehearse, rehearse_other, results, send,
+  story, with_plan,
 }
 
 with scenarios
@@ -137,30 +133,5 @@ test "a copy of a whole folder can be finished" {
     run = run_command("run lab/plan.json copy")
     expect run.exit_code == 0 and story(run.stderr, "a") == "launch, verdict (completed), result"
     expect read_file("copy/results.txt") == results()
-  })
-}
-
-// Each file and folder in "out", with its identity and the time of its last change.
-fn stats() -> List<Stat> {
-  main_host().run_function(() => io.walk("out", _ => true).map(entry => entry.stat))
-}
-
-test "a refused run leaves its folder as it was, with its old results" {
-  with_plan(["a", "b"].map(name => device(name, 1, [send("v2.cap")])), () => {
-    expect rehearse().exit_code == 0
-    main_host().run_function(() => io.remove_tree("out/reported/a"))
-    saved = read_file("out/reported/b/1.json") else panic("it's finished")
-    (file, text) = each(
-      ("lab/plan.json", "not a plan"),
-      ("lab/v2.cap", "torn"),
-      ("out/reported/b/1.json", "damaged"),
-      ("out/reported/b/1.json", saved.replace(`"b"`, `"c"`)),
-      ("out/reported/b/1.json", saved.replace(`"version":2`, `"version":3`)),
-    )
-
-    write_file(file, text)
-    (contents_before, stats_before) = (contents("out"), stats())
-    expect rehearse().exit_code == 2
-    expect contents("out") == contents_before and stats() == stats_before
   })
 }

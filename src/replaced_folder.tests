@@ -2,7 +2,7 @@
 import file_details
 import io
 import sim
-import server/scenarios { main_host, read_file, run_command, start_command, wait_for, write_file }
+import server/scenarios { main_host, read_file, run_command, start_command, wait_for }
 import ./lab { contents, device, each_pause, rehearse, rehearse_other, results, send, with_plan }
 
 with scenarios

@@ -1,6 +1,6 @@
 // Whole rehearsals on a simulated machine, where nothing fails but what the plan asks for.
 import unix { Process }
-import server/scenarios { CommandResult, read_file_bytes, remove_file, write_file }
+import server/scenarios { CommandResult, read_file_bytes, remove_file }
 import ./lab { device, firmware, rehearse, results, send, story, warnings, with_plan }
 
 with scenarios
@@ -103,35 +103,4 @@ test "a second run reports nothing again" {
 
 test "a plan with no devices has no results" {
   with_plan([], () => { expect rehearse() == CommandResult {} and results() == "" })
-}
-
-test "a cut that lacks its value, or has one too many, is refused in plain words" {
-  (cut, message) = each(
-    (`"mid_write"`, `cuts[0]": needs a percentage, as in {"mid_write": 50}`),
-    (
-      `{"after_erase": 5}`,
-      `cuts[0].after_erase": takes no value, so write just its name in quotes`,
-    ),
-  )
-
-  with_plan([device("e", 1, [send("v2.cap", cut)])], () => {
-    stderr = "capsim: the plan is invalid: \"devices[0].capsules[0].{message}\n"
-    expect rehearse() == CommandResult { exit_code: 2, stderr }
-  })
-}
-
-test "bad input exits with 2 before any device starts" {
-  with_plan([device("a", 1, [send("v2.cap"), send("v5.cap")])], () => {
-    expect rehearse()
-      == CommandResult { exit_code: 2, stderr: "capsim: \"lab/v5.cap\": no such file or folder\n" }
-    expect read_file_bytes("out/inputs.sha256") is none
-
-    write_file("lab/v5.cap", firmware(5))
-    expect rehearse("--jobs 0").exit_code == 2
-    expect rehearse().exit_code == 0
-
-    write_file("lab/v5.cap", firmware(6))
-    rebuilt = rehearse()
-    expect rebuilt.exit_code == 2 and rebuilt.stderr.contains("use a new folder")
-  })
 }

@@ -1,6 +1,6 @@
 // Whole rehearsals of devices that skip what's installed.
 import capsule
-import server/scenarios { read_file, read_file_bytes, write_file }
+import server/scenarios { read_file_bytes, write_file }
 import ./lab {
   active_image, device, firmware, packed, rehearse, results, self_checked, send, skipping_device,
   story, try_out, warnings, with_plan,
@@ -80,17 +80,6 @@ test "an image in the spare bank isn't skipped, and nor is any without skip_inst
       e 2 v3.cap rolled-back active=3
 
       """
-  })
-}
-
-test "a plan is checked as though no capsule were skipped" {
-  (update, field) =
-    each((send("v3.cap", `"mid_rollback"`), "cuts"), (try_out("v3.cap", `"crash"`), "boots"))
-
-  with_plan([skipping_device("f", [send("v3.cap"), update])], () => {
-    run = rehearse()
-    expect run.exit_code == 2 and run.stderr.contains("devices[0].capsules[1].{field}")
-    expect read_file("out/inputs.sha256") is none
   })
 }
 

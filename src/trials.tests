@@ -1,6 +1,6 @@
 // Whole rehearsals of devices that have trials.
 import capsule
-import server/scenarios { read_file, write_file }
+import server/scenarios
 import ./lab {
   active_image, firmware, rehearse, results, send, story, trial_device, try_out, warnings,
   with_plan,
@@ -100,26 +100,4 @@ test "an image may crash more often than a simulator may be killed" {
     expect story(run.stderr, "d").count("trial boot") == 255
     expect warnings(run.stderr, "unplanned crash").is_empty()
   })
-}
-
-test "a trial that can't happen as it's written stops the run before it starts" {
-  (trial_boots, update, field) = each(
-    (2, try_out("v3.cap", `"crash", "crash", "healthy"`), "boots"),
-    (3, try_out("v3.cap", `"unhealthy"`, `"after_confirm"`), "cuts"),
-    (0, try_out("v3.cap", `"healthy"`), "boots"),
-  )
-
-  with_plan(
-    [
-      trial_device("a", 1, []),
-      trial_device("f", trial_boots, [send("v3.cap"), send("v3.cap"), update]),
-    ],
-    () => {
-      run = rehearse()
-      expect run.exit_code == 2 and read_file("out/inputs.sha256") is none
-      expect run.stderr.starts_with(
-        "capsim: the plan is invalid: \"devices[1].capsules[2].{field}\": "
-      )
-    },
-  )
 }

@@ -1,6 +1,6 @@
 // Runs that find, in their folder, a device's files from a rehearsal of some other plan, which have
 // been edited to say that they're this one's.
-import server/scenarios { read_file, read_file_bytes, remove_file, run_command, write_file }
+import server/scenarios { read_file, read_file_bytes, remove_file, write_file }
 import ./lab {
   device, flash_files, rehearse, rehearse_other, results, send, skipping_device, story,
   trial_device, try_out, with_plan,

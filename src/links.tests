@@ -1,4 +1,4 @@
-// Runs in a folder whose files have other names too.
+// Runs in a folder that has hard or symbolic links in it.
 import file_details
 import io
 import sim
