@@ -97,7 +97,7 @@ test "an image that crashes takes its simulator with it, until it has no boots l
     }
 
     expect power_on(requests([:count_boot, :run_image(:healthy)])).exit_code == 1
-    (_, previous) = Factory { version: 1, allows_downgrade: false }.image()
+    (_, previous) = Factory { version: 1 }.image()
     revert = requests([:revert(capsule.digest_of(previous))])
     expect replies(power_on(revert)) is [:booted(_, _), :done(reverted)]
       and reverted.phase == :finished(:reverted(:unconfirmed))

@@ -8,6 +8,7 @@ import logging
 import device/simulator
 import protocol/messages { Factory }
 import protocol/owner { Owner }
+import protocol/settings { Settings }
 import runner/rehearsal { Jobs, Rehearsal }
 
 // Any file may have other names, by hard links. So none is written in place: a save makes a new
@@ -52,6 +53,8 @@ data DeviceOptions {
   name: Text?,  // and for the device with this name
 } where (inputs is none) == (name is none), "--inputs and --name go together"
 
+// This is `skip_installed` as a word. The runner can fill in an option's value, but each flag would
+// double the commands that `simulator_command` in runner/bench.stet has to write out.
 type IfInstalled = reinstall | skip
 
 Command is cli.Cli
@@ -64,6 +67,16 @@ DeviceOptions is cli.Cli {
   if_installed as "--if-installed",
   folder_id as "--folder-id ID",
   inputs as "--inputs HASH"
+}
+
+fn DeviceOptions.factory(self) -> Factory {
+  settings = Settings {
+    allow_downgrade: @allow_downgrade,
+    trial_boots: @trial_boots,
+    skip_installed: @if_installed is :skip,
+  }
+
+  Factory { version: @version, settings, owner: @owner() }
 }
 
 fn DeviceOptions.owner(self) -> Owner? { Owner { inputs: try @inputs, device: try @name } }
@@ -107,15 +120,7 @@ fn main() -> u8 {
       return io.report(2, "capsim: {e}")
     }
     :device(folder, flash, options) => {
-      factory = Factory {
-        version: options.version,
-        allows_downgrade: options.allow_downgrade,
-        owner: options.owner(),
-        trial_boots: options.trial_boots,
-        skips_installed: options.if_installed is :skip,
-      }
-
-      return simulator.run(folder.path(), options.folder_id, flash, factory) catch e {
+      return simulator.run(folder.path(), options.folder_id, flash, options.factory()) catch e {
         return io.report(1, "{e}")
       }
     }

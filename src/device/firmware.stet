@@ -36,9 +36,7 @@ internal fn boot(flash: Flash, factory: Factory) -> Booted {
 
 fn provision(flash: Flash, factory: Factory) -> Status {
   (image, bytes) = factory.image()
-  status = Status.from_factory(
-    image, factory.allows_downgrade, factory.owner, factory.trial_boots, factory.skips_installed,
-  )
+  status = Status.from_factory(image, factory.settings, factory.owner)
   flash.erase(:bank(status.active_bank))
   flash.write(:bank(status.active_bank), bytes)
   flash.save_status(status)
@@ -69,7 +67,7 @@ internal fn stage(flash: Flash, status: Status, number: Size, bytes: [u8], cut: 
   // boot.
   claim before Flash.save_status(_, saved) {
     if saved.phase == :finished(:skipped) {
-      status.skips_installed
+      status.skip_installed
         and (last Flash.read(_, from) returned held
           and from == :bank(status.active_bank)
           and held == bytes)

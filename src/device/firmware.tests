@@ -1,10 +1,11 @@
 import crc
 import io
 import system { FakeDisk }
+import protocol/settings { Settings }
 
 with Fs, Disk, FileInfo, FileControl = FakeDisk.new()
 
-const factory = Factory { version: 1, allows_downgrade: false }
+const factory = Factory { version: 1 }
 
 // A capsule of 100 bytes.
 fn update() -> List<u8> { capsule.pack(2, "x".repeat(84)) else panic("it's small") }
@@ -113,7 +114,8 @@ test "a device whose active bank is damaged doesn't boot" {
 }
 
 fn on_trial(flash: Flash, trial_boots: u8) -> Status {
-  status = stage(flash, boot(flash, Factory { ..factory, trial_boots }).status, 1, update(), none)
+  new_device = boot(flash, Factory { ..factory, settings: Settings { trial_boots } }).status
+  status = stage(flash, new_device, 1, update(), none)
   apply(flash, status, update_digest(), none)
 }
 
@@ -153,7 +155,8 @@ test "a previous image that doesn't read back isn't made active again" {
 
 // Gives a device that skips what's installed its first capsule.
 fn install(flash: Flash, bytes: [u8]) -> Status {
-  new_device = boot(flash, Factory { ..factory, skips_installed: true }).status
+  settings = Settings { skip_installed: true }
+  new_device = boot(flash, Factory { ..factory, settings }).status
   apply(flash, stage(flash, new_device, 1, bytes, none), capsule.digest_of(bytes), none)
 }
 

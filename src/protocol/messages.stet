@@ -10,19 +10,14 @@ import json { Json }
 import system { Stat }
 import ./cuts { Cut, Progress }
 import ./owner { Owner }
+import ./settings { Settings }
 import ./status { Status }
 
 // What a simulator exits with when its image crashes, and at no other time.
 pub const crash_exit_code: u8 = 3
 
 // What a new device is made with. A simulator gets this on its command line.
-pub data Factory {
-  version: u32,
-  allows_downgrade: Bool,
-  owner: Owner? = none,
-  trial_boots: u8 = 0,
-  skips_installed: Bool = false,
-}
+pub data Factory { version: u32, settings: Settings = Settings {}, owner: Owner? = none }
 
 // The capsule that a new device runs, which has an empty payload.
 pub fn Factory.image(self) -> (Header, List<u8>) {

@@ -19,6 +19,7 @@ pub module
 import capsule { Defect, Header }
 import json { Json }
 import ./owner { Owner }
+import ./settings { Settings }
 
 pub type Bank = a | b
 pub type Rejection = malformed(Defect) | downgrade
@@ -44,36 +45,37 @@ OutOfOrder is Shown {
   fn text(self) -> LogLine { "the status record doesn't allow that step now" }
 }
 
+// The settings are separate fields here, in the order in which they're saved.
 pub type Status {
-  pub readonly allows_downgrade: Bool,
+  pub readonly allow_downgrade: Bool,
   pub readonly active: Header,
   pub readonly active_bank: Bank,
   pub readonly number: Size,  // the latest capsule's position in the plan, counting from 1
   pub readonly phase: Phase,
   pub readonly owner: Owner? = none,  // none if no run made it, or one from before this was saved
-  pub readonly trial_boots: u8 = 0,   // how many boots a new image has, or 0 if it gets no trial
-  pub readonly boots: u8 = 0,         // how many of those the latest capsule has spent
-  pub readonly skips_installed: Bool = false,
+  pub readonly trial_boots: u8 = 0,
+  pub readonly boots: u8 = 0,  // how many of those the latest capsule has spent
+  pub readonly skip_installed: Bool = false,
 }
   claim if @phase is :staged(image) | :applying(image) {
-    @allows_downgrade or image.version >= @active.version
+    @allow_downgrade or image.version >= @active.version
   }
 
   claim if @phase is :on_trial(previous) | :reverting(previous, _) {
-    @allows_downgrade or @active.version >= previous.version
+    @allow_downgrade or @active.version >= previous.version
   }
 
   // The version never falls without leave, and nothing grants that after the factory. A revert
   // isn't a fall, since an image counts only once its trial is over.
   claim every method {
-    @allows_downgrade or @kept_image().version >= (old self).kept_image().version
+    @allow_downgrade or @kept_image().version >= (old self).kept_image().version
   }
-  claim every method { @allows_downgrade == old @allows_downgrade }
+  claim every method { @allow_downgrade == old @allow_downgrade }
 
   claim every method { @owner == old @owner }
 
-  claim @skips_installed or @phase != :finished(:skipped)
-  claim every method { @skips_installed == old @skips_installed }
+  claim @skip_installed or @phase != :finished(:skipped)
+  claim every method { @skip_installed == old @skip_installed }
 
   // The active image changes only in the steps that complete an apply or a revert.
   claim every method {
@@ -110,24 +112,32 @@ pub type Status {
     }
   }
 
-pub Status is Json { is_saved = true }
+pub Status is Json {
+  is_saved = true
+  allow_downgrade as "allows_downgrade"
+  skip_installed as "skips_installed"
+}
 
-pub fn Status.from_factory(
-  image: Header,
-  allows_downgrade: Bool,
-  owner: Owner?,
-  trial_boots: u8 = 0,
-  skips_installed: Bool = false,
-) -> Status {
+pub fn Status.from_factory(image: Header, settings: Settings, owner: Owner?) -> Status {
+  claim result.settings() == settings
+
   Status {
-    allows_downgrade,
+    allow_downgrade: settings.allow_downgrade,
     active: image,
     active_bank: :a,
     number: 0,
     phase: :factory,
     owner,
-    trial_boots,
-    skips_installed,
+    trial_boots: settings.trial_boots,
+    skip_installed: settings.skip_installed,
+  }
+}
+
+pub fn Status.settings(self) -> Settings {
+  Settings {
+    allow_downgrade: @allow_downgrade,
+    trial_boots: @trial_boots,
+    skip_installed: @skip_installed,
   }
 }
 
@@ -155,7 +165,7 @@ pub fn Status.receive(edit self, number: Size, bytes: [u8]) fails OutOfOrder {
     @number == number and @boots == 0 and match @phase {
       :staged(image) => capsule.is_intact(bytes) and capsule.has_header(bytes, image)
       :finished(:rejected(:malformed(_))) => not capsule.is_intact(bytes)
-      :finished(:rejected(:downgrade)) => not @allows_downgrade
+      :finished(:rejected(:downgrade)) => not @allow_downgrade
         and capsule.is_intact(bytes)
         and capsule.parse(bytes).version < @active.version
       else => false
@@ -169,7 +179,7 @@ pub fn Status.receive(edit self, number: Size, bytes: [u8]) fails OutOfOrder {
 
 fn Status.first_phase(self, bytes: [u8]) -> Phase {
   image = capsule.parse(bytes) catch defect { return :finished(:rejected(:malformed(defect))) }
-  if image.version < @active.version and not @allows_downgrade {
+  if image.version < @active.version and not @allow_downgrade {
     return :finished(:rejected(:downgrade))
   }
 
@@ -178,7 +188,7 @@ fn Status.first_phase(self, bytes: [u8]) -> Phase {
 
 // Whether the capsule that was just received has the active image's header, on a device that skips
 // what's installed. Only their bytes can tell whether the two are the same.
-pub fn Status.may_skip(self) -> Bool { @skips_installed and @phase == :staged(@active) }
+pub fn Status.may_skip(self) -> Bool { @skip_installed and @phase == :staged(@active) }
 
 pub fn Status.skip(edit self) fails OutOfOrder {
   claim succeeds == (old self).may_skip()

@@ -1,7 +1,7 @@
 fn firmware(version: u32) -> List<u8> { capsule.pack(version, "fw") else panic("it's small") }
 
-fn running(version: u32, allows_downgrade: Bool = false) -> Status {
-  Status.from_factory(capsule.parse(firmware(version)), allows_downgrade, none)
+fn running(version: u32, allow_downgrade: Bool = false) -> Status {
+  Status.from_factory(capsule.parse(firmware(version)), Settings { allow_downgrade }, none)
 }
 
 test "a commit switches banks, and a rollback doesn't" {
@@ -20,10 +20,10 @@ test "a commit switches banks, and a rollback doesn't" {
 
 test "only a lower version needs leave" {
   version: u32 = each(0, 4, 5, 6, 0xffff_ffff)
-  allows_downgrade = each(false, true)
-  var status = running(5, allows_downgrade)
+  allow_downgrade = each(false, true)
+  var status = running(5, allow_downgrade)
   status.receive(1, firmware(version))
-  if version < 5 and not allows_downgrade {
+  if version < 5 and not allow_downgrade {
     expect status.phase == :finished(:rejected(:downgrade))
   } else {
     expect status.phase is :staged(image) and image.version == version
@@ -43,16 +43,24 @@ test "a capsule can't be sent twice, early or over another" {
 }
 
 test "a record that was edited to stage a downgrade can't be read" {
-  var status = running(5, allows_downgrade: true)
+  var status = running(5, allow_downgrade: true)
   status.receive(1, firmware(4))
   saved = json.encode(status)
   expect json.try_decode<Status>(saved) == status
   expect json.try_decode<Status>(saved.replace("true", "false")) is none
 }
 
+test "the settings are saved under the names, and in the places, that they've always had" {
+  settings = Settings { allow_downgrade: true, trial_boots: 2, skip_installed: true }
+  saved = json.encode(Status.from_factory(capsule.parse(firmware(1)), settings, none))
+  expect saved.starts_with(`{"allows_downgrade":true,"active":`)
+  expect saved.ends_with(`"trial_boots":2,"boots":0,"skips_installed":true}`)
+  expect json.decode_saved<Status>(saved).settings() == settings
+}
+
 // A device at version 2 that has just applied version 4.
 fn on_trial(trial_boots: u8) -> Status {
-  var status = Status.from_factory(capsule.parse(firmware(2)), false, none, trial_boots)
+  var status = Status.from_factory(capsule.parse(firmware(2)), Settings { trial_boots }, none)
   status.receive(1, firmware(4))
   _ = status.begin_apply()
   status.commit()
@@ -95,13 +103,14 @@ test "an unhealthy image gets no further boot, and the next is judged against th
 }
 
 test "only a device that skips what's installed can skip, and only its active image" {
-  skips_installed = each(false, true)
+  skip_installed = each(false, true)
   version: u32 = each(4, 5, 6)
-  var status = Status.from_factory(capsule.parse(firmware(5)), true, none, 0, skips_installed)
+  settings = Settings { allow_downgrade: true, skip_installed }
+  var status = Status.from_factory(capsule.parse(firmware(5)), settings, none)
   expect status.skip() fails OutOfOrder {}
 
   status.receive(1, firmware(version))
-  if skips_installed and version == 5 {
+  if skip_installed and version == 5 {
     status.skip()
     expect status.phase == :finished(:skipped) and status.active_bank == :a
     expect status.begin_apply() fails OutOfOrder {}

@@ -57,18 +57,31 @@ internal fn Bench.launch(edit self, key: Int, flash: Str, factory: Factory) {
   @time_left[key] = @timeout
 }
 
+// `DeviceOptions` in main.stet reads these options.
 fn simulator_command(folder: Address, flash: Str, factory: Factory) -> Command {
+  settings = factory.settings
+  if_installed = exec.any_argument(if settings.skip_installed { "skip" } else { "reinstall" })
+  inputs = exec.any_argument(factory.owner?.inputs)
+  name = exec.any_argument(factory.owner?.device)
   id = exec.any_argument(folder.id)
   path = exec.any_argument(folder.path)
   place = exec.any_argument(flash)
-  (version, boots) = (factory.version, factory.trial_boots)
-  if_installed = exec.any_argument(if factory.skips_installed { "skip" } else { "reinstall" })
-  inputs = exec.any_argument(factory.owner?.inputs)
-  name = exec.any_argument(factory.owner?.device)
-  if factory.allows_downgrade {
-    "/proc/self/exe device --version {version} --trial-boots {boots} --if-installed={if_installed} --allow-downgrade --inputs={inputs} --name={name} --folder-id {id} -- {path} {place}"
+
+  // Only an option's value can be filled in, and no option can be added to a Command. So the flag
+  // --allow-downgrade takes a second copy, which has to be the same in every other way. Give any
+  // new option a value, as --if-installed has.
+  if settings.allow_downgrade {
+    """
+      /proc/self/exe device --version {factory.version} --trial-boots {settings.trial_boots}
+      --if-installed={if_installed} --allow-downgrade
+      --inputs={inputs} --name={name} --folder-id {id} -- {path} {place}
+      """
   } else {
-    "/proc/self/exe device --version {version} --trial-boots {boots} --if-installed={if_installed} --inputs={inputs} --name={name} --folder-id {id} -- {path} {place}"
+    """
+      /proc/self/exe device --version {factory.version} --trial-boots {settings.trial_boots}
+      --if-installed={if_installed}
+      --inputs={inputs} --name={name} --folder-id {id} -- {path} {place}
+      """
   }
 }
 

@@ -1,12 +1,14 @@
 import exec { FakeExec, FakeStreams, Script, Scripts }
 import tasks
+import protocol/owner { Owner }
+import protocol/settings { Settings }
 
 with Exec, Scripts = FakeExec.new(), Net = FakeStreams.new()
 
-fn bench_with(script: Script, allows_downgrade: Bool = false) -> Bench {
+fn bench_with(script: Script, allow_downgrade: Bool = false) -> Bench {
   Exec.register("/proc/self/exe", script)
   var bench = Bench.new(Address { path: "out", id: "1:2" }, 1m)
-  bench.launch(7, "flash", Factory { version: 3, allows_downgrade })
+  bench.launch(7, "flash", Factory { version: 3, settings: Settings { allow_downgrade } })
   bench
 }
 
@@ -50,9 +52,19 @@ test "a simulator can't ignore a reset or a power cut" {
 }
 
 test "only a device that may downgrade is told so" {
-  allows_downgrade = each(false, true)
-  _ = bench_with(Script {}, allows_downgrade)
-  expect Exec.calls[0].has("--allow-downgrade") == allows_downgrade
+  allow_downgrade = each(false, true)
+  _ = bench_with(Script {}, allow_downgrade)
+  expect Exec.calls[0].has("--allow-downgrade") == allow_downgrade
+}
+
+test "both copies of the command pass on all that a device is made with" {
+  (allow_downgrade, flag) = each((false, ""), (true, " --allow-downgrade"))
+  (skip_installed, word) = each((false, "reinstall"), (true, "skip"))
+  settings = Settings { allow_downgrade, trial_boots: 2, skip_installed }
+  factory = Factory { version: 3, settings, owner: Owner { inputs: "abc", device: "a" } }
+  expect simulator_command(Address { path: "out", id: "1:2" }, "flash", factory).words().join(" ")
+    == "/proc/self/exe device --version 3 --trial-boots 2 --if-installed={word}{flag} "
+      + "--inputs=abc --name=a --folder-id 1:2 -- out flash"
 }
 
 // A clock that skips ahead once, as it does for processes that are all frozen for a while.

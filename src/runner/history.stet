@@ -154,9 +154,9 @@ internal fn History.is_unplanned_trial(self, index: Size) -> Bool {
 internal fn History.agrees_with(self, status: Status) -> Bool {
   claim if result {
     status.owner == @owner
-      and status.allows_downgrade == @device.allow_downgrade
+      and status.allow_downgrade == @device.allow_downgrade
       and status.trial_boots == @device.trial_boots
-      and status.skips_installed == @device.skip_installed
+      and status.skip_installed == @device.skip_installed
   }
 
   // If the record is of a capsule that has a result, the two say the same.
@@ -178,9 +178,7 @@ internal fn History.agrees_with(self, status: Status) -> Bool {
   claim if result and status.phase is :staged(image) | :applying(image) { @is_next(image) }
   claim if result and status.phase is :on_trial(_) | :reverting(_, _) { @is_next(status.active) }
 
-  if status.owner != @owner or status.allows_downgrade != @device.allow_downgrade { return false }
-  if status.trial_boots != @device.trial_boots { return false }
-  if status.skips_installed != @device.skip_installed { return false }
+  if status.owner != @owner or status.settings() != @device.settings() { return false }
   if status.number == @reports.size {
     phase: Phase = if @reports.last() is some(last) { :finished(last.outcome) } else { :factory }
     boots = @reports.last()?.boots else 0

@@ -10,7 +10,7 @@ const own = Owner { inputs: "abc", device: "a" }
 fn planned() -> History { History.new("abc", device, [Capsule.new(firmware(2))]) }
 
 fn new_record(made_for: Owner? = own) -> Status {
-  Status.from_factory(device.factory(own).image().0, false, made_for)
+  Status.from_factory(device.factory(own).image().0, device.settings(), made_for)
 }
 
 test "a record agrees only if it holds the plan's own image, and not just its version" {

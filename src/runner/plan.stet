@@ -4,6 +4,7 @@ import json { Json }
 import protocol/cuts { Cut }
 import protocol/messages { Boot, Factory }
 import protocol/owner { Owner }
+import protocol/settings { Settings }
 import ./cut_model { can_reach, chains_happen, cuts_made, is_chain }
 import ./trial { Trial }
 
@@ -148,14 +149,16 @@ spec fn has_distinct_names(devices: [Device]) -> Bool {
   }
 }
 
-internal fn Device.factory(self, owner: Owner) -> Factory {
-  Factory {
-    version: @version,
-    allows_downgrade: @allow_downgrade,
-    owner,
+internal fn Device.settings(self) -> Settings {
+  Settings {
+    allow_downgrade: @allow_downgrade,
     trial_boots: @trial_boots,
-    skips_installed: @skip_installed,
+    skip_installed: @skip_installed,
   }
+}
+
+internal fn Device.factory(self, owner: Owner) -> Factory {
+  Factory { version: @version, settings: @settings(), owner }
 }
 
 internal fn Update.interrupts_apply(self) -> Bool { @cuts.any(cut => cut.interrupts_apply()) }

@@ -140,14 +140,14 @@ fn Session.advance(
 
   // A device gets no request unless its record has the plan's rule about downgrades.
   claim before Bench.send(_, _, _) {
-    status.allows_downgrade == old @ledger.history.device.allow_downgrade
+    status.allow_downgrade == old @ledger.history.device.allow_downgrade
   }
 
   // Nor does it get one unless its flash was made for it, with the plan's other settings.
   claim before Bench.send(_, _, _) { status.trial_boots == old @ledger.history.device.trial_boots }
   claim before Bench.send(_, _, _) { status.owner == old @ledger.history.owner }
   claim before Bench.send(_, _, _) {
-    status.skips_installed == old @ledger.history.device.skip_installed
+    status.skip_installed == old @ledger.history.device.skip_installed
   }
 
   // A device is reset only once it has told of an apply record, or of an apply that's complete.

@@ -1,8 +1,11 @@
 import capsule
+import protocol/settings { Settings }
 
 fn firmware(version: u32) -> List<u8> { capsule.pack(version, "fw") else panic("it's small") }
 
-fn new_device() -> Status { Status.from_factory(capsule.parse(firmware(1)), false, none) }
+fn new_device() -> Status {
+  Status.from_factory(capsule.parse(firmware(1)), Settings {}, none)
+}
 
 test "a capsule is staged, applied after a reset, and reported after another" {
   var status = new_device()
@@ -51,7 +54,7 @@ test "each action gets its own first cut" {
 }
 
 test "a trial has no result until it's over" {
-  var status = Status.from_factory(capsule.parse(firmware(1)), false, none, trial_boots: 1)
+  var status = Status.from_factory(capsule.parse(firmware(1)), Settings { trial_boots: 1 }, none)
   status.receive(1, firmware(2))
   _ = status.begin_apply()
   status.commit()
