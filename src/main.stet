@@ -49,9 +49,9 @@ data DeviceOptions {
   trial_boots: u8 = 0,  // how many boots a new device gives each image to be confirmed in
   if_installed: IfInstalled = :reinstall,  // what a new device does with a capsule that it runs
   folder_id: Text?,  // stop unless FOLDER is still the one that `run` has open
-  inputs: Text?,  // stop unless the flash was made for the plan and capsules with this hash
+  fingerprint: Text?,  // stop unless the flash was made for the plan and capsules with this hash
   name: Text?,  // and for the device with this name
-} where (inputs is none) == (name is none), "--inputs and --name go together"
+} where (fingerprint is none) == (name is none), "--inputs and --name go together"
 
 // This is `skip_installed` as a word. The runner can fill in an option's value, but each flag would
 // double the commands that `simulator_command` in runner/bench.stet has to write out.
@@ -66,7 +66,7 @@ DeviceOptions is cli.Cli {
   trial_boots as "--trial-boots N",
   if_installed as "--if-installed",
   folder_id as "--folder-id ID",
-  inputs as "--inputs HASH"
+  fingerprint as "--inputs HASH"
 }
 
 fn DeviceOptions.factory(self) -> Factory {
@@ -79,7 +79,9 @@ fn DeviceOptions.factory(self) -> Factory {
   Factory { version: @version, settings, owner: @owner() }
 }
 
-fn DeviceOptions.owner(self) -> Owner? { Owner { inputs: try @inputs, device: try @name } }
+fn DeviceOptions.owner(self) -> Owner? {
+  Owner { fingerprint: try @fingerprint, device: try @name }
+}
 
 fn run(plan: cli.File, folder: Path, options: RunOptions) -> u8 {
   // So exit code 0 means that each capsule has its line in the results file.

@@ -3,9 +3,10 @@ pub module
 
 import json { Json }
 
-// `inputs` is the hash of a plan and all of its capsules. There's nothing here about the run's
+// `fingerprint` is the hash of a plan and all of its capsules. There's nothing here about the run's
 // folder, so that can be moved or copied.
-pub data Owner is Json { inputs: Text, device: Text }
+pub data Owner { fingerprint: Text, device: Text }
+pub Owner is Json { fingerprint as "inputs" }
 
 // Some of the files that are kept for this device have another owner, or none.
 pub data ForeignFiles { device: Text }

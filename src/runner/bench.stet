@@ -61,7 +61,7 @@ internal fn Bench.launch(edit self, key: Int, flash: Str, factory: Factory) {
 fn simulator_command(folder: Address, flash: Str, factory: Factory) -> Command {
   settings = factory.settings
   if_installed = exec.any_argument(if settings.skip_installed { "skip" } else { "reinstall" })
-  inputs = exec.any_argument(factory.owner?.inputs)
+  fingerprint = exec.any_argument(factory.owner?.fingerprint)
   name = exec.any_argument(factory.owner?.device)
   id = exec.any_argument(folder.id)
   path = exec.any_argument(folder.path)
@@ -74,13 +74,13 @@ fn simulator_command(folder: Address, flash: Str, factory: Factory) -> Command {
     """
       /proc/self/exe device --version {factory.version} --trial-boots {settings.trial_boots}
       --if-installed={if_installed} --allow-downgrade
-      --inputs={inputs} --name={name} --folder-id {id} -- {path} {place}
+      --inputs={fingerprint} --name={name} --folder-id {id} -- {path} {place}
       """
   } else {
     """
       /proc/self/exe device --version {factory.version} --trial-boots {settings.trial_boots}
       --if-installed={if_installed}
-      --inputs={inputs} --name={name} --folder-id {id} -- {path} {place}
+      --inputs={fingerprint} --name={name} --folder-id {id} -- {path} {place}
       """
   }
 }

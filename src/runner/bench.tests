@@ -61,7 +61,7 @@ test "both copies of the command pass on all that a device is made with" {
   (allow_downgrade, flag) = each((false, ""), (true, " --allow-downgrade"))
   (skip_installed, word) = each((false, "reinstall"), (true, "skip"))
   settings = Settings { allow_downgrade, trial_boots: 2, skip_installed }
-  factory = Factory { version: 3, settings, owner: Owner { inputs: "abc", device: "a" } }
+  factory = Factory { version: 3, settings, owner: Owner { fingerprint: "abc", device: "a" } }
   expect simulator_command(Address { path: "out", id: "1:2" }, "flash", factory).words().join(" ")
     == "/proc/self/exe device --version 3 --trial-boots 2 --if-installed={word}{flag} "
       + "--inputs=abc --name=a --folder-id 1:2 -- out flash"

@@ -105,12 +105,11 @@ spec fn bytes_after(device: Device, capsules: [Capsule], reports: [Report]) -> [
   bytes_after(device, capsules, reports[..reports.size - 1])
 }
 
-// `inputs` is the hash of the plan and all of its capsules.
-internal fn History.new(inputs: Str, device: Device, take capsules: List<Capsule>) -> History {
+internal fn History.new(fingerprint: Str, device: Device, take capsules: List<Capsule>) -> History {
   require capsules.size == device.capsules.size
   proved require plan.has_sound_capsules(device)
 
-  owner = Owner { inputs, device: device.name }
+  owner = Owner { fingerprint, device: device.name }
   (running, bytes) = device.factory(owner).image()
   History { device, owner, capsules, reports: [], running, running_capsule: Capsule.new(bytes) }
 }

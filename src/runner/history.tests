@@ -5,7 +5,7 @@ fn firmware(version: u32, payload: Str = "fw") -> List<u8> {
 }
 
 const device = Device { name: "a", version: 1, capsules: [Update { file: "v2.cap" }] }
-const own = Owner { inputs: "abc", device: "a" }
+const own = Owner { fingerprint: "abc", device: "a" }
 
 fn planned() -> History { History.new("abc", device, [Capsule.new(firmware(2))]) }
 
@@ -41,7 +41,7 @@ test "a record that differs from the results doesn't agree" {
 }
 
 test "a record or a result counts only for its owner" {
-  owner: Owner? = each(own, Owner { ..own, inputs: "abd" }, Owner { ..own, device: "b" }, none)
+  owner: Owner? = each(own, Owner { ..own, fingerprint: "abd" }, Owner { ..own, device: "b" }, none)
   expect planned().agrees_with(new_record(owner)) == (owner == own)
   expect planned().allows(Report { outcome: :applied, version: 2, owner }) == (owner == own)
 }

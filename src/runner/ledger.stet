@@ -11,15 +11,15 @@ import ./steps { Report }
 internal type Ledger { folder: Text, internal readonly history: History }
   claim every method { @history.reports.starts_with(old @history.reports) }
 
-// Fails if a result was made for other inputs, or isn't in its own device's folder. `ledgers` has
+// Fails if a result has another fingerprint, or isn't in its own device's folder. `ledgers` has
 // those folders. This reads every result, even one that's past a gap or whose device isn't planned.
-internal fn check_owners(root: io.Folder, ledgers: Str, inputs: Str) {
+internal fn check_owners(root: io.Folder, ledgers: Str, fingerprint: Str) {
   if not root.exists(ledgers) { return }
   for entry in root.walk(ledgers, _ => true) {
     (device, some(file)) = entry.name.cut('/') else continue
     if file.strip_suffix(".json")?.to_u64() is none { continue }
     report = load(root, "{ledgers}/{entry.name}") else continue
-    if report.owner != Owner { inputs, device } { fail ForeignFiles { device } }
+    if report.owner != Owner { fingerprint, device } { fail ForeignFiles { device } }
   }
 }
 

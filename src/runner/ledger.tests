@@ -6,7 +6,7 @@ import ./results
 
 with Fs, Disk, FileInfo, FileControl = FakeDisk.new()
 
-const own = Owner { inputs: "abc", device: "a" }
+const own = Owner { fingerprint: "abc", device: "a" }
 const applied = Report { outcome: :applied, version: 2, owner: own }
 const refused = Report { outcome: :rejected(:malformed(:bad_length)), version: 2, owner: own }
 

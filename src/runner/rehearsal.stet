@@ -40,7 +40,7 @@ pub fn Rehearsal.open(plan_path: Path, plan_folder: Path, folder: Path) -> Rehea
   // Each takes only what was made for the plan and capsules that were just read.
   claim if succeeds {
     any Inputs.load(_, _) returned loaded {
-      every each in result.sessions { each.history().owner.inputs == loaded.fingerprint }
+      every each in result.sessions { each.history().owner.fingerprint == loaded.fingerprint }
     }
   }
 
@@ -55,7 +55,7 @@ pub fn Rehearsal.open(plan_path: Path, plan_folder: Path, folder: Path) -> Rehea
   var sessions = List<Session>()
   for key, device in given.plan.devices {
     invariant sessions.map(each => each.history().device) == given.plan.devices[..key]
-    invariant every each in sessions { each.history().owner.inputs == given.fingerprint }
+    invariant every each in sessions { each.history().owner.fingerprint == given.fingerprint }
 
     capsules = device.capsules.map(update => given.capsule(update))
     planned = History.new(given.fingerprint, device, capsules)
