@@ -4,26 +4,24 @@
 // the plan could have left it there.
 import capsule { Digest, Header }
 import protocol/owner { Owner }
-import protocol/status { Outcome, Phase, Status }
-import ./inputs { Capsule }
+import protocol/status { Phase, Status }
+import ./inputs { Capsule, Image }
 import ./plan { Device }
 import ./steps { Report }
 import ./trial
+import ./turn { Turn }
 
 internal type History {
   internal readonly device: Device,
   internal readonly owner: Owner,
   internal readonly capsules: List<Capsule>,  // the file of each of the device's updates
   internal readonly reports: List<Report>,
-  internal readonly running: Header,           // the image that those results leave active
-  internal readonly running_capsule: Capsule,  // and all of that image
+  internal readonly running: Image,  // what those results leave active
 }
   claim @reports.size <= @capsules.size == @device.capsules.size
   claim plan.has_sound_capsules(@device)
-  claim @running.version == version_before(@device, @reports, @reports.size)
-  claim capsule.is_intact(@running_capsule.bytes.value)
-    and capsule.has_header(@running_capsule.bytes.value, @running)
-  claim @running_capsule.bytes.value == bytes_after(@device, @capsules, @reports)
+  claim @running.header.version == version_before(@device, @reports, @reports.size)
+  claim @running.bytes.value == bytes_after(@device, @capsules, @reports)
   claim every method { @reports.starts_with(old @reports) }
   claim every method { @device == old @device and @capsules == old @capsules }
   claim every method { @owner == old @owner }
@@ -110,26 +108,37 @@ internal fn History.new(fingerprint: Str, device: Device, take capsules: List<Ca
   proved require plan.has_sound_capsules(device)
 
   owner = Owner { fingerprint, device: device.name }
-  (running, bytes) = device.factory(owner).image()
-  History { device, owner, capsules, reports: [], running, running_capsule: Capsule.new(bytes) }
+  (_, bytes) = device.factory(owner).image()
+  running = Capsule.new(bytes).image() else panic("the factory's image is intact")
+  History { device, owner, capsules, reports: [], running }
 }
 
 internal fn History.is_complete(self) -> Bool { @reports.size == @capsules.size }
 
+// The turn of the first capsule that has no result, if there is one.
+internal fn History.turn(self) -> Turn? {
+  next = @reports.size
+  if next == @capsules.size { return none }
+  Turn { device: @device, running: @running, update: @device.capsules[next], file: @capsules[next] }
+}
+
 // Whether the plan could lead to this result for the next capsule.
 internal fn History.allows(self, report: Report) -> Bool {
   report.owner == @owner
-    and @image_after(report.outcome, report.boots) is some(image)
-    and image.version == report.version
+    and @image_after(report) is some(image)
+    and image.header.version == report.version
 }
 
 internal fn History.add(edit self, report: Report) {
   proved require @allows(report)
   claim @reports == old @reports + [report]
 
-  @running = @image_after(report.outcome, report.boots) else panic("the result is allowed")
-  if report.outcome == :applied { @running_capsule = @capsules[@reports.size] }
+  @running = @image_after(report) else panic("the result is allowed")
   @reports.push(report)
+}
+
+fn History.image_after(self, report: Report) -> Image? {
+  (try @turn()).image_after(report.outcome, report.boots)
 }
 
 // Whether the result at `index` is a rollback that none of its capsule's cuts called for.
@@ -149,9 +158,11 @@ internal fn History.is_unplanned_trial(self, index: Size) -> Bool {
   report.outcome != planned.outcome or report.boots != planned.boots
 }
 
-// Whether the plan and these results could have left a device with this status record.
-internal fn History.agrees_with(self, status: Status) -> Bool {
-  claim if result {
+// The image that has to be in the active bank of a device with this status record. Returns none if
+// the plan and these results couldn't have left such a record.
+internal fn History.active_image(self, status: Status) -> Image? {
+  spec agrees = result is not none
+  claim if agrees {
     status.owner == @owner
       and status.allow_downgrade == @device.allow_downgrade
       and status.trial_boots == @device.trial_boots
@@ -159,48 +170,41 @@ internal fn History.agrees_with(self, status: Status) -> Bool {
   }
 
   // If the record is of a capsule that has a result, the two say the same.
-  claim if result and 1 <= status.number <= @reports.size {
+  claim if agrees and 1 <= status.number <= @reports.size {
     status.phase == :finished(@reports[status.number - 1].outcome)
       and status.active.version == @reports[status.number - 1].version
       and status.boots == @reports[status.number - 1].boots
   }
 
   // The device has taken on no image but the plan's.
-  claim if result {
+  claim if result is some(active) {
     if status.number > @reports.size and status.phase == :finished(:applied) {
-      @is_next(status.active)
+      @is_next(status.active) and active.digest == @next_digest()
     } else {
-      status.kept_image() == @running
+      status.kept_image() == @running.header
     }
   }
 
-  claim if result and status.phase is :staged(image) | :applying(image) { @is_next(image) }
-  claim if result and status.phase is :on_trial(_) | :reverting(_, _) { @is_next(status.active) }
+  claim if agrees and status.phase is :staged(image) | :applying(image) { @is_next(image) }
+  claim if agrees and status.phase is :on_trial(_) | :reverting(_, _) { @is_next(status.active) }
 
-  if status.owner != @owner or status.settings() != @device.settings() { return false }
-  if status.number == @reports.size {
-    phase: Phase = if @reports.last() is some(last) { :finished(last.outcome) } else { :factory }
-    boots = @reports.last()?.boots else 0
-    return status.phase == phase and status.active == @running and status.boots == boots
+  if status.owner != @owner or status.settings() != @device.settings() { return none }
+  active = if status.number - 1 == @reports.size {
+    try (try @turn()).image_during(status.phase, status.boots)
+  } else if @ends_with(status) {
+    @running
+  } else {
+    return none
   }
 
-  if status.number - 1 != @reports.size { return false }
-  match status.phase {
-    :factory => false
-    :staged(image) | :applying(image) =>
-      status.active == @running and @image_to_stage() == image and status.boots == 0
-    :on_trial(previous) => previous == @running and @image_to_try() == status.active
-    :reverting(previous, failure) => @image_after(:reverted(failure), status.boots) == previous
-      and @image_to_try() == status.active
-    :finished(outcome) => @image_after(outcome, status.boots) == status.active
-  }
+  if active.header == status.active { active } else { none }
 }
 
-// The digest of what should be in the active bank of a device with this record.
-internal fn History.active_digest(self, status: Status) -> Digest {
-  has_switched = status.number > @reports.size
-    and status.phase is :on_trial(_) | :reverting(_, _) | :finished(:applied)
-  if has_switched { @capsules[@reports.size].digest } else { @running_capsule.digest }
+// Whether the record is of the latest result, or is the factory's if there's none.
+fn History.ends_with(self, status: Status) -> Bool {
+  phase: Phase = if @reports.last() is some(last) { :finished(last.outcome) } else { :factory }
+  boots = @reports.last()?.boots else 0
+  status.number == @reports.size and status.phase == phase and status.boots == boots
 }
 
 // Whether the next capsule's file is intact, and has this header.
@@ -212,61 +216,4 @@ internal spec fn History.is_next(self, image: Header) -> Bool {
 
 internal spec fn History.next_digest(self) -> Digest? {
   capsule.digest_of((try @capsules.get(@reports.size)).bytes.value)
-}
-
-// Whether the device is to skip the next capsule. That counts as applied, so the same version isn't
-// enough.
-internal fn History.must_skip(self) -> Bool {
-  @device.skip_installed
-    and @capsules.get(@reports.size) is some(next)
-    and next.bytes == @running_capsule.bytes
-}
-
-// Returns none if there's no next capsule, or if it has to be rejected or skipped.
-fn History.image_to_stage(self) -> Header? {
-  :intact(image) = (try @capsules.get(@reports.size)).content else return none
-  if image.version < @running.version and not @device.allow_downgrade { return none }
-  if @must_skip() { none } else { image }
-}
-
-// Returns none unless the next capsule gets as far as a trial.
-fn History.image_to_try(self) -> Header? {
-  if @device.trial_boots == 0 or (try @device.capsules.get(@reports.size)).interrupts_apply() {
-    return none
-  }
-
-  @image_to_stage()
-}
-
-// The image that's active if the next capsule has this outcome, after this many trial boots.
-// Returns none if it can't end so.
-fn History.image_after(self, outcome: Outcome, boots: u8) -> Header? {
-  content = (try @capsules.get(@reports.size)).content
-  is_possible = if @must_skip() {
-    outcome == :skipped and boots == 0
-  } else if boots > 0 {
-    @can_end_trial(outcome, boots)
-  } else {
-    match outcome {
-      :applied =>
-        @device.trial_boots == 0 and not @device.capsules[@reports.size].interrupts_apply()
-      :rolled_back => @image_to_stage() is not none  // A kill from outside can interrupt any apply.
-      :rejected(:downgrade) => content is :intact(_) and @image_to_stage() is none
-      :rejected(:malformed(defect)) => content == :damaged(defect)
-      :reverted(_) | :skipped => false
-    }
-  }
-
-  if not is_possible { return none }
-  if outcome == :applied { @image_to_stage() } else { @running }
-}
-
-fn History.can_end_trial(self, outcome: Outcome, boots: u8) -> Bool {
-  limit = @device.trial_boots
-  if @image_to_try() is none or boots > limit { return false }
-
-  // Kills from outside can only spend more boots, and may spend them all.
-  planned = @device.capsules[@reports.size].planned_trial(limit)
-  (outcome == planned.outcome and boots >= planned.boots)
-    or (outcome == :reverted(:unconfirmed) and boots == limit)
 }

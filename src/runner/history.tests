@@ -9,6 +9,8 @@ const own = Owner { fingerprint: "abc", device: "a" }
 
 fn planned() -> History { History.new("abc", device, [Capsule.new(firmware(2))]) }
 
+fn History.agrees_with(self, status: Status) -> Bool { @active_image(status) is not none }
+
 fn new_record(made_for: Owner? = own) -> Status {
   Status.from_factory(device.factory(own).image().0, device.settings(), made_for)
 }

@@ -28,6 +28,21 @@ internal fn Capsule.new(take bytes: List<u8>) -> Capsule {
   Capsule { bytes: Frozen.of(bytes), content, digest }
 }
 
+// A capsule that's intact, so that a device could run it.
+internal type Image {
+  internal readonly bytes: Frozen<List<u8>>,
+  internal readonly header: Header,
+  internal readonly digest: Digest,
+}
+  claim @digest == capsule.digest_of(@bytes.value)
+  claim capsule.is_intact(@bytes.value) and capsule.has_header(@bytes.value, @header)
+
+// Returns none if the capsule is damaged.
+internal fn Capsule.image(self) -> Image? {
+  :intact(header) = @content else return none
+  Image { bytes: @bytes, header, digest: @digest }
+}
+
 internal type Inputs {
   internal readonly plan: Plan,
   internal readonly fingerprint: Text,  // a hash of the plan and all of its capsules

@@ -14,6 +14,7 @@ import ./plan { Device, Update }
 import ./results
 import ./steps { Report }
 import ./trial
+import ./turn { Turn }
 
 // A simulator that dies at every launch mustn't keep a run going forever. The next run tries again.
 const max_crashes_per_capsule = 100
@@ -168,7 +169,7 @@ fn Session.advance(
 
   claim before Session.request(session, action, _, _) {
     if action is :revert(digest) {
-      digest == capsule.digest_of(session.history().running_capsule.bytes.value)
+      digest == capsule.digest_of(session.history().running.bytes.value)
     }
   }
 
@@ -205,11 +206,9 @@ fn Session.advance(
       else fail error.other(
         "its flash is at capsule {status.number}, but it has {reported} results"
       )
-    if not @ledger.history.agrees_with(status) {
-      fail error.other("its flash doesn't agree with the plan and its results")
-    }
-
-    if booted_from is some(digest) and digest != @history().active_digest(status) {
+    active = @history().active_image(status)
+      else fail error.other("its flash doesn't agree with the plan and its results")
+    if booted_from is some(digest) and digest != active.digest {
       fail error.other("its active bank isn't the image that was recorded")
     }
 
@@ -221,14 +220,14 @@ fn Session.advance(
         continue
       }
       :stage => {
-        bytes = @ledger.history.capsules[reported].bytes
-        if not @history().must_skip() { @log(:info, "stage") }
+        bytes = @turn().file.bytes
+        if not @turn().must_skip() { @log(:info, "stage") }
         @request(:stage(reported + 1, bytes.size), @cuts_passed, edit simulators)
         simulators.upload(@key, bytes)
       }
       :apply => {
         @log(:info, "apply")
-        @request(:apply(@history().capsules[reported].digest), @cuts_passed, edit simulators)
+        @request(:apply(@turn().file.digest), @cuts_passed, edit simulators)
       }
       :roll_back => {
         @log(:info, "roll back")
@@ -246,7 +245,7 @@ fn Session.advance(
       }
       :revert => {
         @log(:info, "revert")
-        @request(:revert(@history().running_capsule.digest), @cuts_passed, edit simulators)
+        @request(:revert(@history().running.digest), @cuts_passed, edit simulators)
       }
       :reset => {
         @log(:info, "reset")
@@ -267,6 +266,8 @@ fn Session.is_active(self) -> Bool { @ending is none | some(:restarting | :crash
 fn Session.device(self) -> read Device { @ledger.history.device }
 
 fn Session.reported(self) -> Size { @ledger.history.reports.size }
+
+fn Session.turn(self) -> Turn { @history().turn() else panic("a capsule has no result yet") }
 
 // The plan's first capsule that has no result.
 fn Session.update(self) -> read Update {
