@@ -311,9 +311,10 @@ spec fn is_due(cut: Cut?, start: Progress) -> Bool { cut is some(point) and poin
 
 // The step that began at `start` was asked for this cut, and has left the record that it should.
 spec fn has_halted_at(cut: Cut?, status: Status, number: Int, start: Progress) -> Bool {
+  has_trials = status.trial_boots > 0
   cut is some(point)
     and point.is_due(start)
-    and ((Flash.save_status never called and point.leaves_on(status) == start)
+    and ((Flash.save_status never called and point.leaves(has_trials) == start)
       or (last Flash.save_status(_, saved) returned _
-        and progress_of(saved, number) == point.leaves_on(status)))
+        and progress_of(saved, number) == point.leaves(has_trials)))
 }

@@ -23,7 +23,9 @@ pub Cut is Json
 
 // Whether the cut comes once the apply has begun, and before it's complete.
 pub fn Cut.interrupts_apply(self) -> Bool {
-  claim result == (@is_due(:staged) and @leaves() is :applying)
+  claim every has_trials: Bool {
+    result == (@is_due(:staged) and @leaves(has_trials) is :applying)
+  }
 
   self is :after_erase | :mid_write(_) | :before_commit
 }
@@ -62,18 +64,13 @@ pub spec fn Cut.is_due(self, progress: Progress) -> Bool {
   }
 }
 
-// What the record of a device with this status shows after the cut.
-pub spec fn Cut.leaves_on(self, status: Status) -> Progress {
-  if self == :after_commit and status.trial_boots > 0 { :on_trial } else { @leaves() }
-}
-
-// The same, but as if an apply led to no trial.
-pub spec fn Cut.leaves(self) -> Progress {
+// What a device's record shows after the cut.
+pub spec fn Cut.leaves(self, has_trials: Bool) -> Progress {
   match self {
     :mid_stage => :unstaged
     :before_apply => :staged
     :after_erase | :mid_write(_) | :before_commit | :mid_rollback => :applying
-    :after_commit => :finished(:applied)
+    :after_commit => if has_trials { :on_trial } else { :finished(:applied) }
     :before_confirm => :on_trial
     :after_confirm => :finished(:applied)
     :mid_revert => :reverting

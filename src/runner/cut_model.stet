@@ -16,6 +16,9 @@ spec fn after_step(progress: Progress) -> Progress {
   }
 }
 
+// Where a step ends if this cuts it. Since the model stops short of any trial, its device has none.
+internal spec fn after_cut(cut: Cut) -> Progress { cut.leaves(has_trials: false) }
+
 spec fn steps_left(progress: Progress) -> Int {
   match progress {
     :unstaged => 2
@@ -31,7 +34,7 @@ internal spec fn cuts_made(progress: Progress, left: [Cut]) -> [Cut] {
 
   if steps_left(progress) == 0 { return [] }
   at = first_due(left, progress) else return cuts_made(after_step(progress), left)
-  [left[at]] + cuts_made(left[at].leaves(), left[at + 1..])
+  [left[at]] + cuts_made(after_cut(left[at]), left[at + 1..])
 }
 
 // Whether a device can get to the cut from there, with no other cut on the way.
@@ -41,7 +44,7 @@ internal spec fn can_reach(progress: Progress, cut: Cut) -> Bool {
 
 internal spec fn is_chain(progress: Progress, cuts: [Cut]) -> Bool {
   (cuts.size == 0 or can_reach(progress, cuts[0]))
-    and every i in 1..cuts.size { can_reach(cuts[i - 1].leaves(), cuts[i]) }
+    and every i in 1..cuts.size { can_reach(after_cut(cuts[i - 1]), cuts[i]) }
 }
 
 // Cuts all happen exactly when each can be reached from the one before.
@@ -50,14 +53,14 @@ internal proof fn chains_happen(progress: Progress, cuts: [Cut]) {
   claim (cuts_made(progress, cuts) == cuts) == is_chain(progress, cuts)
 
   if cuts.size > 0 {
-    chains_happen(cuts[0].leaves(), cuts[1..])
+    chains_happen(after_cut(cuts[0]), cuts[1..])
     if steps_left(progress) > 0 { chains_happen(after_step(progress), cuts) }
   }
 }
 
 // A device never goes back to staging.
 proof fn staging_is_over(cuts: [Cut]) {
-  require every i in 1..cuts.size { can_reach(cuts[i - 1].leaves(), cuts[i]) }
+  require every i in 1..cuts.size { can_reach(after_cut(cuts[i - 1]), cuts[i]) }
   claim every j in 0..cuts.size {
     every i in 0..j {
       if cuts[j] == :mid_stage { cuts[i] == :mid_stage }
@@ -75,7 +78,7 @@ spec fn ending(progress: Progress, left: [Cut]) -> Progress {
 
   if steps_left(progress) == 0 { return progress }
   at = first_due(left, progress) else return ending(after_step(progress), left)
-  ending(left[at].leaves(), left[at + 1..])
+  ending(after_cut(left[at]), left[at + 1..])
 }
 
 // If nothing else fails, a capsule is rolled back exactly when a cut is inside its apply.
@@ -102,7 +105,7 @@ proof fn chain_ends(progress: Progress, cuts: [Cut]) {
 
   if cuts.size == 0 { return }
   if cuts[0].is_due(progress) {
-    if cuts[0] != :after_commit { chain_ends(cuts[0].leaves(), cuts[1..]) }
+    if cuts[0] != :after_commit { chain_ends(after_cut(cuts[0]), cuts[1..]) }
   } else {
     chain_ends(after_step(progress), cuts)
   }
@@ -115,7 +118,7 @@ pub spec data State { progress: Progress, passed: Int }
 pub spec fn can_turn(cuts: [Cut], now: State, next: State) -> Bool {
   if now.passed < 0 or now.passed > cuts.size { return false }
   due = first_due(cuts[now.passed..], now.progress)
-  end = if due is some(at) { cuts[now.passed + at].leaves() } else { after_step(now.progress) }
+  end = if due is some(at) { after_cut(cuts[now.passed + at]) } else { after_step(now.progress) }
   if due is some(at) and next == State { progress: end, passed: now.passed + at + 1 } {
     return true
   }

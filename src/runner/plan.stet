@@ -5,7 +5,7 @@ import protocol/cuts { Cut }
 import protocol/messages { Boot, Factory }
 import protocol/owner { Owner }
 import protocol/settings { Settings }
-import ./cut_model { can_reach, chains_happen, cuts_made, is_chain }
+import ./cut_model { after_cut, can_reach, chains_happen, cuts_made, is_chain }
 import ./trial { Trial }
 
 internal data Plan is Json { devices: List<Device> }
@@ -209,7 +209,7 @@ fn can_all_happen(cuts: [Cut]) -> Bool {
 }
 
 fn can_follow(previous: Cut, next: Cut) -> Bool {
-  claim result == can_reach(previous.leaves(), next)
+  claim result == can_reach(after_cut(previous), next)
 
   if next.is_in_trial() { return false }
   match previous {

@@ -124,7 +124,7 @@ internal spec fn course(limit: Int, script: [Boot], spent: Int, left: [Cut]) -> 
     :unhealthy => Course { outcome: :reverted(:unhealthy), boots, cuts: reverts }
     :healthy => {
       at = first_due(left, :on_trial) else return Course { outcome: :applied, boots, cuts: [] }
-      if left[at].leaves() is :finished(outcome) {
+      if left[at].leaves(has_trials: true) is :finished(outcome) {
         return Course { outcome, boots, cuts: [left[at]] }
       }
 
