@@ -139,3 +139,14 @@ test "a boot or a cut that a trial can't reach is refused, and located" {
 
   expect trial_problem(trial_boots, fields).contains("devices[0].capsules[0].{field}")
 }
+
+test "of several mistakes, one in a trial is told only once the whole plan has been read" {
+  (cuts, told) = each(
+    (`"mid_rollback", "mid_revert"`, `capsules[0].cuts": can't all happen, in this order, to one`),
+    (`"mid_revert"`, "devices[0].version"),
+  )
+
+  expect device_problem(
+    `"name": "a", "capsules": [{"file": "f", "cuts": [` + cuts + `]}], "version": -1`
+  ).contains(told)
+}
