@@ -1,4 +1,4 @@
-import ./plan { Update }
+import ./updates { Update }
 
 fn firmware(version: u32, payload: Str = "fw") -> List<u8> {
   capsule.pack(version, payload) else panic("it's small")

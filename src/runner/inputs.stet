@@ -5,7 +5,8 @@ import codec
 import io
 import sha256 { Sha256 }
 import system
-import ./plan { Plan, Update }
+import ./plan { Plan }
+import ./updates { Update }
 
 internal type Content = intact(Header) | damaged(Defect)
 

@@ -1,8 +1,9 @@
 import capsule
 import system { FakeDisk }
 import ./inputs { Capsule }
-import ./plan { Device, Update }
+import ./plan { Device }
 import ./results
+import ./updates { Update }
 
 with Fs, Disk, FileInfo, FileControl = FakeDisk.new()
 

@@ -1,3 +1,5 @@
+import protocol/cuts { Cut }
+
 fn problem(text: Str) -> Text {
   _ = parse(text) catch e { return "{e}" }
   "none"

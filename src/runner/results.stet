@@ -1,8 +1,9 @@
 // The text of the results file.
 import protocol/status { Outcome }
 import ./history { History }
-import ./plan { Device, Update }
+import ./plan { Device }
 import ./steps { Report }
+import ./updates { Update }
 
 // A device's lines again, for the claims: one for each result, in order, and nothing else.
 internal spec fn lines_for(device: Device, reports: [Report]) -> [u8] {

@@ -10,11 +10,12 @@ import protocol/status { Status }
 import ./bench { Bench, Event }
 import ./history { History }
 import ./ledger { Ledger }
-import ./plan { Device, Update }
+import ./plan { Device }
 import ./results
 import ./steps { Report }
 import ./trial
 import ./turn { Turn }
+import ./updates { Update }
 
 // A simulator that dies at every launch mustn't keep a run going forever. The next run tries again.
 const max_crashes_per_capsule = 100

@@ -1,7 +1,8 @@
 // What the plan lets become of one capsule, when its turn comes.
 import protocol/status { Outcome, Phase }
 import ./inputs { Capsule, Image }
-import ./plan { Device, Update }
+import ./plan { Device }
+import ./updates { Update }
 
 internal data Turn {
   device: read Device,
