@@ -29,7 +29,7 @@ internal type Session {
   ledger: Ledger,
   ending: Ending? = none,
   armed_cut: Size? = none,  // the position of the cut that went with the latest request
-  cuts_passed: Size = 0,  // how far through its cuts the current capsule is
+  cuts_passed: Size = 0,  // how many of the capsule's cuts there are, up to the last one halted at
   crashes: Size = 0,  // the deaths that the plan didn't ask for, during the current capsule
   has_confirmed: Bool = false,  // whether the log has the current capsule's `confirm`
 }
@@ -181,11 +181,6 @@ fn Session.advance(
     }
   }
 
-  // Any other step gets the first of its cuts that the device hasn't halted at.
-  claim before Session.request(session, action, passed, _) {
-    action is :run_image(_) or passed == session.cuts_passed
-  }
-
   // Whatever was killed, a healthy boot is cut before it confirms exactly when an undisturbed trial
   // wouldn't have confirmed the image by then. Otherwise it gets any `after_confirm`.
   claim before Bench.send(_, _, sent) {
@@ -223,30 +218,27 @@ fn Session.advance(
       :stage => {
         bytes = @turn().file.bytes
         if not @turn().must_skip() { @log(:info, "stage") }
-        @request(:stage(reported + 1, bytes.size), @cuts_passed, edit simulators)
+        @request(:stage(reported + 1, bytes.size), status, edit simulators)
         simulators.upload(@key, bytes)
       }
       :apply => {
         @log(:info, "apply")
-        @request(:apply(@turn().file.digest), @cuts_passed, edit simulators)
+        @request(:apply(@turn().file.digest), status, edit simulators)
       }
       :roll_back => {
         @log(:info, "roll back")
-        @request(:roll_back, @cuts_passed, edit simulators)
+        @request(:roll_back, status, edit simulators)
       }
-      :count_boot => @request(:count_boot, @cuts_passed, edit simulators)
+      :count_boot => @request(:count_boot, status, edit simulators)
       :run_image => {
         @log(:info, "trial boot", counts: [("boot", status.boots)])
         behavior = trial.behavior_at(@update().script(), status.boots)
-
-        // This goes by the count on the flash, since a boot may be spent before its cut comes.
-        passed = @update().cuts_past(status.trial_boots, status.boots)
-        @request(:run_image(behavior), passed, edit simulators)
+        @request(:run_image(behavior), status, edit simulators)
         if behavior is :crash { @ending = :crashing }
       }
       :revert => {
         @log(:info, "revert")
-        @request(:revert(@history().running.digest), @cuts_passed, edit simulators)
+        @request(:revert(@history().running.digest), status, edit simulators)
       }
       :reset => {
         @log(:info, "reset")
@@ -277,14 +269,22 @@ fn Session.update(self) -> read Update {
   @device().capsules[@reported()]
 }
 
-// `passed` is how many of the capsule's cuts are behind it.
-fn Session.request(edit self, action: Action, passed: Size, edit simulators: Bench) {
-  // The cut that's sent is the plan's next one for this action, and is the one that's armed.
-  claim match first_due((old self).update().cuts[passed..], action.starts_from()) {
-    some(at) => @armed_cut == passed + at
-    none => @armed_cut is none
+// `status` is the record that the action starts from.
+fn Session.request(edit self, action: Action, status: Status, edit simulators: Bench) {
+  // Outside a trial boot, a step gets the first of its cuts that the device hasn't halted at.
+  claim if action.starts_from() != :on_trial {
+    match first_due((old self).update().cuts[old @cuts_passed..], action.starts_from()) {
+      some(at) => @armed_cut == old @cuts_passed + at
+      none => @armed_cut is none
+    }
   }
 
+  // In a trial boot, only a healthy image can be cut, and only as it confirms.
+  claim if action.starts_from() == :on_trial and @armed_cut is some(at) {
+    action == :run_image(:healthy) and @update().cuts[at].is_due(:on_trial)
+  }
+
+  // The cut that's sent is the one that's armed.
   claim Bench.send.calls.size == 1
   claim every Bench.send(_, key, sent) returned _ {
     key == @key and sent.action == action and match @armed_cut {
@@ -293,9 +293,18 @@ fn Session.request(edit self, action: Action, passed: Size, edit simulators: Ben
     }
   }
 
-  cuts = @update().cuts
-  @armed_cut = steps.find_cut(action, cuts[passed..]).map(at => passed + at)
-  simulators.send(@key, Request { action, cut: @armed_cut.map(at => cuts[at]) })
+  @armed_cut = @cut_for(action, status)
+  simulators.send(@key, Request { action, cut: @armed_cut.map(at => @update().cuts[at]) })
+}
+
+// The position of the cut that goes with a request.
+fn Session.cut_for(self, action: Action, status: Status) -> Size? {
+  // This goes by the count on the flash, since a boot may be spent before its cut comes.
+  if action is :run_image(:healthy) {
+    return @update().cut_of_boot(status.trial_boots, status.boots)
+  }
+
+  @cuts_passed + try steps.find_cut(action, @update().cuts[@cuts_passed..])
 }
 
 fn Session.report(edit self, root: io.Folder, report: Report) {

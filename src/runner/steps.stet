@@ -116,16 +116,18 @@ internal fn next_step(
   }
 }
 
-// Finds the position of the first of these cuts that comes during this action.
+// Finds the position of the first of these cuts that comes during this action. A trial boot has
+// none here, since its cut goes by its number.
 internal fn find_cut(action: Action, cuts: [Cut]) -> Size? {
-  claim result == first_due(cuts, action.starts_from())
+  claim result
+    == if action.starts_from() is :on_trial { none } else { first_due(cuts, action.starts_from()) }
 
   cuts.find_where(cut => match cut {
     :mid_stage => action is :stage(_, _)
     :before_apply | :after_erase | :mid_write(_) | :before_commit | :after_commit =>
       action is :apply(_)
     :mid_rollback => action is :roll_back
-    :before_confirm | :after_confirm => action is :count_boot | :run_image(_)
+    :before_confirm | :after_confirm => false
     :mid_revert => action is :revert(_)
   })
 }

@@ -53,6 +53,12 @@ test "each action gets its own first cut" {
   expect find_cut(:roll_back, cuts[..3]) is none
 }
 
+test "a trial boot gets no cut by its place in the list" {
+  cuts: [Cut] = [:before_confirm, :mid_revert]
+  expect find_cut(each(:count_boot, :run_image(:healthy)), cuts) is none
+  expect find_cut(:revert([0; 32]), cuts) == 1
+}
+
 test "a trial has no result until it's over" {
   var status = Status.from_factory(capsule.parse(firmware(1)), Settings { trial_boots: 1 }, none)
   status.receive(1, firmware(2))

@@ -56,20 +56,23 @@ internal fn undisturbed(limit: u8, script: [Boot], cuts: [Cut]) -> Trial {
   reverted(:unconfirmed, limit, left)
 }
 
-// How many of the cuts are past when the boot with this number begins. Each `before_confirm`
-// belongs to the next healthy boot, and is past once that's spent, by whatever kill.
-internal fn cuts_past(limit: u8, script: [Boot], cuts: [Cut], boot: u8) -> Size {
+// The position of the cut that this healthy boot gets. Each `before_confirm` belongs to one healthy
+// boot, however the others were spent. An `after_confirm` goes with any boot after those.
+internal fn cut_of_boot(limit: u8, script: [Boot], cuts: [Cut], boot: u8) -> Size? {
   require not script.is_empty() and 1 <= boot <= limit
-  claim result <= cuts.size and every cut in cuts[..result] { cut == :before_confirm }
+  claim if result is some(at) {
+    at < cuts.size
+      and cuts[at].is_due(:on_trial)
+      and every cut in cuts[..at] { cut == :before_confirm }
+  }
 
-  // So a healthy boot has such a cut next, until the one that's meant to confirm the image.
+  // Each is cut before it confirms, until the one that's meant to confirm the image.
   spec whole = course(limit, script, 0, cuts)
   spec is_sound = whole.cuts == cuts and whole.boots >= script.size
   claim if is_sound and scripted(script, boot) == :healthy {
-    if whole.confirms_by(boot) {
-      not cuts[result..].has(:before_confirm)
-    } else {
-      cuts.get(result) == :before_confirm
+    match result {
+      some(at) => cuts[at] == if whole.confirms_by(boot) { :after_confirm } else { :before_confirm }
+      none => whole.confirms_by(boot) and not cuts.has(:after_confirm)
     }
   }
 
@@ -81,7 +84,7 @@ internal fn cuts_past(limit: u8, script: [Boot], cuts: [Cut], boot: u8) -> Size 
 
     invariant if is_sound and spent >= whole.boots {
       script.last() == :unhealthy
-        or (whole.outcome == :applied and not cuts[past..].has(:before_confirm))
+        or (whole.outcome == :applied and cuts[past..] is [] | [:after_confirm])
     }
 
     if behavior_at(script, spent + 1) is :healthy and cuts.get(past) == :before_confirm {
@@ -89,7 +92,7 @@ internal fn cuts_past(limit: u8, script: [Boot], cuts: [Cut], boot: u8) -> Size 
     }
   }
 
-  past
+  if cuts.get(past) is some(:before_confirm | :after_confirm) { past } else { none }
 }
 
 fn reverted(failure: Failure, boots: u8, cuts: [Cut]) -> Trial {

@@ -54,10 +54,10 @@ internal fn Update.planned_trial(self, trial_boots: u8) -> Trial {
   trial.undisturbed(trial_boots, @script(), @parts().trial)
 }
 
-// How many of its cuts are past when the trial boot with this number begins.
-internal fn Update.cuts_past(self, trial_boots: u8, boot: u8) -> Size {
+// The position of the cut that this trial boot gets, if it's healthy.
+internal fn Update.cut_of_boot(self, trial_boots: u8, boot: u8) -> Size? {
   parts = @parts()
-  parts.install.size + trial.cuts_past(trial_boots, @script(), parts.trial, boot)
+  parts.install.size + try trial.cut_of_boot(trial_boots, @script(), parts.trial, boot)
 }
 
 fn can_all_happen(cuts: [Cut]) -> Bool {
