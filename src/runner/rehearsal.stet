@@ -16,8 +16,11 @@ import ./results
 import ./session { Session }
 import ./workspace { Workspace }
 
-// So the claims on `advance` cover every result.
-claim never uses Ledger.add except [Session.advance]
+// So the claims on `settle` cover every result.
+claim never uses Ledger.add except [Session.settle]
+
+// So do the claims on `handle`, which knows what the device booted from.
+claim never uses Session.settle except [Session.handle]
 
 // So the claims on `request` cover every request.
 claim never uses Bench.send except [Session.request]

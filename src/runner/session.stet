@@ -1,5 +1,5 @@
 // Takes one device through its capsules, by reacting to its simulator's events.
-import capsule { Digest }
+import capsule
 import error
 import exec
 import io
@@ -9,10 +9,11 @@ import protocol/messages { Action, Request }
 import protocol/status { Status }
 import ./bench { Bench, Event }
 import ./history { History }
+import ./inputs { Image }
 import ./ledger { Ledger }
 import ./plan { Device }
 import ./results
-import ./steps { Report }
+import ./steps { Report, Step }
 import ./trial
 import ./turn { Turn }
 import ./updates { Update }
@@ -29,7 +30,7 @@ internal type Session {
   ledger: Ledger,
   ending: Ending? = none,
   armed_cut: Size? = none,  // the position of the cut that went with the latest request
-  cuts_passed: Size = 0,  // how many of the capsule's cuts there are, up to the last one halted at
+  cuts_passed: Size = 0,  // the position after the last cut that this capsule was halted at
   crashes: Size = 0,  // the deaths that the plan didn't ask for, during the current capsule
   has_confirmed: Bool = false,  // whether the log has the current capsule's `confirm`
 }
@@ -63,11 +64,20 @@ internal fn Session.handle(
   edit simulators: Bench,
 ) -> Bool {
   // The record that's acted on is the one that the simulator has just sent.
-  claim before Session.advance(_, status, booted_from, _, _) {
+  claim before Session.advance(_, status, _, _, has_just_booted) {
     match event {
-      :replied(:booted(told, digest)) => status == told and booted_from == digest
-      :replied(:done(told)) => status == told and booted_from is none
+      :replied(:booted(told, _)) => status == told and has_just_booted
+      :replied(:done(told)) => status == told and not has_just_booted
       else => false
+    }
+  }
+
+  // A capsule is reported as applied only by a device that has just booted from its very bytes.
+  claim before Ledger.add(saved, _, report) {
+    if report.outcome == :applied {
+      event is :replied(:booted(status, digest))
+        and saved.history.is_next(status.active)
+        and digest == saved.history.next_digest()
     }
   }
 
@@ -84,8 +94,19 @@ internal fn Session.handle(
   if not @is_active() { return event is :ended(_, _) }
   {
     match event {
-      :replied(:booted(status, digest)) => @advance(status, digest, root, edit simulators)
-      :replied(:done(status)) => @advance(status, none, root, edit simulators)
+      :replied(:booted(status, digest)) => {
+        active = @check_record(status)
+        if digest != active.digest {
+          fail error.other("its active bank isn't the image that was recorded")
+        }
+
+        @log_verdict(status)
+        @advance(status, root, edit simulators, has_just_booted: true)
+      }
+      :replied(:done(status)) => {
+        _ = @check_record(status)
+        @advance(status, root, edit simulators, has_just_booted: false)
+      }
       :replied(:halted) => @cut_power(edit simulators)
       :garbled => fail error.other("its simulator's reply can't be read")
       :ended(status, errors) => @relaunch(status, errors, edit simulators)
@@ -110,35 +131,27 @@ internal fn Session.warn_of_marked_lines(self) {
   }
 }
 
-// Reports what the status record has settled, and sends the device its next request. If the device
-// has done nothing since its launch, `booted_from` is the digest of its active bank.
+// Fails unless the plan and its results could have left this record. Returns the image that the
+// device's active bank then has to hold.
+fn Session.check_record(self, status: Status) -> Image {
+  if not steps.is_in_step(status, @reported(), @device().capsules.size) {
+    fail error.other("its flash is at capsule {status.number}, but it has {@reported()} results")
+  }
+
+  @history().active_image(status)
+    else fail error.other("its flash doesn't agree with the plan and its results")
+}
+
+// Acts on a record that has been checked. `has_just_booted` is true if the device has done nothing
+// since its launch.
 fn Session.advance(
   edit self,
   status: Status,
-  booted_from: Digest?,
   root: io.Folder,
   edit simulators: Bench,
+  has_just_booted: Bool,
 ) {
-  // Each result goes in its own capsule's place in the ledger, just as the device recorded it.
-  claim before Ledger.add(saved, _, report) {
-    saved.history.reports.size + 1 == status.number
-      and status.phase == :finished(report.outcome)
-      and report.version == status.active.version
-      and report.owner == status.owner
-      and report.boots == status.boots
-  }
-
-  // A capsule is reported as applied only by a device that has just booted from its very bytes.
-  claim before Ledger.add(saved, _, report) {
-    if report.outcome == :applied {
-      saved.history.is_next(status.active) and booted_from == saved.history.next_digest()
-    }
-  }
-
-  // Or by one that has skipped it, and is running it too.
-  claim before Ledger.add(saved, _, report) {
-    if report.outcome == :skipped { saved.history.is_next(status.active) }
-  }
+  proved require @history().active_image(status) is not none
 
   // A device gets no request unless its record has the plan's rule about downgrades.
   claim before Bench.send(_, _, _) {
@@ -151,6 +164,39 @@ fn Session.advance(
   claim before Bench.send(_, _, _) {
     status.skip_installed == old @ledger.history.device.skip_installed
   }
+
+  claim @reported() >= (old self).reported()
+  claim @cuts_passed == if @reported() == (old self).reported() { old @cuts_passed } else { 0 }
+
+  @log_confirmation(status)
+  @settle(status, has_just_booted, root)
+  @take_step(status, has_just_booted, edit simulators)
+}
+
+// Reports the current capsule's result, if the record settles it.
+fn Session.settle(edit self, status: Status, has_just_booted: Bool, root: io.Folder) {
+  proved require @history().active_image(status) is not none
+
+  // Each result goes in its own capsule's place in the ledger, just as the device recorded it.
+  claim before Ledger.add(saved, _, report) {
+    saved.history.reports.size + 1 == status.number
+      and status.phase == :finished(report.outcome)
+      and report.version == status.active.version
+      and report.owner == status.owner
+      and report.boots == status.boots
+  }
+
+  // A capsule is reported as skipped only by a device that's running it.
+  claim before Ledger.add(saved, _, report) {
+    if report.outcome == :skipped { saved.history.is_next(status.active) }
+  }
+
+  if @next_step(status, has_just_booted) is :report(report) { @report(root, report) }
+}
+
+// Sends the device its next request, or else resets it or powers it off.
+fn Session.take_step(edit self, status: Status, has_just_booted: Bool, edit simulators: Bench) {
+  proved require status.trial_boots == @device().trial_boots
 
   // A device is reset only once it has told of an apply record, or of an apply that's complete.
   claim before Bench.kill(_, _) {
@@ -177,7 +223,7 @@ fn Session.advance(
   // An image does what the plan says for the boot that the device has just counted.
   claim before Session.request(session, action, _, _) {
     if action is :run_image(behavior) {
-      booted_from is none and behavior == trial.scripted(session.update().script(), status.boots)
+      not has_just_booted and behavior == trial.scripted(session.update().script(), status.boots)
     }
   }
 
@@ -192,66 +238,27 @@ fn Session.advance(
     }
   }
 
-  claim @reported() >= (old self).reported()
-  claim @cuts_passed == if @reported() == (old self).reported() { old @cuts_passed } else { 0 }
-
-  has_just_booted = booted_from is not none
-  loop {
-    reported = @reported()
-    step = steps.next_step(status, reported, @device().capsules.size, has_just_booted)
-      else fail error.other(
-        "its flash is at capsule {status.number}, but it has {reported} results"
-      )
-    active = @history().active_image(status)
-      else fail error.other("its flash doesn't agree with the plan and its results")
-    if booted_from is some(digest) and digest != active.digest {
-      fail error.other("its active bank isn't the image that was recorded")
-    }
-
-    if has_just_booted { @log_verdict(status) }
-    @log_confirmation(status)
-    match step {
-      :report(report) => {
-        @report(root, report)
-        continue
-      }
-      :stage => {
-        bytes = @turn().file.bytes
-        if not @turn().must_skip() { @log(:info, "stage") }
-        @request(:stage(reported + 1, bytes.size), status, edit simulators)
-        simulators.upload(@key, bytes)
-      }
-      :apply => {
-        @log(:info, "apply")
-        @request(:apply(@turn().file.digest), status, edit simulators)
-      }
-      :roll_back => {
-        @log(:info, "roll back")
-        @request(:roll_back, status, edit simulators)
-      }
-      :count_boot => @request(:count_boot, status, edit simulators)
-      :run_image => {
-        @log(:info, "trial boot", counts: [("boot", status.boots)])
-        behavior = trial.behavior_at(@update().script(), status.boots)
-        @request(:run_image(behavior), status, edit simulators)
-        if behavior is :crash { @ending = :crashing }
-      }
-      :revert => {
-        @log(:info, "revert")
-        @request(:revert(@history().running.digest), status, edit simulators)
-      }
-      :reset => {
-        @log(:info, "reset")
-        @restart(edit simulators)
-      }
-      :finish => {
-        simulators.power_off(@key)
-        @ending = :finished
-      }
-    }
-
-    return
+  action: Action = match @next_step(status, has_just_booted) {
+    :stage => :stage(@reported() + 1, @turn().file.bytes.size)
+    :apply => :apply(@turn().file.digest)
+    :roll_back => :roll_back
+    :count_boot => :count_boot
+    :run_image => :run_image(trial.behavior_at(@update().script(), status.boots))
+    :revert => :revert(@history().running.digest)
+    :reset => return @reset(edit simulators)
+    :finish => return @finish(edit simulators)
+    :report(_) => panic("the record has been settled")
   }
+
+  @log_request(action, status)
+  @request(action, status, edit simulators)
+  if action is :stage(_, _) { simulators.upload(@key, @turn().file.bytes) }
+  if action is :run_image(:crash) { @ending = :crashing }
+}
+
+fn Session.next_step(self, status: Status, has_just_booted: Bool) -> Step {
+  steps.next_step(status, @reported(), @device().capsules.size, has_just_booted)
+    else panic("the record has been checked")
 }
 
 fn Session.is_active(self) -> Bool { @ending is none | some(:restarting | :crashing) }
@@ -334,6 +341,18 @@ fn Session.cut_power(edit self, edit simulators: Bench) {
   @restart(edit simulators)
 }
 
+fn Session.reset(edit self, edit simulators: Bench) {
+  @log(:info, "reset")
+  @restart(edit simulators)
+}
+
+fn Session.finish(edit self, edit simulators: Bench) {
+  proved require @history().is_complete()
+
+  simulators.power_off(@key)
+  @ending = :finished
+}
+
 fn Session.restart(edit self, edit simulators: Bench) {
   @ending = :restarting
   simulators.kill(@key)
@@ -355,6 +374,17 @@ fn Session.relaunch(edit self, status: exec.ExitStatus, errors: Str, edit simula
 
   @log(:info, "relaunch")
   simulators.launch(@key, @flash, @device().factory(@ledger.history.owner))
+}
+
+fn Session.log_request(self, action: Action, status: Status) {
+  match action {
+    :stage(_, _) => if not @turn().must_skip() { @log(:info, "stage") }
+    :apply(_) => @log(:info, "apply")
+    :roll_back => @log(:info, "roll back")
+    :count_boot => {}
+    :run_image(_) => @log(:info, "trial boot", counts: [("boot", status.boots)])
+    :revert(_) => @log(:info, "revert")
+  }
 }
 
 fn Session.log_verdict(self, status: Status) {

@@ -47,6 +47,12 @@ internal fn verdict(status: Status, reported: Size) -> Verdict? {
   }
 }
 
+// Whether the record is of one of the plan's capsules, and is neither ahead of the results nor
+// behind them.
+internal fn is_in_step(status: Status, reported: Size, planned: Size) -> Bool {
+  status.number <= planned and verdict(status, reported) is not none
+}
+
 // `has_just_booted` is true if the device has done nothing since its launch. Returns none if the
 // device is out of step with the results or the plan.
 internal fn next_step(
@@ -96,7 +102,7 @@ internal fn next_step(
   claim if result == :apply { has_just_booted and status.phase is :staged(_) }
   claim if result is some(:report(report)) and report.outcome == :applied { has_just_booted }
 
-  if status.number > planned { return none }
+  if not is_in_step(status, reported, planned) { return none }
   match try verdict(status, reported) {
     :not_staged => if reported == planned { :finish } else { :stage }
     :never_began => if has_just_booted { :apply } else { :reset }
