@@ -4,7 +4,6 @@ pub module
 import error
 import exec
 import io
-import logging
 import protocol/owner { Owner }
 import ./bench { Bench }
 import ./history { History }
@@ -12,7 +11,7 @@ import ./inputs { Inputs }
 import ./ledger { Ledger }
 import ./open_files
 import ./plan { Device }
-import ./results
+import ./results_file { file_for }
 import ./session { Session }
 import ./workspace { Workspace }
 
@@ -99,27 +98,11 @@ pub fn Rehearsal.run(edit self, jobs: Jobs, timeout: Duration) {
     }
   }
 
-  at_once = min(jobs, @room)
-  var simulators = Bench.new(@workspace.address, timeout)
-  var started = min(at_once, @sessions.size)
-  for key in 0..started { @sessions[key].start(edit simulators) }
-  while simulators.next() is some((key, event)) {
-    is_done = @sessions[key].handle(event, @workspace.folder, edit simulators)
-    if is_done and started < @sessions.size {
-      @sessions[started].start(edit simulators)
-      started += 1
-    }
-  }
+  @run_devices(jobs, timeout)
 
   // These come first, so that a run that's killed leaves no marked line without its warning.
   for each in @sessions { each.warn_of_marked_lines() }
-
-  if @would_lose_a_line() {
-    logging.warn("results kept")
-  } else {
-    // The file is made afresh from the ledgers, so no run can repeat a line that another wrote.
-    @workspace.save_results(results_text(@sessions))
-  }
+  results_file.settle(@workspace, @sessions)
 
   failures = @sessions.count(each => not each.has_finished())
   if failures > 0 {
@@ -131,26 +114,21 @@ pub fn Rehearsal.run(edit self, jobs: Jobs, timeout: Duration) {
   }
 }
 
-// Whether the results file has a line for one of the plan's capsules that has no result now.
-fn Rehearsal.would_lose_a_line(self) -> Bool {
-  if @sessions.all(each => each.history().is_complete()) { return false }
-  text = @workspace.load_results()
-  lines = text.split('\n').list().sorted()
-  @sessions.any(each => results.lacks_any_of(each.history(), lines))
-}
+// Starts the devices in the plan's order as there's room, and returns when all are done with.
+fn Rehearsal.run_devices(edit self, jobs: Jobs, timeout: Duration) {
+  claim @devices() == (old self).devices() and @owners() == (old self).owners()
 
-fn results_text(sessions: [Session]) -> Text {
-  claim result.bytes == file_for(sessions)
-  claim result.bytes.count_of('\n') == sessions.sum(each => each.history().reports.size)
-
-  var text = ""
-  for each in sessions { text.add(results.lines(each.history())) }
-
-  text
-}
-
-spec fn file_for(sessions: [Session]) -> [u8] {
-  sessions.flat_map(each => results.lines_for(each.history().device, each.history().reports))
+  at_once = min(jobs, @room)
+  var simulators = Bench.new(@workspace.address, timeout)
+  var started = min(at_once, @sessions.size)
+  for key in 0..started { @sessions[key].start(edit simulators) }
+  while simulators.next() is some((key, event)) {
+    is_done = @sessions[key].handle(event, @workspace.folder, edit simulators)
+    if is_done and started < @sessions.size {
+      @sessions[started].start(edit simulators)
+      started += 1
+    }
+  }
 }
 
 spec fn Rehearsal.devices(self) -> [Device] { @sessions.map(each => each.history().device) }

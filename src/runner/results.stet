@@ -57,25 +57,20 @@ fn line(so_far: History, index: Size) -> Text {
   claim result.bytes.count_of('\n') == 1
 
   report = so_far.reports[index]
-  file = so_far.device.capsules[index].file
   outcome = outcome_text(report.outcome)
   boots = if report.boots > 0 { " boots={report.boots}" } else { "" }
   is_unplanned = so_far.is_unplanned_rollback(index) or so_far.is_unplanned_trial(index)
   mark = if is_unplanned { " unplanned" } else { "" }
   ending = if report.outcome == :skipped { " already" } else { "{boots}{mark}" }
   prove not ending.bytes.has('\n') and not outcome.bytes.has('\n')
-  "{so_far.device.name} {index + 1} {file} {outcome} active={report.version}{ending}\n"
+  "{line_start(so_far.device, index)}{outcome} active={report.version}{ending}\n"
 }
 
-// Whether one of these lines, which are sorted, is for a capsule that has no result.
-internal fn lacks_any_of(so_far: History, sorted_lines: [[u8]]) -> Bool {
-  for index in so_far.reports.size..so_far.device.capsules.size {
-    start = "{so_far.device.name} {index + 1} {so_far.device.capsules[index].file} "
-    nearest = sorted_lines.get(sorted_lines.partition_point(each => each < start.bytes))
-    if nearest is some(found) and found.starts_with(start) { return true }
-  }
+// The part of a line that says which of the plan's capsules it's for.
+internal fn line_start(device: Device, index: Size) -> Text {
+  require index < device.capsules.size
 
-  false
+  "{device.name} {index + 1} {device.capsules[index].file} "
 }
 
 internal table outcome_text(outcome: Outcome) -> Str {
