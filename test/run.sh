@@ -2,13 +2,18 @@
 # Runs README.md's example with the built program, $PROGRAM, in an empty folder.
 set -e
 
-cp "$(dirname "$0")/../example/plan.json" "$(dirname "$0")/../example/expected.txt" .
-head -c 100000 /dev/urandom > fw.bin
-"$PROGRAM" pack fw.bin v1.cap --version 1
-"$PROGRAM" pack fw.bin v3.cap --version 3
-head -c 5000 v3.cap > torn.cap
+project=$(dirname "$0")/..
+cp -r "$project/example" .
+mkdir tmp
+ln -s "$PROGRAM" tmp/main
 
-"$PROGRAM" run plan.json out 2> log
+# It has to work as it's shown there, a second time too.
+sed -n '/^## Try it/,/^## The results/s/^    //p' "$project/README.md" > example.sh
+for _ in 1 2; do
+  test "$(sh -e example.sh)" = 'as expected'
+done
+
+cd tmp/demo
 diff expected.txt out/results.txt
 cmp v3.cap out/flash/kiosk/bank-b
 test "$(grep -c '"msg":"power cut"' log)" = 4
