@@ -67,7 +67,7 @@ internal fn stage(flash: Flash, status: Status, number: Size, bytes: [u8], cut: 
   // boot.
   claim before Flash.save_status(_, saved) {
     if saved.phase == :finished(:skipped) {
-      status.skip_installed
+      status.settings().skip_installed
         and (last Flash.read(_, from) returned held
           and from == :bank(status.active_bank)
           and held == bytes)

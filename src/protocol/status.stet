@@ -45,9 +45,10 @@ OutOfOrder is Shown {
   fn text(self) -> LogLine { "the status record doesn't allow that step now" }
 }
 
-// The settings are separate fields here, in the order in which they're saved.
+// The fields have the names and the order that they're saved with. Renaming one by `as` would
+// change the message for a damaged record, so other modules get the plan's names from `settings`.
 pub type Status {
-  pub readonly allow_downgrade: Bool,
+  allows_downgrade: Bool,
   pub readonly active: Header,
   pub readonly active_bank: Bank,
   pub readonly number: Size,  // the latest capsule's position in the plan, counting from 1
@@ -55,27 +56,27 @@ pub type Status {
   pub readonly owner: Owner? = none,  // none if no run made it, or one from before this was saved
   pub readonly trial_boots: u8 = 0,
   pub readonly boots: u8 = 0,  // how many of those the latest capsule has spent
-  pub readonly skip_installed: Bool = false,
+  skips_installed: Bool = false,
 }
   claim if @phase is :staged(image) | :applying(image) {
-    @allow_downgrade or image.version >= @active.version
+    @allows_downgrade or image.version >= @active.version
   }
 
   claim if @phase is :on_trial(previous) | :reverting(previous, _) {
-    @allow_downgrade or @active.version >= previous.version
+    @allows_downgrade or @active.version >= previous.version
   }
 
   // The version never falls without leave, and nothing grants that after the factory. A revert
   // isn't a fall, since an image counts only once its trial is over.
   claim every method {
-    @allow_downgrade or @kept_image().version >= (old self).kept_image().version
+    @allows_downgrade or @kept_image().version >= (old self).kept_image().version
   }
-  claim every method { @allow_downgrade == old @allow_downgrade }
+  claim every method { @allows_downgrade == old @allows_downgrade }
 
   claim every method { @owner == old @owner }
 
-  claim @skip_installed or @phase != :finished(:skipped)
-  claim every method { @skip_installed == old @skip_installed }
+  claim @skips_installed or @phase != :finished(:skipped)
+  claim every method { @skips_installed == old @skips_installed }
 
   // The active image changes only in the steps that complete an apply or a revert.
   claim every method {
@@ -112,32 +113,33 @@ pub type Status {
     }
   }
 
-pub Status is Json {
-  is_saved = true
-  allow_downgrade as "allows_downgrade"
-  skip_installed as "skips_installed"
-}
+pub Status is Json { is_saved = true }
+pub Status is Equal
 
 pub fn Status.from_factory(image: Header, settings: Settings, owner: Owner?) -> Status {
   claim result.settings() == settings
 
   Status {
-    allow_downgrade: settings.allow_downgrade,
+    allows_downgrade: settings.allow_downgrade,
     active: image,
     active_bank: :a,
     number: 0,
     phase: :factory,
     owner,
     trial_boots: settings.trial_boots,
-    skip_installed: settings.skip_installed,
+    skips_installed: settings.skip_installed,
   }
 }
 
 pub fn Status.settings(self) -> Settings {
+  claim result.allow_downgrade == @allows_downgrade
+    and result.trial_boots == @trial_boots
+    and result.skip_installed == @skips_installed
+
   Settings {
-    allow_downgrade: @allow_downgrade,
+    allow_downgrade: @allows_downgrade,
     trial_boots: @trial_boots,
-    skip_installed: @skip_installed,
+    skip_installed: @skips_installed,
   }
 }
 
@@ -165,7 +167,7 @@ pub fn Status.receive(edit self, number: Size, bytes: [u8]) fails OutOfOrder {
     @number == number and @boots == 0 and match @phase {
       :staged(image) => capsule.is_intact(bytes) and capsule.has_header(bytes, image)
       :finished(:rejected(:malformed(_))) => not capsule.is_intact(bytes)
-      :finished(:rejected(:downgrade)) => not @allow_downgrade
+      :finished(:rejected(:downgrade)) => not @allows_downgrade
         and capsule.is_intact(bytes)
         and capsule.parse(bytes).version < @active.version
       else => false
@@ -179,7 +181,7 @@ pub fn Status.receive(edit self, number: Size, bytes: [u8]) fails OutOfOrder {
 
 fn Status.first_phase(self, bytes: [u8]) -> Phase {
   image = capsule.parse(bytes) catch defect { return :finished(:rejected(:malformed(defect))) }
-  if image.version < @active.version and not @allow_downgrade {
+  if image.version < @active.version and not @allows_downgrade {
     return :finished(:rejected(:downgrade))
   }
 
@@ -188,7 +190,7 @@ fn Status.first_phase(self, bytes: [u8]) -> Phase {
 
 // Whether the capsule that was just received has the active image's header, on a device that skips
 // what's installed. Only their bytes can tell whether the two are the same.
-pub fn Status.may_skip(self) -> Bool { @skip_installed and @phase == :staged(@active) }
+pub fn Status.may_skip(self) -> Bool { @skips_installed and @phase == :staged(@active) }
 
 pub fn Status.skip(edit self) fails OutOfOrder {
   claim succeeds == (old self).may_skip()

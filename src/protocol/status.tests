@@ -58,6 +58,17 @@ test "the settings are saved under the names, and in the places, that they've al
   expect json.decode_saved<Status>(saved).settings() == settings
 }
 
+test "a record that breaks a rule about a setting is refused by that field's saved name" {
+  settings = Settings { allow_downgrade: true, skip_installed: true }
+  var status = Status.from_factory(capsule.parse(firmware(5)), settings, none)
+  (field, version): (Str, u32) = each(("allows_downgrade", 4), ("skips_installed", 5))
+  status.receive(1, firmware(version))
+  if status.may_skip() { status.skip() }
+
+  edited = json.encode(status).replace("\"{field}\":true", "\"{field}\":false")
+  expect json.decode_saved<Status>(edited) fails e and "{e}".contains(field)
+}
+
 // A device at version 2 that has just applied version 4.
 fn on_trial(trial_boots: u8) -> Status {
   var status = Status.from_factory(capsule.parse(firmware(2)), Settings { trial_boots }, none)

@@ -164,9 +164,9 @@ internal fn History.active_image(self, status: Status) -> Image? {
   spec agrees = result is not none
   claim if agrees {
     status.owner == @owner
-      and status.allow_downgrade == @device.allow_downgrade
+      and status.settings().allow_downgrade == @device.allow_downgrade
       and status.trial_boots == @device.trial_boots
-      and status.skip_installed == @device.skip_installed
+      and status.settings().skip_installed == @device.skip_installed
   }
 
   // If the record is of a capsule that has a result, the two say the same.

@@ -155,14 +155,14 @@ fn Session.advance(
 
   // A device gets no request unless its record has the plan's rule about downgrades.
   claim before Bench.send(_, _, _) {
-    status.allow_downgrade == old @ledger.history.device.allow_downgrade
+    status.settings().allow_downgrade == old @ledger.history.device.allow_downgrade
   }
 
   // Nor does it get one unless its flash was made for it, with the plan's other settings.
   claim before Bench.send(_, _, _) { status.trial_boots == old @ledger.history.device.trial_boots }
   claim before Bench.send(_, _, _) { status.owner == old @ledger.history.owner }
   claim before Bench.send(_, _, _) {
-    status.skip_installed == old @ledger.history.device.skip_installed
+    status.settings().skip_installed == old @ledger.history.device.skip_installed
   }
 
   claim @reported() >= (old self).reported()
