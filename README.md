@@ -189,17 +189,17 @@ the plan's capsule. If it doesn't, the run gives up on that device, with no line
 
 ## What's proved
 
-The compiler proves these rules for every input. Each proof is about the code of one process, and
-takes a file as saved once Stet's library says so.
+The compiler proves these rules for every input. Each proof is about a model, or the code of one
+process. It takes a file as saved once Stet's library says so.
 
 - **Damaged capsules.** The parser accepts a capsule exactly when its magic, length and checksum
   agree with its bytes, gives the right reason otherwise, and never reads past its buffer.
 - **Downgrades.** A device's version never falls unless it allows downgrades, or reverts to the
   image from before a trial.
-- **Interrupted applies.** Staging, applying and rolling back never touch the active bank. An apply
-  records that it has begun before it writes, and makes the new image active only after reading it
-  back. If the record shows an unfinished apply, the runner's next request is a rollback, which
-  keeps the previous image.
+- **Interrupted applies.** Staging, applying and rolling back never erase or write the active bank.
+  An apply records that it has begun before it touches the spare bank, and makes the new image
+  active only after reading it back. If the record shows an unfinished apply, the runner's next
+  request is a rollback, which keeps the previous image.
 - **Resets.** The runner resets a device only on hearing that a capsule is staged or its apply is
   complete, and a device says so only once that's saved.
 - **Trials.** An image on trial runs only after its boot is counted on the flash, and the count
@@ -231,8 +231,9 @@ at random. Nothing more than that shows:
 - That the proved steps add up to exactly one true line for each capsule across crashes, and that
   the real processes take turns as the model does.
 - That each write is durable in time, even if a kill comes in the middle of it, and that a
-  relaunched device picks up the record that it last saved. So the same goes for a trial's limit
-  across launches, and for a revert leaving the previous image byte for byte.
+  relaunched device picks up the record that it last saved, and leaves its flash alone.
+- That a trial keeps to its limit across launches, and that a revert leaves the previous image byte
+  for byte.
 - That a run ends, and that its checks never refuse an honest device.
 - That the hashes cover the plan and every capsule, and tell two builds apart.
 - That `--jobs` and hard links don't change the results, that a run writes nothing in a folder that
