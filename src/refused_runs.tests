@@ -97,3 +97,13 @@ test "a refused run leaves its folder as it was, with its old results" {
     expect contents("out") == contents_before and stats() == stats_before
   })
 }
+
+test "a first run that's refused leaves the user's own results.txt alone" {
+  (devices, reason) = each((1, "already has its own results.txt"), (2, "two devices named c"))
+  with_plan(List.filled(devices, device("c", 0, [send("v2.cap")])), () => {
+    write_file("out/results.txt", "my own notes\n")
+    before = contents("out")
+    run = rehearse()
+    expect run.exit_code == 2 and run.stderr.contains(reason) and contents("out") == before
+  })
+}

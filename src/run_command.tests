@@ -1,7 +1,7 @@
 // Whole rehearsals on a simulated machine, where nothing fails but what the plan asks for.
 import unix { Process }
-import server/scenarios { CommandResult, read_file_bytes, remove_file }
-import ./lab { device, firmware, rehearse, results, send, story, warnings, with_plan }
+import server/scenarios { CommandResult, read_file_bytes, remove_file, write_file }
+import ./lab { device, firmware, packed, rehearse, results, send, story, warnings, with_plan }
 
 with scenarios
 
@@ -103,4 +103,41 @@ test "a second run reports nothing again" {
 
 test "a plan with no devices has no results" {
   with_plan([], () => { expect rehearse() == CommandResult {} and results() == "" })
+}
+
+test "a run that timed out is finished by the next, with capsules from outside the plan's folder" {
+  capsules = [
+    send("../v3.cap", `"mid_stage", "before_apply", {"mid_write": 100}, "mid_rollback"`),
+    send("../v3.cap", `"before_apply", "after_commit"`),
+  ]
+
+  with_plan([device("a", 2, capsules)], () => {
+    write_file("v3.cap", packed(3, "hello"))
+    late = rehearse("--timeout 0s")
+    expect late.exit_code == 1 and late.stderr.contains("didn't answer in time") and results() == ""
+
+    run = rehearse("-j 1")
+    expect run.exit_code == 0 and run.stdout == "" and run.stderr.contains("mid_write(100)")
+    expect results() == "a 1 ../v3.cap rolled-back active=2\na 2 ../v3.cap applied active=3\n"
+  })
+}
+
+test "each rejected capsule's line has its reason" {
+  files = ["stub.cap", "magic.cap", "flipped.cap", "v70.cap"]
+  with_plan([device("b", 80, files.map(file => send(file)))], () => {
+    sound = packed(70, "firmware 11")
+    write_file("lab/stub.cap", sound[..15])
+    write_file("lab/magic.cap", sound.replace("FWCP", "GWCP"))
+    write_file("lab/flipped.cap", sound.replace("firmware", "Firmware"))
+    write_file("lab/v70.cap", sound)
+
+    expect rehearse().exit_code == 0
+    expect results() == """
+      b 1 stub.cap rejected:short-header active=80
+      b 2 magic.cap rejected:bad-magic active=80
+      b 3 flipped.cap rejected:bad-checksum active=80
+      b 4 v70.cap rejected:downgrade active=80
+
+      """
+  })
 }
